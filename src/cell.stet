@@ -1,0 +1,40 @@
+// How one JSON value is kept in one cell. A blank cell means that there's no value, and a column's
+// heading gives the type of its cells, so nothing is guessed from how a cell looks.
+import ./json { Value }
+
+pub table Kind | expected: Str {
+  text         | "text"
+  number       | "a number such as 1500.50, with no symbols, commas or leading zeros"
+  boolean      | "true or false"
+  json         | "valid JSON"
+}
+
+// Returns the kind of column that a value goes in, and what its cell holds.
+pub fn encode(value: Value) -> (Kind, Text) {
+  match value {
+    :text(text) if not text.is_empty() => (:text, text)
+    :number(number) => (:number, number)
+    :boolean(is_true) => (:boolean, "{is_true}")
+    :text(_) | :null | :list(_) | :object(_) => (:json, value.compact())
+  }
+}
+
+// Returns the value in a cell that isn't blank, or none if the cell isn't of that kind.
+pub fn decode(kind: Kind, text: Str) -> Value? {
+  // Text and numbers are taken exactly as they're written.
+  claim if kind == :text { result == Value.text(text) }
+  claim if kind == :number and result is some(value) { value == Value.number(text) }
+
+  match kind {
+    :text => Value.text(text)
+    :number => if json.is_number(text) { Value.number(text) } else { none }
+
+    // Spreadsheets rewrite true and false in capitals.
+    :boolean => match text.lower_ascii() {
+      "true" => Value.boolean(true)
+      "false" => Value.boolean(false)
+      else => none
+    }
+    :json => json.parse(text) catch _ { return none }
+  }
+}

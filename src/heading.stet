@@ -1,0 +1,73 @@
+// Column headings, which are paths into the JSON, such as `beneficiaryLocation/0/latitude:number`.
+import scan
+import ./cell { Kind }
+import ./json
+import ./standard
+
+pub type Step =
+  | field(Text)
+  | index(Int)  // an item of a list
+  | key         // `#`, which isn't in the JSON, and tells items apart where their identifiers can't
+
+pub data Heading { path: List<Step>, kind: Kind }
+
+const key_mark = "#"
+const step_end = ascii_set("/:\"")
+
+// Returns the kind of a column whose heading doesn't name one.
+pub fn usual_kind(path: [Step]) -> Kind {
+  if path is [:field(name)] and standard.amount_fields.has(name) { :number } else { :text }
+}
+
+pub fn Heading.text(self) -> Text {
+  path = @path.map(step => step.text()).join("/")
+  if @kind == usual_kind(@path) { path } else { "{path}:{@kind.name}" }
+}
+
+pub fn Step.text(self) -> Text {
+  match self {
+    :field(name) => if is_plain_name(name) { name } else { json.quote(name) }
+    :index(index) => "{index}"
+    :key => key_mark
+  }
+}
+
+// Returns whether a field's name can go in a heading without quotes.
+fn is_plain_name(name: Str) -> Bool {
+  not name.bytes.all(byte => byte.is_digit())
+    and name != key_mark
+    and name == name.trim()
+    and name.find_in(step_end) is none
+    and not name.has_controls()
+}
+
+pub fn parse(text: Str) -> Heading {
+  var input = scan.new(text)
+  var path: List<Step> = [read_step(edit input)]
+  while input.eat("/") { path.push(read_step(edit input)) }
+
+  if path.size > json.max_nesting {
+    fail input.error("it has more than {json.max_nesting} parts")
+  }
+
+  if input.is_at_end() { return Heading { kind: usual_kind(path), path } }
+  if not input.eat(":") { fail input.error("quotes have to go around a whole name") }
+
+  kind = Kind.from_name(input.rest)
+    else fail input.error("the type after : has to be text, number, boolean or json")
+  Heading { path, kind }
+}
+
+fn read_step(edit input: scan.Scanner) -> Step {
+  if input.peek_byte() == '"' { return :field(json.read_string(edit input)) }
+
+  word = input.eat_until_one_of(step_end)
+  if word == key_mark { return :key }
+  if is_plain_name(word) { return :field(word) }
+  if word.is_empty() { fail input.error("a name is missing") }
+  if word.bytes.all(byte => byte.is_digit()) {
+    return :index(word.to_int() else fail input.error("the item's number is too large"))
+  }
+
+  fail input.error("a name has stray spaces or control characters")
+}

@@ -1,0 +1,42 @@
+fn error_in(text: Str) -> Text {
+  _ = parse(text) catch e { return e.message }
+  "no error"
+}
+
+test "a heading is a path, and perhaps a type" {
+  expect parse("recipientOrganization/0/name")
+    == Heading { path: [:field("recipientOrganization"), :index(0), :field("name")], kind: :text }
+  expect parse("a b/12/#") == Heading { path: [:field("a b"), :index(12), :key], kind: :text }
+  expect parse(`"a/b"/"2024":json`)
+    == Heading { path: [:field("a/b"), :field("2024")], kind: :json }
+}
+
+test "a grant's amounts are numbers unless the heading says otherwise" {
+  expect parse("amountAwarded").kind == :number
+  expect parse("amountAwarded:text").kind == :text
+  expect parse("extra/amountAwarded").kind == :text
+  expect Heading { path: [:field("amountAwarded")], kind: :number }.text() == "amountAwarded"
+  expect Heading { path: [:field("amountAwarded")], kind: :text }.text() == "amountAwarded:text"
+}
+
+test "a name that could be misread is quoted" {
+  name = each("", "0", "#", "a/b", "a:text", `"`, " a", "a ", "a\nb")
+  heading = Heading { path: [:field(name)], kind: :text }
+  expect heading.text() == json.quote(name)
+  expect parse(heading.text()) == heading
+}
+
+test "any heading reads back" (first: Text, index: u16, last: Text, kind: Kind) {
+  heading = Heading { path: [:field(first), :index(index), :field(last)], kind }
+  expect parse(heading.text()) == heading
+}
+
+test "a malformed heading is refused" {
+  expect error_in(each("", "/a", "a/", "a//b", ":text")) == "a name is missing"
+  expect error_in(each("id ", "a/ 0")) == "a name has stray spaces or control characters"
+  expect error_in(each(`a"b"`, `"a"b`)) == "quotes have to go around a whole name"
+  expect error_in("Recipient Org:Name")
+    == "the type after : has to be text, number, boolean or json"
+  expect error_in("a/99999999999999999999") == "the item's number is too large"
+  expect error_in("a/".repeat(1000) + "a") == "it has more than 1000 parts"
+}
