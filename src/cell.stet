@@ -9,6 +9,9 @@ pub table Kind | expected: Str {
   json         | "valid JSON"
 }
 
+// Returns whether an `id` of this kind identifies its item. One such as null is only a value.
+pub fn Kind.can_identify(self) -> Bool { self is :text | :number }
+
 // Returns the kind of column that a value goes in, and what its cell holds.
 pub fn encode(value: Value) -> (Kind, Text) {
   match value {

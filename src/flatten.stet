@@ -1,0 +1,173 @@
+// Turns a 360Giving package into sheets: one for the grants, and one for each list of objects in
+// them. Each row starts with the identifiers of the items that it's in.
+import ./cell
+import ./csv
+import ./heading { Heading, Step }
+import ./json { Value }
+import ./sheet { Sheet }
+import ./standard
+
+pub type NotGrants = no_list | not_an_object(position: Int)
+
+NotGrants is Shown {
+  fn text(self) -> Text {
+    match self {
+      :no_list => "expected an object with a list of grants, as in \{\"grants\": []}"
+      :not_an_object(position) => "grant {position} isn't an object"
+    }
+  }
+}
+
+type Fields = Map<Text, Value>
+
+// A value that isn't split up any further within its row.
+type Leaf { path: List<Step>, value: read Value }
+
+type Cell { heading: Heading, text: Text }
+
+// A sheet that's being filled. A row has only the cells that aren't blank, by column.
+type Table { columns: Map<Heading, ()> = Map(), rows: List<List<(Int, Text)>> = [] }
+
+// Each list's table, by the path from a grant to the list's items.
+type Tables = Map<List<Step>, Table>
+
+pub fn to_sheets(package: Value) -> List<Sheet> {
+  :object(fields) = package else fail NotGrants.no_list
+  some(:list(grants)) = fields.get(standard.grants) else fail NotGrants.no_list
+  if grants.find_where(grant => grant is not :object(_)) is some(index) {
+    fail NotGrants.not_an_object(index + 1)
+  }
+
+  var tables = Tables()
+  tables[[]] = empty_main_table()
+  add_rows(edit tables, [], grants, parent_links: [])
+
+  var sheets = List<Sheet>(), taken = Set<Text>()
+  taken.add(sheet.package_name)
+  for (path, table) in tables.into_list() {
+    sheets.push(Sheet { name: sheet.claim_name(edit taken, path), contents: table.to_csv() })
+  }
+
+  if fields.size > 1 {
+    sheets.push(Sheet { name: sheet.package_name, contents: package_table(fields).to_csv() })
+  }
+
+  sheets
+}
+
+fn empty_main_table() -> Table {
+  var table = Table {}
+  for name in standard.core_fields {
+    path: List<Step> = [:field(name)]
+    table.columns[Heading { kind: heading.usual_kind(path), path }] = ()
+  }
+
+  table
+}
+
+// The package has one row, so its lists stay in cells.
+fn package_table(fields: Fields) -> Table {
+  var table = Table {}
+  beside_grants = leaves([], fields).filter(leaf => leaf.path[0] != :field(standard.grants))
+  table.add_row(beside_grants.map(leaf => cell_for(leaf.path, leaf.value)))
+  table
+}
+
+// Adds a row for each of a list's items, and for those of the lists inside them. `parent_links` are
+// the cells that tie a row to the item that has this list.
+fn add_rows(edit tables: Tables, path: [Step], items: [Value], parent_links: [Cell]) {
+  var uses_of_id = Map<Text, Int>()
+  for item in items {
+    if id_cell(path, item) is some(id) { uses_of_id.increment(id.text) }
+  }
+
+  for index, item in items {
+    :object(fields) = item else panic("only lists of objects have rows")
+    parts = leaves(path, fields)
+    id = id_cell(path, item)
+
+    // Without a key, items that share an identifier would merge, inner rows couldn't name an item
+    // that has none, and an empty item would be a blank row.
+    needs_key = match id {
+      some(shared) => uses_of_id[shared.text] > 1
+      none => parts.is_empty() or parts.any(part => rows_in(part.value) is not none)
+    }
+
+    var links = copy parent_links
+    if id is some(link) { links.push(link) }
+    if needs_key {
+      links.push(Cell {
+        heading: Heading { path: path + [:key], kind: :text },
+        text: "{index + 1}",
+      })
+    }
+
+    var row = copy links
+    for part in parts {
+      if rows_in(part.value) is none and part.path != id?.heading.path {
+        row.push(cell_for(part.path, part.value))
+      }
+    }
+
+    tables.get_or_insert(path, Table {}).add_row(row)
+    for part in parts {
+      if rows_in(part.value) is some(inner) {
+        add_rows(edit tables, part.path + [:index(0)], inner, links)
+      }
+    }
+  }
+}
+
+// Returns the values in an object, and in the objects that are nested in it.
+fn leaves(take path: List<Step>, fields: Fields) -> List<Leaf> {
+  var found = List<Leaf>()
+  for name, value in fields {
+    inner_path = path + [:field(name)]
+    if value is :object(inner) and not inner.is_empty() {
+      found.append(leaves(inner_path, inner))
+    } else {
+      found.push(Leaf { path: inner_path, value })
+    }
+  }
+
+  found
+}
+
+// Returns a list's items if they get rows of their own. Any other list stays in one cell.
+fn rows_in(value: Value) -> [Value]? {
+  :list(items) = value else return none
+  if items.is_empty() or items.any(item => item is not :object(_)) { none } else { items[..] }
+}
+
+fn cell_for(path: [Step], value: Value) -> Cell {
+  (kind, text) = cell.encode(value)
+  Cell { heading: Heading { path, kind }, text }
+}
+
+// Returns the cell for the identifier of an item at `path`, if it has one.
+fn id_cell(path: [Step], item: Value) -> Cell? {
+  :object(fields) = item else return none
+  id = cell_for(path + [:field(standard.identifier)], try fields.get(standard.identifier))
+  if id.heading.kind.can_identify() { id } else { none }
+}
+
+fn Table.add_row(edit self, take cells: List<Cell>) {
+  var row = List<(Int, Text)>()
+  for each in take cells {
+    row.push((@columns.position_or_insert(each.heading, ()), take each.text))
+  }
+
+  @rows.push(row)
+}
+
+fn Table.to_csv(self) -> List<u8> {
+  var output = ""
+  csv.write_row(edit output, @columns.map((column, _) => column.text()))
+  for row in @rows {
+    var cells: List<Text> = List.filled(@columns.size, "")
+    for (column, text) in row { cells[column] = text }
+    csv.write_row(edit output, cells)
+  }
+
+  output.into_bytes()
+}

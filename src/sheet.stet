@@ -1,0 +1,62 @@
+// A CSV file in the folder, and how those are named.
+import ./heading { Step }
+import ./standard
+
+pub data Sheet { name: Text, contents: List<u8> }
+
+pub const main_name = "grants.csv"
+
+// The sheet for whatever the JSON has beside its grants.
+pub const package_name = "package.csv"
+
+const extension = ".csv"
+const max_stem_size = 200  // File systems allow 255 bytes, and a name may still need a number.
+
+// Returns whether a file is a sheet, and not a note or a spreadsheet's lock file.
+pub fn is_sheet_name(name: Str) -> Bool {
+  name.lower_ascii().ends_with(extension)
+    and not name.starts_with(".")
+    and not name.starts_with("~$")
+}
+
+// Returns whether a sheet is named after the list whose items are at `path` in a grant. The empty
+// path is the grant itself.
+pub fn is_named_after(name: Str, path: [Step]) -> Bool {
+  name.bytes.equals_no_case_ascii(stem_for(path) + extension)
+}
+
+// Returns a name for the sheet of the items at `path`, and adds it to `taken`. That holds names in
+// lower case, since some file systems ignore the difference.
+pub fn claim_name(edit taken: Set<Text>, path: [Step]) -> Text {
+  // No two sheets get the same name.
+  claim not (old taken).has(result.lower_ascii()) and taken.has(result.lower_ascii())
+
+  stem = stem_for(path)
+  var name = stem + extension, number = 1
+  while taken.has(name.lower_ascii()) {
+    number += 1
+    name = "{stem}-{number}{extension}"
+  }
+
+  taken.add(name.lower_ascii())
+  name
+}
+
+fn stem_for(path: [Step]) -> Text {
+  if path.is_empty() { return standard.grants }
+
+  names = path.filter_map(step => if step is :field(name) { safe_name(name) } else { none })
+  names.join(".").first_bytes(max_stem_size)
+}
+
+// A field's name is data, so only its letters and digits may reach a file's name.
+fn safe_name(name: Str) -> Text {
+  if name.is_empty() { return "_" }
+
+  var safe = ""
+  for c in name.chars {
+    safe.push_char(if c is 'a'..='z' | 'A'..='Z' | '0'..='9' { c } else { '_' })
+  }
+
+  safe
+}
