@@ -83,7 +83,7 @@ fn add_rows(edit tables: Tables, path: [Step], items: [Value], parent_links: [Ce
 
   for index, item in items {
     :object(fields) = item else panic("only lists of objects have rows")
-    parts = leaves(path, fields)
+    parts = leaves(copy path, fields)
     id = id_cell(path, item)
 
     // Without a key, items that share an identifier would merge, inner rows couldn't name an item
