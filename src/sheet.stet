@@ -19,6 +19,9 @@ pub fn is_sheet_name(name: Str) -> Bool {
     and not name.starts_with("~$")
 }
 
+pub fn is_main_name(name: Str) -> Bool { name.lower_ascii() == main_name }
+pub fn is_package_name(name: Str) -> Bool { name.lower_ascii() == package_name }
+
 // Returns whether a sheet is named after the list whose items are at `path` in a grant. The empty
 // path is the grant itself.
 pub fn is_named_after(name: Str, path: [Step]) -> Bool {

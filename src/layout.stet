@@ -1,0 +1,118 @@
+// A sheet's headings, arranged as a tree with the shape of the JSON.
+import ./cell { Kind }
+import ./heading { Heading, Step }
+import ./sheet
+import ./standard
+
+pub data Column { position: Int, kind: Kind }
+
+// The columns whose paths start in the same way.
+pub data Branch {
+  step: Step,
+  columns: List<Column>,   // those whose paths end here
+  children: List<Branch>,  // the identifier and the key come first, and items are in order
+  positions: List<Int>,    // of `columns`, and then of the children's
+  is_reference: Bool,      // it's an item that rows name as their parent, and don't create
+}
+
+pub data BadHeading { position: Int, message: Text }
+
+// Every sheet but the package's has paths that start inside a grant.
+const path_to_grant: List<Step> = [:field(standard.grants), :index(0)]
+
+type Placed { position: Int, heading: Heading }
+
+// Returns the branches for the top of the JSON. A column with a blank heading isn't in any.
+pub fn of(sheet_name: Str, headings: [Text]) -> List<Branch> {
+  is_package = sheet.is_package_name(sheet_name)
+  var placed = List<Placed>()
+  for position, text in headings {
+    if text.is_empty() { continue }
+
+    parsed = heading.parse(text) catch e { fail BadHeading { position, message: e.message } }
+    if is_package and parsed.path[0] == :field(standard.grants) {
+      fail BadHeading { position, message: "grants belong in {sheet.main_name}" }
+    }
+
+    path = if is_package { parsed.path } else { path_to_grant + parsed.path }
+    if parsed.path[0] is :index(_) {
+      fail BadHeading { position, message: "it has to start with a field's name" }
+    }
+
+    if not has_key_in_place(path) {
+      fail BadHeading { position, message: "# has to come last, and straight after an item" }
+    }
+
+    if path.last() == Step.key and placed.any(earlier => earlier.heading.path == path) {
+      fail BadHeading { position, message: "this item already has a # column" }
+    }
+
+    placed.push(Placed { position, heading: Heading { path, kind: parsed.kind } })
+  }
+
+  if not is_package and not placed.any(column => names_grant(column.heading)) {
+    fail BadHeading { position: 0, message: "the sheet needs an id column, for the grant's id" }
+  }
+
+  branches(sheet_name, placed, depth: 0, is_held: is_package)
+}
+
+fn has_key_in_place(path: [Step]) -> Bool {
+  at = path.find(:key) else return true
+  at == path.size - 1 and path.get(at - 1) is some(:index(_))
+}
+
+fn names_grant(column: Heading) -> Bool {
+  column.path is [_, _, step] and identifies(step, column.kind)
+}
+
+// Returns whether a column just inside an item says which item it is.
+pub fn identifies(step: Step, kind: Kind) -> Bool {
+  step is :key or (step == :field(standard.identifier) and kind.can_identify())
+}
+
+// Groups columns by their step at `depth`.
+//
+// A sheet creates the items of the list that it's named after, with everything in them, which is
+// when `is_held` is true. Whatever its name, it also creates the items of its innermost lists, but
+// never grants. Any other item is a parent, which has to be created by some other sheet.
+fn branches(sheet_name: Str, columns: [Placed], depth: Int, is_held: Bool) -> List<Branch> {
+  var found = List<Branch>()
+  for step, group in columns.group_by(column => column.heading.path[depth]) {
+    path = group[0].heading.path[..=depth]
+    ending = group.filter(column => column.heading.path.size == path.size)
+    inner = group.filter(column => column.heading.path.size > path.size)
+
+    is_item = step is :index(_)
+    holds_this =
+      is_held or (is_item and sheet.is_named_after(sheet_name, path[path_to_grant.size..]))
+    has_inner_list = inner.any(column => column.heading.path[path.size..].any(s => s is :index(_)))
+    children = branches(sheet_name, inner, depth + 1, holds_this)
+    found.push(Branch {
+      step,
+      columns: ending.map(column => Column {
+        position: column.position,
+        kind: column.heading.kind,
+      }),
+      positions: ending.map(column => column.position)
+        + children.flat_map(child => child.positions),
+      children,
+      is_reference: is_item and not holds_this and (has_inner_list or path == path_to_grant),
+    })
+  }
+
+  found.sorted_by(branch => rank(branch.step))
+}
+
+fn rank(step: Step) -> Int {
+  match step {
+    :field(name) => if name == standard.identifier { -3 } else { -1 }
+    :key => -2
+    :index(index) => index
+  }
+}
+
+// Returns how many parents a row may name below these branches.
+pub fn count_references(among: [Branch]) -> Int {
+  among.sum(branch => count_references(branch.children) + if branch.is_reference { 1 } else { 0 })
+}

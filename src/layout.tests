@@ -1,0 +1,45 @@
+// Draws the tree, with ? after a parent and each column's position after =.
+fn draw(among: [Branch]) -> Text {
+  among
+    .map(branch => {
+      mark = if branch.is_reference { "?" } else { "" }
+      columns = branch.columns.map(column => "={column.position}").join("")
+      children = if branch.children.is_empty() { "" } else { "({draw(branch.children)})" }
+      "{branch.step.text()}{mark}{columns}{children}"
+    })
+    .join(" ")
+}
+
+fn tree_for(name: Str, headings: Str) -> Text {
+  draw(of(name, headings.split(',').map(text => "{text}"))) catch e { "{e.position}: {e.message}" }
+}
+
+test "identifiers come first and items are in order, wherever their columns are" {
+  expect tree_for("grants.csv", "a/10/x,a/2/x,,#,id,b/c,b/c")
+    == "grants(0(id=4 #=3 a(2(x=1) 10(x=0)) b(c=5=6)))"
+}
+
+test "a sheet creates its innermost items, and whatever is in the list that it's named after" {
+  headings = "id,a/0/id,a/0/b/0/x"
+  expect tree_for("Grants.CSV", headings) == "grants(0(id=0 a(0(id=1 b(0(x=2))))))"
+  expect tree_for("a.csv", headings) == "grants(0?(id=0 a(0(id=1 b(0(x=2))))))"
+  expect tree_for(each("a.b.csv", "other.csv"), headings)
+    == "grants(0?(id=0 a(0?(id=1 b(0(x=2))))))"
+  expect tree_for("notes.csv", "id,note") == "grants(0?(id=0 note=1))"
+}
+
+test "the package's paths start at the top" {
+  expect tree_for("package.csv", "a/0/b/0/c") == "a(0(b(0(c=0))))"
+}
+
+test "headings that can't be placed are refused" {
+  expect tree_for("package.csv", "a,grants/0/id") == "1: grants belong in grants.csv"
+  expect tree_for("grants.csv", "id,0/a") == "1: it has to start with a field's name"
+  expect tree_for("grants.csv", "id,a//b") == "1: a name is missing"
+  expect tree_for("grants.csv", "id,#,#") == "2: this item already has a # column"
+  expect tree_for(each("grants.csv", "package.csv"), each("id,a/#", "id,#/a"))
+    == "1: # has to come last, and straight after an item"
+  expect tree_for("package.csv", "#") == "0: # has to come last, and straight after an item"
+  expect tree_for(each("grants.csv", "a.csv"), each("id;title", "a/0/id", "id:json", ""))
+    == "0: the sheet needs an id column, for the grant's id"
+}
