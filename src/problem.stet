@@ -1,0 +1,32 @@
+// What can be wrong with a folder of sheets, and how that's put to the user.
+import ./csv
+import ./sheet
+
+// Rows and columns count from 0 here, and are shown as a spreadsheet shows them.
+pub data CellName { sheet: Text, row: Int, column: Int }
+
+pub data Version { cell: CellName, says: Text }
+
+pub type Problem =
+  | no_main_sheet
+  | bad_cell(CellName, message: Text)
+  | no_parent(CellName, parent: Text)
+  | blank_parent(CellName, list: Text)
+  | conflict(place: Text, versions: List<Version>)
+
+pub fn CellName.text(self) -> Text {
+  "{@sheet}, row {@row + 1}, column {csv.column_letters(@column)}"
+}
+
+pub fn Problem.text(self) -> Text {
+  match self {
+    :no_main_sheet => "the folder has no {sheet.main_name}"
+    :bad_cell(cell, message) => "{cell.text()}: {message}"
+    :no_parent(cell, parent) => "{cell.text()}: this row has no parent: there is no {parent}"
+    :blank_parent(cell, list) => "{cell.text()}: this row has no parent: its id in {list} is blank"
+    :conflict(place, versions) => {
+      lines = versions.map(version => "\n  {version.cell.text()}: {version.says}")
+      "cells disagree about {place}:{lines.join("")}"
+    }
+  }
+}

@@ -1,0 +1,97 @@
+// Each sheet is its name and then its rows, with | between them. Returns the JSON or the report.
+fn outcome(sheets: [Text]) -> Text {
+  files = sheets.map(text => {
+    (name, rows) = text.cut('|')
+    Sheet { name, contents: (rows else "").replace("|", "\n").into_bytes() }
+  })
+
+  from_sheets(files).compact() catch e { e.problems.map(problem => problem.text()).join("\n") }
+}
+
+test "rows join their parents by identifier, and lists keep the order of their own rows" {
+  expect outcome([
+    "a.b.csv|id,a/0/id,a/0/b/0/x|G2,1,third|G1,2,second|G1,1,first",
+    "a.csv|a/0/id,id|1,G2|1,G1|2,G1",
+    "grants.csv|id,amountAwarded|G1,1.50|G2",
+    "package.csv|title|Ours",
+  ])
+    == `{"title":"Ours","grants":[{"id":"G1","amountAwarded":1.50,"a":[`
+      + `{"id":"1","b":[{"x":"first"}]},{"id":"2","b":[{"x":"second"}]}]},`
+      + `{"id":"G2","a":[{"id":"1","b":[{"x":"third"}]}]}]}`
+}
+
+test "lists may be in the main sheet, and rows with the same identifiers merge" {
+  expect outcome(["grants.csv|id,title,a/0/id,a/1/id,b/0|G1,T,01,1,x|G1,T,1,2,|,,,,|G1,,,,y"])
+    == `{"grants":[{"id":"G1","title":"T","a":[{"id":"01"},{"id":"1"},{"id":"2"}],"b":["x","y"]}]}`
+}
+
+test "items with no identifier never merge" {
+  expect outcome(["grants.csv|id|G1", "a.csv|id,a/0/x|G1,same|G1,same", "spare.csv|,|"])
+    == `{"grants":[{"id":"G1","a":[{"x":"same"},{"x":"same"}]}]}`
+}
+
+expect outcome(["grants.csv|id"]) == `{"grants":[]}`
+
+test "each row with no parent is reported once" {
+  expect outcome([
+    "grants.csv|id,#|G1|G2|G3,1",
+    "a.csv|id,a/0/id|G1,A|G9,A|,B|G3,C",
+    "a.b.csv|id,a/0/id,a/0/b/0/x|G1,A,ok|G2,A,x|G9,A,x|G1,,x|G9,Z,x",
+  ]) == """
+    a.csv, row 3, column A: this row has no parent: there is no grants[id "G9"]
+    a.csv, row 4, column B: this row has no parent: its id in grants is blank
+    a.csv, row 5, column A: this row has no parent: there is no grants[id "G3"]
+    a.b.csv, row 3, column B: this row has no parent: there is no grants[id "G2"]/a[id "A"]
+    a.b.csv, row 4, column A: this row has no parent: there is no grants[id "G9"]
+    a.b.csv, row 5, column C: this row has no parent: its id in grants[id "G1"]/a is blank
+    a.b.csv, row 6, column A: this row has no parent: there is no grants[id "G9"]
+    """
+}
+
+test "a conflict gives each version with its sheet, row and column" {
+  expect outcome([
+    "grants.csv|id,title,amountAwarded|G1,\"two|lines\",1000||G1,,1000.00|G2,,5",
+    "notes.csv|amountAwarded:text,amountAwarded,id|1000,1000,G1",
+  ]) == """
+    cells disagree about grants[id "G1"]/amountAwarded:
+      grants.csv, row 2, column C: 1000
+      grants.csv, row 4, column C: 1000.00
+      notes.csv, row 2, column A: "1000"
+      notes.csv, row 2, column B: 1000
+    """
+}
+
+test "cells may disagree about a value's shape" {
+  expect outcome(["grants.csv|id,a:json,a/0/x,a/y|G1,[],1,2"]) == """
+    cells disagree about grants[id "G1"]/a:
+      grants.csv, row 2, column B: []
+      grants.csv, row 2, column D: a field inside it
+      grants.csv, row 2, column C: an item inside it
+    """
+}
+
+test "a row that names two parents is a conflict" {
+  expect outcome(["grants.csv|id,#|G1,1|G2,1", "a.csv|#,id,id,a/0/x|1,G1,G2,x"]) == """
+    cells disagree about grants[id "G1", # "1"]/id:
+      grants.csv, row 2, column A: "G1"
+      a.csv, row 2, column B: "G1"
+      a.csv, row 2, column C: "G2"
+    """
+}
+
+test "a cell that can't be used is reported" {
+  expect outcome(["grants.csv|id,,x:boolean|G1,a,yes,b"]) == """
+    grants.csv, row 2, column B: this cell's column has no heading
+    grants.csv, row 2, column D: this cell's column has no heading
+    grants.csv, row 2, column C: expected true or false, but found "yes"
+    """
+}
+
+test "every sheet that can't be read is reported, and its rows aren't missed by others" {
+  expect outcome(["a.csv|id|\"G1", "b.csv|id,b/|G1,x", "c.csv|id|G1"]) == """
+    the folder has no grants.csv
+    a.csv, row 2, column A: this cell has no closing quote
+    b.csv, row 1, column B: this heading can't be used: a name is missing
+    """
+  expect outcome(["grants.csv"]).contains("the sheet needs an id column")
+}
