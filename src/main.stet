@@ -5,16 +5,27 @@ import io
 import system
 import ./flatten
 import ./json
+import ./rebuild
 import ./sheet { Sheet }
 
 // Converts 360Giving grant data between JSON and a folder of CSV sheets.
 data Options { command: Command }
 
 type Command =
-  // write a JSON file's grants to a new folder of sheets
-  | to_csv(json: cli.File, folder: cli.File)
+  | to_csv(json: cli.File, folder: cli.File)    // write the grants to a new folder of sheets
+  | to_json(folder: cli.File, json: cli.File?)  // join the sheets into a new JSON file, or print it
 
 Options is cli.Cli { command as "COMMAND" }
+
+// All that's ever written is a new file or a new folder, and neither may replace someone's files.
+claim never uses files except [
+  files.read,
+  io.save_new,
+  file_trees.save_tree_with,
+  file_trees.TreeWriter.add_file,
+]
+
+claim before file_trees.save_tree_with(_, options, _) { not options.replace_target }
 
 const program = "grantsheets"
 
@@ -49,9 +60,34 @@ fn save_sheets(folder: Path, sheets: [Sheet]) {
   })
 }
 
+fn to_json(folder: Path, file: Path?) {
+  // No JSON is saved or printed unless the sheets had nothing to report.
+  claim before write_json(_, _) { rebuild.from_sheets returned _ }
+
+  sheets = read_sheets(folder) catch e { fail Failure.read_failed("{e}") }
+  package = rebuild.from_sheets(sheets) catch e {
+    for problem in e.problems { io.print_error(problem.text()) }
+    fail Failure.bad_data(
+      "{e.problems.size.with_noun("problem", "problems")}, so no JSON was written"
+    )
+  }
+
+  write_json(file, package.indented()) catch e { fail Failure.write_failed("{e}") }
+}
+
+fn read_sheets(folder: Path) -> List<Sheet> {
+  names = io.list_names(folder).filter(name => sheet.is_sheet_name(name))
+  names.map(name => Sheet { name, contents: io.read("{folder}/{name}") })
+}
+
+fn write_json(file: Path?, text: Str) {
+  if file is some(path) { io.save_new(path, text) } else { io.write_stdout(text) }
+}
+
 fn run(command: Command) {
   match command {
     :to_csv(file, folder) => to_csv(file.path(), folder.path())
+    :to_json(folder, file) => to_json(folder.path(), file?.path())
   }
 }
 

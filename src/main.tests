@@ -57,3 +57,66 @@ test "two runs never mix their sheets in one folder" with scenarios {
     "in progress",
   ]))
 }
+
+const sample_indented = """
+  \{
+    "grants": [
+      \{
+        "id": "G1",
+        "amountAwarded": 10.50,
+        "fundingOrganization": [
+          \{
+            "id": "007"
+          }
+        ]
+      }
+    ]
+  }
+
+  """
+
+// Runs a test's commands once the sample's sheets are in the folder out.
+fn with_sheets(scene: fn()) {
+  with_tool(() => {
+    expect run_command("to-csv in.json out") == CommandResult {}
+    scene()
+  })
+}
+
+test "to-json saves the JSON or prints it, and ignores files that aren't sheets" with scenarios {
+  with_sheets(() => {
+    for name in ["notes.txt", "._grants.csv", "~$grants.csv"] { write_file("out/{name}", "\"") }
+    expect run_command("to-json out") == CommandResult { stdout: sample_indented }
+    expect run_command("to-json out back.json") == CommandResult {}
+    expect read_file("back.json") == sample_indented
+  })
+}
+
+test "to-json reports every problem, and writes nothing" with scenarios {
+  with_sheets(() => {
+    write_file("out/More.CSV", "id,amountAwarded\nG1,10.5\nG2,\n")
+    report = """
+      More.CSV, row 3, column A: this row has no parent: there is no grants[id "G2"]
+      cells disagree about grants[id "G1"]/amountAwarded:
+        grants.csv, row 2, column D: 10.50
+        More.CSV, row 2, column B: 10.5
+      grantsheets: 2 problems, so no JSON was written
+
+      """
+    expect run_command(each("to-json out", "to-json out back.json"))
+      == CommandResult { exit_code: 1, stderr: report }
+    expect read_file("back.json") is none
+  })
+}
+
+test "to-json needs a folder, and leaves an existing file alone" with scenarios {
+  with_sheets(() => {
+    expect run_command("to-json x") == failure(2, `"x": no such file or folder`)
+    expect run_command("to-json out in.json") == failure(3, `"in.json": it already exists`)
+    expect read_file("in.json") == sample
+  })
+}
+
+test "whatever fails, the JSON is whole or isn't there" with scenarios {
+  with_sheets(() => check_all_or_nothing("to-json out back.json"))
+}

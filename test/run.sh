@@ -25,6 +25,14 @@ expect_text sheets/grants.csv 'G1,,,10.50,,'
 expect_text sheets/fundingOrganization.csv 'G1,007'
 expect_exit 3 "$PROGRAM" to-csv in.json sheets
 
+expect_exit 0 "$PROGRAM" to-json sheets back.json
+expect_text back.json '"amountAwarded": 10.50'
+expect_exit 3 "$PROGRAM" to-json sheets back.json
+
+printf 'G9,008\r\n' >> sheets/fundingOrganization.csv
+expect_exit 1 "$PROGRAM" to-json sheets
+expect_text err 'fundingOrganization.csv, row 3, column A: this row has no parent'
+
 expect_exit 2 "$PROGRAM" to-csv missing new
 expect_text err 'no such file or folder'
 
