@@ -1,0 +1,193 @@
+// Tries the rules in NOTES.md on generated data, through both directions of the conversion.
+import random { Rng }
+import ./csv { Row }
+import ./flatten
+import ./json { Value }
+import ./rebuild
+import ./sheet { Sheet }
+
+// There are few of each, so that names clash and identifiers repeat.
+const names: List<Text> = [
+  "id", "id", "id", "a", "a", "A", "b", "amountAwarded", "grants", "package", "", "0", "#", "a/0",
+  "a:json",
+]
+
+const plain_values: List<Text> = [
+  `"1"`,
+  `"01"`,
+  `"G"`,
+  "1",
+  "1.0",
+  "-0.10e400",
+  `""`,
+  `" "`,
+  `"null"`,
+  `"\ufeffé,\"\r\n\u0000"`,
+  "true",
+  "null",
+  "[]",
+  "\{}",
+]
+
+fn pick(edit rng: Rng, among: [Text]) -> Text { among[rng.below(among.size)] }
+
+fn any_fields(edit rng: Rng, depth: Int) -> Map<Text, Value> {
+  var fields = Map<Text, Value>()
+  for _ in 0..rng.below(5) {
+    name = pick(edit rng, names)
+    fields[name] = any_value(edit rng, if name == "id" and rng.chance(0.8) { 0 } else { depth })
+  }
+
+  fields
+}
+
+fn any_objects(edit rng: Rng, depth: Int) -> Value {
+  :list(List.filled_by(rng.below(5), _ => Value.object(any_fields(edit rng, depth))))
+}
+
+fn any_value(edit rng: Rng, depth: Int) -> Value {
+  match if depth == 0 { 0 } else { rng.below(6) } {
+    0..=1 => json.parse(pick(edit rng, plain_values))
+    2 => :object(any_fields(edit rng, depth - 1))
+    3 => :list(List.filled_by(rng.below(3), _ => any_value(edit rng, depth - 1)))
+    else => any_objects(edit rng, depth - 1)
+  }
+}
+
+fn any_package(edit rng: Rng) -> Value {
+  var fields = any_fields(edit rng, 2)
+  fields["grants"] = any_objects(edit rng, 3)
+  :object(fields)
+}
+
+fn sheet_of(name: Str, rows: [Row]) -> Sheet {
+  var contents = ""
+  for row in rows { csv.write_row(edit contents, row) }
+  Sheet { name, contents: contents.into_bytes() }
+}
+
+test "a round trip keeps every value, and the order of every list" (seed: u64) {
+  var rng = random.new(seed)
+  package = any_package(edit rng)
+  sheets = flatten.to_sheets(package).sorted_by(each => each.name[..])
+  expect json.parse(rebuild.from_sheets(sheets).indented()) == package
+}
+
+// Returns text that's the same for values that differ only in the order of fields or items.
+fn without_order(value: Value) -> Text {
+  match value {
+    :list(items) => "[{items.map(without_order).sorted().join(",")}]"
+    :object(fields) =>
+      "({fields.map((name, inner) => json.quote(name) + without_order(inner)).sorted().join(",")})"
+    else => value.compact()
+  }
+}
+
+test "every row keeps its parent when rows, columns and sheets are shuffled" (seed: u64) {
+  var rng = random.new(seed)
+  package = any_package(edit rng)
+  var sheets = flatten.to_sheets(package).map(each => {
+    var rows = csv.parse(each.contents)
+    rng.shuffle(edit rows[1..])
+    var order = List.filled_by(rows[0].size, column => column)
+    rng.shuffle(edit order)
+    sheet_of(each.name, rows.map(row => order.map(column => row[column])))
+  })
+
+  rng.shuffle(edit sheets)
+  expect without_order(rebuild.from_sheets(sheets)) == without_order(package)
+}
+
+type Letter = a | b | c
+
+// A row of the sheet of grants, of recipients or of locations. Each sheet has as many of the
+// identifiers as it needs, and then a name, which may be blank.
+type Entry { level: Level, ids: [Letter; 3], name: Letter? }
+
+table Level | sheet: Str   | headings: Str                       | id_count: Int {
+  grant     | "grants.csv" | "id,name"                           | 1
+  recipient | "r.csv"      | "id,r/0/id,r/0/name"                | 2
+  location  | "r.l.csv"    | "id,r/0/id,r/0/l/0/id,r/0/l/0/name" | 3
+}
+
+fn Entry.path(self) -> List<Text> { @ids[..@level.id_count].map(id => "{id.name}") }
+
+test "the report is what a plain model says it should be" (entries: List<Entry>) {
+  sheets = Level.all.map(level => {
+    rows = entries
+      .filter(entry => entry.level == level)
+      .map(entry => "{entry.path().join(",")},{entry.name?.name else ""}\n")
+    Sheet { name: level.sheet, contents: "{level.headings}\n{rows.join("")}".into_bytes() }
+  })
+
+  var expected = List<Text>()
+  for index, entry in entries {
+    row = entries[..=index].count(earlier => earlier.level == entry.level)
+    path = entry.path()
+    has_parents = every size in 1..path.size { entries.any(other => other.path() == path[..size]) }
+    if not has_parents { expected.push("orphan {entry.level.sheet} {row}") }
+
+    if entry.name is some(name)
+        and entries.any(
+          other => other.path() == path and other.name is some(rival) and rival != name
+        ) {
+      expected.push("version {entry.level.sheet} {row} {path.size} \"{name.name}\"")
+    }
+  }
+
+  var reported = List<Text>()
+  _ = rebuild.from_sheets(sheets) catch e {
+    reported = e.problems.flat_map(problem => match problem {
+      :no_parent(cell, _) => ["orphan {cell.sheet} {cell.row}"]
+      :conflict(_, versions) => versions.map(
+        each => "version {each.cell.sheet} {each.cell.row} {each.cell.column} {each.says}"
+      )
+      else => [problem.text()]
+    })
+  }
+
+  expect reported.sorted() == expected.sorted()
+}
+
+// Headings that overlap in every way that a hand-made sheet's might.
+const headings: List<Text> = [
+  "", "x", "x/y", "#", "a", "a/x", "a/0", "a/0/0", "a/0/id", "a/0/id", "a/0/#", "a/0/x", "a/1/id",
+  "a/1/x", "a/0/b/0/id", "a/0/b/0/x", "a/0/id/x", "b/0/x",
+]
+
+test "a cell that's filled in is in the JSON, unless the sheets are refused" (seed: u64) {
+  var rng = random.new(seed)
+  var sheets = List<Sheet>(), values = List<Text>()
+  for name in ["grants.csv", pick(edit rng, ["a.csv", "a.b.csv", "package.csv"])] {
+    var rows: List<Row> = [["id"] + List.filled_by(rng.below(5), _ => pick(edit rng, headings))]
+    for _ in 0..rng.below(3) {
+      row = rows[0].map(column => {
+        if column.ends_with("id") or column.ends_with("#") {
+          return pick(edit rng, ["1", "1", "1", "2", ""])
+        }
+
+        if rng.chance(0.4) { return "" }
+
+        values.push("<{values.size}>")
+        values[values.size - 1]
+      })
+
+      rows.push(row)
+    }
+
+    sheets.push(sheet_of(name, rows))
+  }
+
+  text = rebuild.from_sheets(sheets).compact() catch e {
+    expect not e.problems.is_empty()
+    return
+  }
+
+  for value in values { expect text.count(value) == 1 }
+}
+
+test "the deepest JSON that's allowed makes the round trip" {
+  (open, close, levels) = each((`{"a":`, "}", 997), (`{"a":[`, "]}", 60))
+  package = json.parse("\{\"grants\":[{open.repeat(levels)}1{close.repeat(levels)}]}")
+  expect rebuild.from_sheets(flatten.to_sheets(package)) == package
+}
