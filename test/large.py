@@ -1,0 +1,67 @@
+#!/usr/bin/env python3
+# Takes many grants through the built program, $PROGRAM, and checks them with Python's own readers.
+# An argument sets how many.
+import csv
+import json
+import os
+import pathlib
+import random
+import subprocess
+import sys
+
+count = int(sys.argv[1]) if len(sys.argv) > 1 else 20_000
+random.seed(1)
+
+
+def grant(n):
+    return {
+        "id": f"360G-{n:07}",
+        "title": f'The "{n}" café',
+        "description": "Repairs, heating\r\nand a ramp 😀. " * 5,
+        "amountAwarded": f"NUMBER{n}.10NUMBER",
+        "currency": "GBP",
+        "awardDate": "2024-03-01",
+        "fundingOrganization": [{"id": "GB-CHC-000001", "name": "The Fund"}],
+        "recipientOrganization": [
+            {
+                "id": f"{r:03}",
+                "name": f"Recipient {r} of {n}",
+                "location": [{"id": "1", "name": f"Place {r} of {n}", "latitude": 53.8}],
+            }
+            for r in range(1 + n % 2)
+        ],
+        "unfamiliar": {"flag": n % 3 == 0, "mixed": [None, "", "007", 7, [], {}][n % 6]},
+    }
+
+
+def load(path):
+    exact = lambda digits: ("number", digits)
+    return json.loads(pathlib.Path(path).read_bytes(), parse_float=exact, parse_int=exact)
+
+
+def run(*arguments):
+    subprocess.run([os.environ["PROGRAM"], *arguments], check=True)
+
+
+text = json.dumps({"title": "Ours", "grants": [grant(n) for n in range(count)]})
+pathlib.Path("in.json").write_text(text.replace('"NUMBER', "").replace('NUMBER"', ""))
+original = load("in.json")
+
+run("to-csv", "in.json", "sheets")
+run("to-json", "sheets", "back.json")
+assert load("back.json") == original, "the round trip changed something"
+
+# Shuffle each sheet, and save it as a spreadsheet might.
+for path in pathlib.Path("sheets").iterdir():
+    with open(path, newline="", encoding="utf-8") as file:
+        headings, *rows = csv.reader(file, strict=True)
+    random.shuffle(rows)
+    with open(path, "w", newline="", encoding="utf-8-sig") as file:
+        csv.writer(file, quoting=csv.QUOTE_ALL).writerows([headings, *rows])
+
+run("to-json", "sheets", "shuffled.json")
+shuffled = load("shuffled.json")
+shuffled["grants"].sort(key=lambda item: item["id"])
+for each in shuffled["grants"]:
+    each["recipientOrganization"].sort(key=lambda item: item["id"])
+assert shuffled == original, "shuffling the sheets changed something"
