@@ -38,5 +38,5 @@ test "a malformed heading is refused" {
   expect error_in("Recipient Org:Name")
     == "the type after : has to be text, number, boolean or json"
   expect error_in("a/99999999999999999999") == "the item's number is too large"
-  expect error_in("a/".repeat(1000) + "a") == "it has more than 1000 parts"
+  expect error_in("a/".repeat(200) + "a") == "it has more than 200 parts"
 }

@@ -9,8 +9,9 @@ pub type Value =
   | list(List<Value>)
   | object(Map<Text, Value>)
 
-// Deeper input is refused, so that it can't overflow the stack.
-pub const max_nesting = 1000
+// Deeper input is refused. It could overflow the stack, and since a sheet has a column for each
+// list around it, the headings grow with the cube of the depth.
+pub const max_nesting = 200
 
 const whitespace = ascii_set(" \t\r\n")
 const digits = ascii_set("0123456789")

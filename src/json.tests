@@ -44,9 +44,9 @@ test "a mistake is reported with its line and column" {
 }
 
 test "nesting is limited" {
-  deepest = "[".repeat(1000) + "]".repeat(1000)
+  deepest = "[".repeat(200) + "]".repeat(200)
   expect parse(deepest).compact() == deepest
-  expect error_in("[".repeat(5000)) == "1:1001 values are nested more than 1000 deep"
+  expect error_in("[".repeat(5000)) == "1:201 values are nested more than 200 deep"
 }
 
 test "damaged JSON is refused, or else reads back" (position: u8, replacement: Text) {

@@ -187,7 +187,7 @@ test "a cell that's filled in is in the JSON, unless the sheets are refused" (se
 }
 
 test "the deepest JSON that's allowed makes the round trip" {
-  (open, close, levels) = each((`{"a":`, "}", 997), (`{"a":[`, "]}", 60))
+  (open, close, levels) = each((`{"a":`, "}", 197), (`{"a":[`, "]}", 98))
   package = json.parse("\{\"grants\":[{open.repeat(levels)}1{close.repeat(levels)}]}")
   expect rebuild.from_sheets(flatten.to_sheets(package)) == package
 }
