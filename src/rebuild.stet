@@ -194,6 +194,17 @@ fn Reader.orphans(self, missing_parents: [Place]) -> List<Problem> {
 }
 
 fn Reader.conflict_at(self, place: Place) -> Problem {
+  // Each statement about the place is listed, with its own value, sheet, row and column.
+  spec statements = @ledger.statements(place)
+  claim result is :conflict(_, listed)
+    and listed.size == statements.size
+    and every i, statement in statements {
+      listed[i].cell.sheet == @sheet_names[statement.source.sheet]
+        and listed[i].cell.row == statement.source.row
+        and listed[i].cell.column == statement.source.column
+        and if statement.content is :value(text) { listed[i].says == text } else { true }
+    }
+
   versions = @ledger.statements(place).map(statement => Version {
     cell: @name_of(statement.source),
     says: match statement.content {
