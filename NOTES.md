@@ -18,3 +18,23 @@
    none of them is chosen for me.
 5. No cell that I filled in is silently left out of the JSON.
 6. A conversion never replaces a file of mine, and never leaves half of its output.
+
+## Other rules
+- The JSON has to be an object whose `grants` is a list of objects, nested at most 200 deep.
+- JSON that has the same field twice in one object is refused, as is half of a surrogate pair.
+- The order of an object's fields isn't kept.
+- Identifiers match only if they're spelled exactly alike, including case and spaces.
+- An item with no `id` or `#` is a new item in each row, so it never merges or conflicts with
+  another row's. The number in a heading only groups and orders the cells of one row.
+- A row with no parent is reported once, for the outermost parent that's missing.
+- A value conflicts with cells inside it, so clear a `[]` cell before you add rows to that list.
+- A cell of the wrong type, such as an amount of `£1,000`, is reported, as is one with no heading.
+- If a sheet's CSV or headings can't be read, its first mistake is reported, and no rows are joined.
+- Every sheet but package.csv needs an `id` or `#` column for the grant. Blank rows and wholly blank
+  further sheets are skipped, and a short row counts as ending in blank cells.
+- Files that don't end in .csv, or that start with `.` or `~$`, are ignored. Case doesn't matter in
+  a sheet's name.
+- In a new sheet's name, anything but an ASCII letter or digit in a field's name becomes `_`. A name
+  that's taken gets `-2`, `-3` and so on.
+- Sheets are written with CR LF and no byte-order mark. Any line ending is read, and a mark at the
+  start of a sheet or of the JSON is skipped.
