@@ -1,7 +1,7 @@
 # grantsheets
 
-Converts [360Giving](https://standard.threesixtygiving.org) grant data between JSON and a folder of
-CSV sheets, without changing a value. Build it with `stet release -o out/grantsheets`.
+Converts 360Giving grant data between JSON and a folder of CSV sheets, without changing a value.
+Build it with `stet release -o out/grantsheets`.
 
     out/grantsheets to-csv sample/grants.json sheets
     out/grantsheets to-json sheets back.json    # leave out back.json to print it
@@ -67,9 +67,10 @@ It's also proved that a text or number cell is decoded as it's written, and that
 written by the two library calls that make a new file or folder, with replacing turned off.
 
 The rest is only tested: both parsers, turning rows into statements, turning missing parents into a
-list of rows, the report's wording, and **the round trip as a whole**. The tests use generated
-packages, shuffled sheets, a plain model of the report, and simulated kills, power cuts and disk
-failures. One takes 20,000 grants through the built program, and checks them with Python's readers.
+list of rows, collecting and printing the report, building the JSON from the statements, and **the
+round trip as a whole**. The tests use generated packages, shuffled sheets, a plain model of the
+report, and simulated kills, power cuts and disk failures. One takes 20,000 grants through the built
+program, and checks them with Python's readers.
 
 Everything is held in memory. 100,000 grants (70 MB of JSON) took 1 s and 0.6 GB to convert to
 sheets, and 2 s and 1.3 GB to convert back.

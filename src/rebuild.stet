@@ -20,6 +20,9 @@ type Line { sheet: Int, row: Int, cells: [Text] }
 type Reader { sheet_names: List<Text>, ledger: Ledger, problems: List<Problem> }
 
 pub fn from_sheets(sheets: [Sheet]) -> Value {
+  // It only succeeds by way of `assemble`, which can't be given a conflict or a missing parent.
+  claim if succeeds { Ledger.assemble returned _ }
+
   tables = parse_tables(sheets)
   var reader = Reader {
     sheet_names: tables.map(table => table.name),
