@@ -16,6 +16,12 @@ const step_end = ascii_set("/:\"")
 
 // Returns the kind of a column whose heading doesn't name one.
 pub fn usual_kind(path: [Step]) -> Kind {
+  // People's own sheets rely on these three names. A round trip wouldn't notice if they changed.
+  claim result == match path {
+    [:field("amountAwarded" | "amountAppliedFor" | "amountDisbursed")] => Kind.number
+    else => Kind.text
+  }
+
   if path is [:field(name)] and standard.amount_fields.has(name) { :number } else { :text }
 }
 

@@ -12,11 +12,13 @@ test "a heading is a path, and perhaps a type" {
 }
 
 test "a grant's amounts are numbers unless the heading says otherwise" {
-  expect parse("amountAwarded").kind == :number
-  expect parse("amountAwarded:text").kind == :text
-  expect parse("extra/amountAwarded").kind == :text
-  expect Heading { path: [:field("amountAwarded")], kind: :number }.text() == "amountAwarded"
-  expect Heading { path: [:field("amountAwarded")], kind: :text }.text() == "amountAwarded:text"
+  name = each("amountAwarded", "amountAppliedFor", "amountDisbursed")
+  expect parse(name).kind == :number
+  expect parse("{name}:text").kind == :text
+  expect parse("extra/{name}").kind == :text
+  expect parse("{name}/extra").kind == :text
+  expect Heading { path: [:field(name)], kind: :number }.text() == name
+  expect Heading { path: [:field(name)], kind: :text }.text() == "{name}:text"
 }
 
 test "a name that could be misread is quoted" {

@@ -32,6 +32,14 @@ test "items with no identifier never merge" {
 
 expect outcome(["grants.csv|id"]) == `{"grants":[]}`
 
+test "in a hand-made sheet, the three amounts are numbers and all else is text" {
+  expect outcome([
+    "grants.csv|id,amountAwarded,amountAppliedFor,amountDisbursed,amount|1,2.50,3,4,5",
+  ])
+    == `{"grants":[{"id":"1","amountAwarded":2.50,"amountAppliedFor":3,"amountDisbursed":4,`
+      + `"amount":"5"}]}`
+}
+
 test "each row with no parent is reported once" {
   expect outcome([
     "grants.csv|id,#|G1|G2|G3,1",
