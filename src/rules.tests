@@ -2,6 +2,7 @@
 import random { Rng }
 import ./csv { Row }
 import ./flatten
+import ./helpers { pick, sheet_of, without_order }
 import ./json { Value }
 import ./rebuild
 import ./sheet { Sheet }
@@ -28,8 +29,6 @@ const plain_values: List<Text> = [
   "[]",
   "\{}",
 ]
-
-fn pick(edit rng: Rng, among: [Text]) -> Text { among[rng.below(among.size)] }
 
 fn any_fields(edit rng: Rng, depth: Int) -> Map<Text, Value> {
   var fields = Map<Text, Value>()
@@ -60,27 +59,11 @@ fn any_package(edit rng: Rng) -> Value {
   :object(fields)
 }
 
-fn sheet_of(name: Str, rows: [Row]) -> Sheet {
-  var contents = ""
-  for row in rows { csv.write_row(edit contents, row) }
-  Sheet { name, contents: contents.into_bytes() }
-}
-
 test "a round trip keeps every value, and the order of every list" (seed: u64) {
   var rng = random.new(seed)
   package = any_package(edit rng)
   sheets = flatten.to_sheets(package).sorted_by(each => each.name[..])
   expect json.parse(rebuild.from_sheets(sheets).indented()) == package
-}
-
-// Returns text that's the same for values that differ only in the order of fields or items.
-fn without_order(value: Value) -> Text {
-  match value {
-    :list(items) => "[{items.map(without_order).sorted().join(",")}]"
-    :object(fields) =>
-      "({fields.map((name, inner) => json.quote(name) + without_order(inner)).sorted().join(",")})"
-    else => value.compact()
-  }
 }
 
 test "every row keeps its parent when rows, columns and sheets are shuffled" (seed: u64) {

@@ -1,0 +1,315 @@
+// Compares to-json with a slow, plain model of README.md's rules, on hand-made sheets of any shape.
+// The model works out each cell's place on its own, and uses none of the program's logic.
+import random { Rng }
+import ./csv { Row }
+import ./helpers { pick, sheet_of, without_order }
+import ./json { Value }
+import ./problem { CellName, Problem }
+import ./rebuild
+
+type Drawn { name: Text, rows: List<Row> }
+
+// ## The model
+
+// A field or an item. Items with no identifier have the same label, but differ in `origin`.
+type Part { label: Text, is_item: Bool = false, origin: Text = "" }
+
+// What some cells of one row say about one place. A value has one cell, and a shape has all those
+// that are inside the place.
+type Fact {
+  place: List<Part>,
+  says: Text,
+  sheet: Text,
+  row: Int,
+  columns: List<Int>,
+  is_created: Bool,
+}
+
+const has_field = "a field inside it"
+const has_item = "an item inside it"
+
+fn is_index(step: Str) -> Bool { step is "0" | "1" }
+
+// Returns the steps from the top of the JSON to a column's cells.
+fn Drawn.steps(self, column: Int) -> List<Text> {
+  heading = @rows[0].get(column) else ""
+  if heading.is_empty() { return [] }
+
+  path = heading.cut(':').0
+  full = if @name == "package.csv" { "{path}" } else { "grants/0/{path}" }
+  full.split('/').map(step => "{step}")
+}
+
+fn Drawn.kind(self, column: Int) -> Text {
+  (path, suffix) = @rows[0][column].cut(':')
+  "{suffix else if path.starts_with("amount") { "number" } else { "text" }}"
+}
+
+fn Drawn.filled(self, row: Int) -> List<Int> {
+  List.filled_by(@rows[row].size, column => column).filter(column => @rows[row][column] != "")
+}
+
+// Returns a row's first cell that gives `item` its `id` or its `#`.
+fn Drawn.identifier(self, row: Int, item: [Text], name: Text) -> Text? {
+  column = try @filled(row).first_where(column => {
+    @steps(column) == item + [name] and @kind(column) is "text" | "number"
+  })
+
+  "{name} \"{@rows[row][column]}\""
+}
+
+fn Drawn.place(self, row: Int, steps: [Text]) -> List<Part> {
+  List.filled_by(steps.size, at => {
+    if not is_index(steps[at]) { return Part { label: steps[at] } }
+
+    item = steps[..=at]
+    names: List<Text> = ["id", "#"]
+    label = names.filter_map(name => @identifier(row, item, name)).join(", ")
+    if label != "" { return Part { label, is_item: true } }
+
+    Part { label: "no id", is_item: true, origin: "{@name} {row} {item}" }
+  })
+}
+
+// Returns whether this sheet creates what's at `steps`, or only names it as a parent.
+fn Drawn.creates(self, steps: [Text]) -> Bool {
+  if @name is "grants.csv" | "package.csv" or not is_index(steps[steps.size - 1]) { return true }
+  if steps.size == 2 { return false }
+
+  is_in_own_list = any end in 3..=steps.size {
+    is_index(steps[end - 1])
+      and steps[2..end].filter(step => not is_index(step)).join(".") + ".csv" == @name
+  }
+
+  has_inner_list = any column in 0..@rows[0].size {
+    inner = @steps(column)
+    inner.first_items(steps.size) == steps and inner[steps.size..].any(step => is_index(step))
+  }
+
+  is_in_own_list or not has_inner_list
+}
+
+// Returns the JSON for one of the cells that are drawn, or none if it's of the wrong type.
+table json_for(kind: Str, text: Str) -> Text? {
+  "text"    | _                             => "\"{text}\""
+  "number"  | "1" or "2" or "1.0"           => "{text}"
+  "boolean" | "true" or "TRUE"              => "true"
+  "boolean" | "false"                       => "false"
+  "json"    | "1" or "2" or "1.0" or "true" => "{text}"
+  "json"    | "false" or "null" or "[]"     => "{text}"
+  _         | _                             => none
+}
+
+// A line of the report, by each of the ways that it may be given.
+type Finding = List<Text>
+
+type Model { facts: List<Fact> = [], bad_cells: List<Finding> = [] }
+
+fn Model.read_row(edit self, sheet: Drawn, row: Int) {
+  var inside = Map<(List<Text>, Text), List<Int>>()
+  for column in sheet.filled(row) {
+    steps = sheet.steps(column)
+    for end in 1..steps.size {
+      shape: Text = if is_index(steps[end]) { has_item } else { has_field }
+      inside.get_or_insert((copy steps[..end], shape), []).push(column)
+    }
+
+    if steps.last() == "#" { continue }
+
+    value = if steps.is_empty() {
+      none
+    } else {
+      json_for(sheet.kind(column), sheet.rows[row][column])
+    }
+
+    says = value else {
+      @bad_cells.push(["bad {sheet.name} {row} {column}"])
+      continue
+    }
+
+    place = sheet.place(row, steps)
+    @facts.push(Fact { place, says, sheet: sheet.name, row, columns: [column], is_created: true })
+  }
+
+  for (steps, says), columns in inside {
+    place = sheet.place(row, steps)
+    is_created = sheet.creates(steps)
+    @facts.push(Fact { place, says, sheet: sheet.name, row, columns, is_created })
+  }
+}
+
+fn describe(place: [Part]) -> Text {
+  parts = place.map(part => if part.is_item { "[{part.label}]" } else { "/{part.label}" })
+  parts.join("").trim_prefix("/")
+}
+
+fn Fact.ways(self, kind: Str, detail: Str) -> Finding {
+  @columns.map(column => "{kind} {@sheet} {@row} {column} {detail}")
+}
+
+fn Model.is_missing(self, place: [Part]) -> Bool {
+  not @facts.any(fact => fact.place == place and fact.is_created)
+}
+
+fn Model.findings(self) -> List<Finding> {
+  var versions = List<Finding>(), orphans = Map<(Text, Int), Finding>()
+  for fact in @facts {
+    place = fact.place
+    if @facts.any(other => other.place == place and other.says != fact.says) {
+      versions.push(fact.ways("version", "{describe(place)} {fact.says}"))
+    }
+
+    // A row is reported once, for any missing parent that isn't inside another.
+    if @is_missing(place) and not any end in 1..place.size { @is_missing(place[..end]) } {
+      ways = if place[place.size - 1].label == "no id" {
+        fact.ways("blank", describe(place[..place.size - 1]))
+      } else {
+        fact.ways("orphan", describe(place))
+      }
+
+      orphans.get_or_insert((fact.sheet, fact.row), []).append(ways)
+    }
+  }
+
+  @bad_cells + versions + orphans.values()
+}
+
+fn Model.parts_in(self, place: [Part]) -> List<Part> {
+  var parts = List<Part>()
+  for fact in @facts {
+    if fact.place[..fact.place.size - 1] == place { parts.push_unique(fact.place[place.size]) }
+  }
+
+  parts
+}
+
+fn Model.fields_at(self, place: [Part]) -> Map<Text, Value> {
+  Map.of(@parts_in(place), part => (part.label, @value_at(place + [part])))
+}
+
+fn Model.value_at(self, place: [Part]) -> Value {
+  fact = @facts.first_where(fact => fact.place == place) else panic("a place has a fact")
+  if fact.says == has_field { return :object(@fields_at(place)) }
+  if fact.says == has_item {
+    return :list(@parts_in(place).map(part => @value_at(place + [part])))
+  }
+
+  json.parse(fact.says)
+}
+
+fn Model.package(self) -> Value {
+  var fields = @fields_at([])
+  if not fields.has("grants") { fields["grants"] = :list([]) }
+  :object(fields)
+}
+
+// ## Drawing sheets
+
+const sheet_names: List<Text> = ["a.csv", "a.b.csv", "b.csv", "notes.csv", "package.csv"]
+
+// Columns that go together. A sheet has a few of these groups, which overlap in many ways.
+const column_groups: List<Text> = [
+  "x", "x,y", "x/y", "x:number", "x:boolean", "y:boolean", "y:json", "amountAwarded",
+  "amountAppliedFor", "amountDisbursed:text", "", "id", "id:number", "id:json", "a:json", "a/x",
+  "a/0", "a/0/0", "b/0,b/1", "a/0/x", "a/0/id", "a/0/id,a/0/x", "a/0/id,a/0/x:number",
+  "a/0/id,a/1/id,a/1/x", "a/0/id:number", "a/0/id/x", "a/0/#", "a/0/id,a/0/#", "a/0/id,a/0/b/0/x",
+  "a/0/id,a/0/b/0/id,a/0/b/0/y:json", "a/0/#,a/0/b/0/#", "a/0/id,a/0/b/0/id,a/0/b/0/c/0/x",
+  "a/b/0/id,a/b/0/c/0/x", "b/0/id,b/0/x", "b/0/id,b/0/c/0/x",
+]
+
+const any_cells: List<Text> = ["1", "2", "1.0", "01", "true", "TRUE", "null", "[]", "£1", " "]
+
+// `untidiness` is the chance that a cell is drawn with no regard to its column.
+fn draw_cell(edit rng: Rng, heading: Str, untidiness: F64) -> Text {
+  if rng.chance(untidiness) { return pick(edit rng, any_cells) }
+  if heading.is_empty() { return "" }
+
+  name = heading.cut(':').0
+  if name.ends_with("id") or name.ends_with("#") {
+    return pick(edit rng, ["1", "1", "1", "1", "2", "2", ""])
+  }
+
+  if rng.chance(0.4) { return "" }
+  if heading.ends_with(":boolean") { return pick(edit rng, ["true", "TRUE", "false"]) }
+  if heading.ends_with(":json") { return pick(edit rng, ["null", "[]", "1"]) }
+
+  pick(edit rng, ["1", "1", "1", "2", "1.0"])
+}
+
+fn draw_sheet(edit rng: Rng, name: Str, links: Str, untidiness: F64) -> Drawn {
+  groups = List.filled_by(1 + rng.below(3), _ => pick(edit rng, column_groups))
+  var headings: Row = []
+  for heading in "{if name == "package.csv" { "x" } else { links }},{groups.join(",")}".split(',') {
+    if not (heading.ends_with("#") and headings.has("{heading}")) { headings.push("{heading}") }
+  }
+
+  rng.shuffle(edit headings)
+  var rows: List<Row> = [headings]
+  for _ in 0..rng.below(5) {
+    var row = headings.map(heading => draw_cell(edit rng, heading, untidiness))
+    if rng.chance(untidiness) { row.truncate(1 + rng.below(row.size)) }
+    if rng.chance(untidiness) { row.grow_to(headings.size + 2, pick(edit rng, ["", "1"])) }
+    rows.push(row)
+  }
+
+  Drawn { name, rows }
+}
+
+fn draw_folder(edit rng: Rng) -> List<Drawn> {
+  links = pick(edit rng, ["id", "id", "id", "id,#", "#", "id:number"])
+  untidiness = if rng.chance(0.3) { 0.15 } else { 0.0 }
+  var names = rng.sample(sheet_names, rng.below(4)) + ["grants.csv"]
+  rng.shuffle(edit names)
+  names.map(name => draw_sheet(edit rng, name, links, untidiness))
+}
+
+// ## Comparing
+
+fn position(cell: CellName) -> Text { "{cell.sheet} {cell.row} {cell.column}" }
+
+fn lines_of(problem: Problem) -> List<Text> {
+  match problem {
+    :no_main_sheet => ["no main sheet"]
+    :bad_cell(cell, _) => ["bad {position(cell)}"]
+    :no_parent(cell, parent) => ["orphan {position(cell)} {parent}"]
+    :blank_parent(cell, list) => ["blank {position(cell)} {list}"]
+    :conflict(place, versions) =>
+      versions.map(version => "version {position(version.cell)} {place} {version.says}")
+  }
+}
+
+// Expects the program to do just what the model does, and returns the kinds of outcome.
+fn compare(folder: [Drawn]) -> List<Text> {
+  var model = Model {}
+  for sheet in folder {
+    for row in 1..sheet.rows.size { model.read_row(sheet, row) }
+  }
+
+  findings = model.findings()
+  package = rebuild.from_sheets(folder.map(each => sheet_of(each.name, each.rows))) catch e {
+    reported = e.problems.flat_map(lines_of)
+    expect not findings.is_empty()
+    expect findings.filter(ways => reported.count(line => ways.has(line)) != 1) == []
+    expect reported.size == findings.size
+    return reported.map(line => "{line.cut(' ').0}")
+  }
+
+  expect findings == []
+  expect without_order(package) == without_order(model.package())
+  if folder.count(sheet => sheet.rows.size > 1) > 1 { ["joined"] } else { [] }
+}
+
+test "any sheets give the model's JSON, or else just the model's report" (seed: u64) {
+  var rng = random.new(seed)
+  _ = compare(draw_folder(edit rng))
+}
+
+test "the model is matched on many folders, which have every kind of outcome" {
+  set_time_limit(120s)
+  var rng = random.new(1), folders_with = Map<Text, Int>()
+  for _ in 0..10_000 {
+    for kind in Set.of(compare(draw_folder(edit rng))) { folders_with.increment(kind) }
+  }
+
+  for kind in ["joined", "bad", "orphan", "blank", "version"] { expect folders_with[kind] >= 200 }
+}
