@@ -33,6 +33,10 @@ const program = "grantsheets"
 type Failure = bad_data(Text) | read_failed(Text) | write_failed(Text)
 
 fn to_csv(file: Path, folder: Path) {
+  // What's saved is all the sheets that were made.
+  claim before save_sheets(_, saved) { last flatten.to_sheets returned made and saved == made }
+  claim if succeeds { save_sheets returned _ }
+
   contents = io.read(file) catch e { fail Failure.read_failed("{e}") }
   text = contents.utf8() else fail Failure.bad_data("the JSON isn't UTF-8")
   package = json.parse(text.trim_prefix("\u{feff}")) catch e {
@@ -48,6 +52,10 @@ fn to_csv(file: Path, folder: Path) {
 // The folder appears whole or not at all. It has to be new or empty, both to spare someone's edits
 // and because a sheet left from earlier would be read back with the new ones.
 fn save_sheets(folder: Path, sheets: [Sheet]) {
+  claim if succeeds {
+    every each in sheets { file_trees.TreeWriter.add_file(name: each.name) returned _ }
+  }
+
   options = system.TreeOptions {
     max_total_bytes: Size.largest(),
     max_entries: Size.largest(),
@@ -61,8 +69,20 @@ fn save_sheets(folder: Path, sheets: [Sheet]) {
 }
 
 fn to_json(folder: Path, file: Path?) {
-  // No JSON is saved or printed unless the sheets had nothing to report.
-  claim before write_json(_, _) { rebuild.from_sheets returned _ }
+  // No JSON is saved or printed unless the sheets had nothing to report, and then all of it is.
+  claim before write_json(_, text) {
+    last rebuild.from_sheets returned rebuilt and text == rebuilt.indented()
+  }
+
+  claim if succeeds { write_json returned _ }
+  claim before rebuild.from_sheets(given) {
+    last read_sheets(from) returned found and from == folder and given == found
+  }
+
+  // Every problem that was found is printed.
+  claim after rebuild.from_sheets failed refused {
+    every each in refused.problems { io.print_error(each.text()) called }
+  }
 
   sheets = read_sheets(folder) catch e { fail Failure.read_failed("{e}") }
   package = rebuild.from_sheets(sheets) catch e {
@@ -76,6 +96,15 @@ fn to_json(folder: Path, file: Path?) {
 }
 
 fn read_sheets(folder: Path) -> List<Sheet> {
+  // No sheet in the folder is passed over.
+  claim if succeeds {
+    any io.list_names(listed) returned all_names {
+      listed == folder and every name in all_names {
+        if sheet.is_sheet_name(name) { result.any(each => each.name == name) }
+      }
+    }
+  }
+
   names = io.list_names(folder).filter(name => sheet.is_sheet_name(name))
   names.map(name => Sheet { name, contents: io.read("{folder}/{name}") })
 }

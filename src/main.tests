@@ -109,6 +109,30 @@ test "to-json reports every problem, and writes nothing" with scenarios {
   })
 }
 
+test "a long report is printed in full" with scenarios {
+  with_sheets(() => {
+    var sheet = "id,title,,amountAwarded\n", cells = "", orphans = "", versions = ""
+    for n in 1..=300 {
+      sheet.add("G1,T{n},stray\nlost{n},,,£{n}\n")
+      (first, second) = ("more.csv, row {2 * n}", "more.csv, row {2 * n + 1}")
+      cells.add("{first}, column C: this cell's column has no heading\n")
+      cells.add(
+        "{second}, column D: expected a number such as 1500.50, with no symbols, commas or "
+      )
+      cells.add("leading zeros, but found \"£{n}\"\n")
+      orphans.add(
+        "{second}, column A: this row has no parent: there is no grants[id \"lost{n}\"]\n"
+      )
+      versions.add("  {first}, column B: \"T{n}\"\n")
+    }
+
+    write_file("out/more.csv", sheet)
+    report = "{cells}{orphans}cells disagree about grants[id \"G1\"]/title:\n{versions}"
+      + "grantsheets: 901 problems, so no JSON was written\n"
+    expect run_command("to-json out") == CommandResult { exit_code: 1, stderr: report }
+  })
+}
+
 test "to-json needs a folder, and leaves an existing file alone" with scenarios {
   with_sheets(() => {
     expect run_command("to-json x") == failure(2, `"x": no such file or folder`)
@@ -119,4 +143,11 @@ test "to-json needs a folder, and leaves an existing file alone" with scenarios 
 
 test "whatever fails, the JSON is whole or isn't there" with scenarios {
   with_sheets(() => check_all_or_nothing("to-json out back.json"))
+}
+
+test "of two runs that save the same file, neither replaces the other's" with scenarios {
+  with_sheets(() => {
+    expect run_command("to-csv other.json other") == CommandResult {}
+    check_concurrent("to-json out back.json", "to-json other back.json")
+  })
 }

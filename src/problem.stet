@@ -19,6 +19,15 @@ pub fn CellName.text(self) -> Text {
 }
 
 pub fn Problem.text(self) -> Text {
+  // A conflict has a line for each version, with its cell. Any other problem starts with its cell.
+  claim if self is :conflict(_, versions) {
+    every version in versions { result.contains("\n  {version.cell.text()}: {version.says}") }
+  }
+
+  claim if self is :bad_cell(cell, _) | :no_parent(cell, _) | :blank_parent(cell, _) {
+    result.starts_with("{cell.text()}: ")
+  }
+
   match self {
     :no_main_sheet => "the folder has no {sheet.main_name}"
     :bad_cell(cell, message) => "{cell.text()}: {message}"

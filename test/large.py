@@ -65,3 +65,26 @@ shuffled["grants"].sort(key=lambda item: item["id"])
 for each in shuffled["grants"]:
     each["recipientOrganization"].sort(key=lambda item: item["id"])
 assert shuffled == original, "shuffling the sheets changed something"
+
+# Give every grant a second title, a stray cell and a row with no parent. All have to be reported.
+with open("sheets/grants.csv", newline="", encoding="utf-8-sig") as file:
+    ids = [row[0] for row in csv.reader(file)][1:]
+lines = ["id,title"]
+expected = [f"grantsheets: {3 * count:,} problems, so no JSON was written"]
+for index, id in enumerate(ids):
+    lines += [f"{id},Other,stray", f"lost-{id},"]
+    row = len(lines) - 1
+    title = json.dumps(grant(int(id[5:]))["title"], ensure_ascii=False)
+    expected += [
+        f'cells disagree about grants[id "{id}"]/title:',
+        f"  grants.csv, row {index + 2}, column B: {title}",
+        f'  more.csv, row {row}, column B: "Other"',
+        f"more.csv, row {row}, column C: this cell's column has no heading",
+        f"more.csv, row {row + 1}, column A: this row has no parent: "
+        f'there is no grants[id "lost-{id}"]',
+    ]
+pathlib.Path("sheets/more.csv").write_text("\n".join(lines))
+
+refused = subprocess.run([os.environ["PROGRAM"], "to-json", "sheets"], capture_output=True)
+assert (refused.returncode, refused.stdout) == (1, b""), "sheets with problems weren't refused"
+assert sorted(refused.stderr.decode().splitlines()) == sorted(expected), "the report is wrong"
