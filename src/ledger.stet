@@ -63,7 +63,7 @@ pub fn Ledger.conflicts(self) -> List<Place> {
   @places_where(statements => statements.any(each => each.content != statements[0].content))
 }
 
-spec fn all_agree(statements: [Statement]) -> Bool {
+pub spec fn all_agree(statements: [Statement]) -> Bool {
   every one in statements {
     every other in statements { one.content == other.content }
   }
@@ -77,8 +77,15 @@ pub fn Ledger.missing_parents(self) -> List<Place> {
   @places_where(statements => statements.all(each => each.is_reference))
 }
 
-spec fn is_created(statements: [Statement]) -> Bool {
+pub spec fn is_created(statements: [Statement]) -> Bool {
   any statement in statements { not statement.is_reference }
+}
+
+// Nothing is in conflict, and no parent is missing.
+pub spec fn Ledger.is_sound(self) -> Bool {
+  every place in 0..@places.size {
+    all_agree(@statements(place)) and is_created(@statements(place))
+  }
 }
 
 fn Ledger.places_where(self, is_wanted: fn([Statement]) -> Bool) -> List<Place> {
@@ -94,9 +101,7 @@ fn Ledger.places_where(self, is_wanted: fn([Statement]) -> Bool) -> List<Place> 
 // mention.
 pub fn Ledger.assemble(self) -> Map<Text, Value> {
   // No version is ever chosen over another, and no parent is made up.
-  proved require every place in 0..@places.size {
-    all_agree(@statements(place)) and is_created(@statements(place))
-  }
+  proved require @is_sound()
 
   var top = List<Place>(), children = List.filled(@places.size, List<Place>())
   for place in 0..@places.size {

@@ -4,7 +4,9 @@ import ./csv { Row }
 import ./heading { Step }
 import ./json { Value }
 import ./layout { Branch }
-import ./ledger { Address, Content, Identity, Ledger, Link, Place, Source, Statement }
+import ./ledger {
+  Address, Content, Identity, Ledger, Link, Place, Source, Statement, all_agree, is_created,
+}
 import ./problem { CellName, Problem, Version }
 import ./sheet { Sheet }
 import ./standard
@@ -17,35 +19,45 @@ type Table { name: Text, branches: List<Branch>, rows: List<Row> }
 // The row that's being read.
 type Line { sheet: Int, row: Int, cells: [Text] }
 
-type Reader { sheet_names: List<Text>, ledger: Ledger, problems: List<Problem> }
+// A cell that's filled in, but can't go in the ledger.
+type BadCell { source: Source, message: Text }
+
+type Reader { sheet_names: List<Text>, ledger: Ledger, bad_cells: List<BadCell> }
 
 pub fn from_sheets(sheets: [Sheet]) -> Value {
   // It only succeeds by way of `assemble`, which can't be given a conflict or a missing parent.
   claim if succeeds { Ledger.assemble returned _ }
 
-  tables = parse_tables(sheets)
-  var reader = Reader {
-    sheet_names: tables.map(table => table.name),
-    ledger: Ledger(),
-    problems: [],
-  }
-
-  for index, table in take tables { reader.read_table(index, table) }
-
-  missing_parents = reader.ledger.missing_parents()
-  conflicts = reader.ledger.conflicts()
-  if not (reader.problems.is_empty() and missing_parents.is_empty() and conflicts.is_empty()) {
-    fail Refused {
-      problems: reader.problems
-        + reader.orphans(missing_parents)
-        + conflicts.map(place => reader.conflict_at(place)),
+  // It succeeds just when there's nothing to report, and otherwise gives the whole report.
+  claim if read_all(sheets) returns found {
+    if found.report().is_empty() {
+      succeeds
+    } else {
+      fails refused and refused.problems == found.report()
     }
   }
+
+  reader = read_all(sheets)
+  problems = reader.report()
+  if not problems.is_empty() { fail Refused { problems } }
 
   var package = reader.ledger.assemble()
   if not package.has(standard.grants) { package[standard.grants] = :list([]) }
 
   :object(package)
+}
+
+fn read_all(sheets: [Sheet]) -> Reader {
+  tables = parse_tables(sheets)
+  var reader = Reader {
+    sheet_names: tables.map(table => table.name),
+    ledger: Ledger(),
+    bad_cells: [],
+  }
+
+  for index, table in take tables { reader.read_table(index, table) }
+
+  reader
 }
 
 // No rows are read unless every sheet can be, or the rows of one that was left out would have their
@@ -174,7 +186,61 @@ fn Reader.read_branch(edit self, line: Line, branch: Branch, parent: Place?) {
 }
 
 fn Reader.refuse(edit self, source: Source, message: Str) {
-  @problems.push(:bad_cell(@name_of(source), message))
+  @bad_cells.push(BadCell { source, message })
+}
+
+// Returns all that stands in the way of the JSON.
+fn Reader.report(self) -> List<Problem> {
+  // Every cell that was refused is reported.
+  claim every bad in @bad_cells {
+    any problem in result {
+      problem is :bad_cell(cell, _) and @is_name_of(cell, bad.source)
+    }
+  }
+
+  // So is every row that names a missing parent, and every disagreement.
+  claim every place in 0..@ledger.places.size {
+    if not is_created(@ledger.statements(place)) {
+      every statement in @ledger.statements(place) {
+        any problem in result { @reports_orphan(problem, statement.source) }
+      }
+    }
+  }
+
+  claim every place in 0..@ledger.places.size {
+    if not all_agree(@ledger.statements(place)) {
+      any problem in result { @reports_conflict(problem, @ledger.statements(place)) }
+    }
+  }
+
+  // Sheets that have none of those aren't refused.
+  claim result.is_empty() == (@bad_cells.is_empty() and @ledger.is_sound())
+
+  @bad_cells.map(bad => Problem.bad_cell(@name_of(bad.source), bad.message))
+    + @orphans(@ledger.missing_parents())
+    + @ledger.conflicts().map(place => @conflict_at(place))
+}
+
+spec fn Reader.is_in_row_of(self, cell: CellName, source: Source) -> Bool {
+  @sheet_names.get(source.sheet) == cell.sheet and cell.row == source.row
+}
+
+spec fn Reader.is_name_of(self, cell: CellName, source: Source) -> Bool {
+  @is_in_row_of(cell, source) and cell.column == source.column
+}
+
+spec fn Reader.reports_orphan(self, problem: Problem, source: Source) -> Bool {
+  problem is :no_parent(cell, _) | :blank_parent(cell, _) and @is_in_row_of(cell, source)
+}
+
+// Each statement is listed, with its own value, sheet, row and column.
+spec fn Reader.reports_conflict(self, problem: Problem, statements: [Statement]) -> Bool {
+  problem is :conflict(_, listed)
+    and listed.size == statements.size
+    and every i, statement in statements {
+      @is_name_of(listed[i].cell, statement.source)
+        and if statement.content is :value(text) { listed[i].says == text } else { true }
+    }
 }
 
 fn Reader.name_of(self, source: Source) -> CellName {
@@ -183,30 +249,57 @@ fn Reader.name_of(self, source: Source) -> CellName {
 
 // Reports each row that names a missing parent. It's reported once, for the outermost of them.
 fn Reader.orphans(self, missing_parents: [Place]) -> List<Problem> {
-  var references = missing_parents.flat_map(place => {
-    @ledger.statements(place).map(statement => (statement.source, place))
+  claim every place in missing_parents {
+    every statement in @ledger.statements(place) {
+      any problem in result { @reports_orphan(problem, statement.source) }
+    }
+  }
+
+  claim if missing_parents.is_empty() { result.is_empty() }
+
+  references = missing_parents.flat_map(place => {
+    @ledger.statements(place).map(statement => Reference { source: statement.source, place })
   })
 
-  references.sort_by(((source, _)) => (source.sheet, source.row))
-  references.dedup_by(((source, _)) => (source.sheet, source.row))
-  references.map(((source, place)) => match @ledger.places.key_at(place) {
-    Address { parent: some(list), link: :item(:unnamed(_)) } =>
-      Problem.blank_parent(@name_of(source), @describe(list))
-    else => Problem.no_parent(@name_of(source), @describe(place))
-  })
+  one_for_each_row(references).map(reference => @orphan_at(reference))
+}
+
+// A cell that names a missing parent.
+type Reference { source: Source, place: Place }
+
+fn Reference.row(self) -> (Int, Int) { (@source.sheet, @source.row) }
+
+// Returns each row's first reference, in the order of the rows.
+fn one_for_each_row(take references: List<Reference>) -> List<Reference> {
+  claim every given in old references { result.any(kept => kept.row() == given.row()) }
+  claim result.size <= (old references).size
+
+  references.sort_by(reference => reference.row())
+  proof dedup_keeps_rows(references)
+  references.dedup_by(reference => reference.row())
+  references
+}
+
+proof fn dedup_keeps_rows(references: [Reference]) {
+  claim every given in references {
+    references.deduped_by(reference => reference.row()).any(kept => kept.row() == given.row())
+  }
+
+  if references.size > 0 { dedup_keeps_rows(references[..references.size - 1]) }
+}
+
+fn Reader.orphan_at(self, reference: Reference) -> Problem {
+  claim @reports_orphan(result, reference.source)
+
+  cell = @name_of(reference.source)
+  match @ledger.places.key_at(reference.place) {
+    Address { parent: some(list), link: :item(:unnamed(_)) } => :blank_parent(cell, @describe(list))
+    else => :no_parent(cell, @describe(reference.place))
+  }
 }
 
 fn Reader.conflict_at(self, place: Place) -> Problem {
-  // Each statement about the place is listed, with its own value, sheet, row and column.
-  spec statements = @ledger.statements(place)
-  claim result is :conflict(_, listed)
-    and listed.size == statements.size
-    and every i, statement in statements {
-      listed[i].cell.sheet == @sheet_names[statement.source.sheet]
-        and listed[i].cell.row == statement.source.row
-        and listed[i].cell.column == statement.source.column
-        and if statement.content is :value(text) { listed[i].says == text } else { true }
-    }
+  claim @reports_conflict(result, @ledger.statements(place))
 
   versions = @ledger.statements(place).map(statement => Version {
     cell: @name_of(statement.source),
