@@ -15,6 +15,23 @@ pub data Branch {
   is_reference: Bool,      // it's an item that rows name as their parent, and don't create
 }
 
+// Says that a walk down from this branch comes to the column, and isn't stopped by a `#`.
+pub spec fn Branch.reaches(self, column: Column) -> Bool {
+  @step != :key
+    and @positions.has(column.position)
+    and (@columns.has(column) or any child in @children { child.reaches(column) })
+}
+
+pub spec fn reaches(among: [Branch], column: Column) -> Bool {
+  any branch in among { branch.reaches(column) }
+}
+
+// Says that the tree has the column with this heading, and with its type. Only a `#` is let off.
+pub spec fn has_heading(among: [Branch], position: Int, text: Str) -> Bool {
+  heading.parse(text) returns parsed
+    and (parsed.path.last() == Step.key or reaches(among, Column { position, kind: parsed.kind }))
+}
+
 pub data BadHeading { position: Int, message: Text }
 
 // Every sheet but the package's has paths that start inside a grant.
@@ -24,9 +41,18 @@ type Placed { position: Int, heading: Heading }
 
 // Returns the branches for the top of the JSON. A column with a blank heading isn't in any.
 pub fn of(sheet_name: Str, headings: [Text]) -> List<Branch> {
+  // No other column is left out.
+  claim if succeeds {
+    every position, text in headings { text.is_empty() or has_heading(result, position, text) }
+  }
+
   is_package = sheet.is_package_name(sheet_name)
   var placed = List<Placed>()
   for position, text in headings {
+    invariant every at in 0..position {
+      headings[at].is_empty() or is_placed(placed, at, headings[at])
+    }
+
     if text.is_empty() { continue }
 
     parsed = heading.parse(text) catch e { fail BadHeading { position, message: e.message } }
@@ -57,6 +83,17 @@ pub fn of(sheet_name: Str, headings: [Text]) -> List<Branch> {
   branches(sheet_name, placed, depth: 0, is_held: is_package)
 }
 
+spec fn is_placed(placed: [Placed], position: Int, text: Str) -> Bool {
+  heading.parse(text) returns parsed
+    and (parsed.path.last() == Step.key or any column in placed {
+      column.position == position and column.heading.kind == parsed.kind and not column.has_key()
+    })
+}
+
+fn Placed.column(self) -> Column { Column { position: @position, kind: @heading.kind } }
+
+spec fn Placed.has_key(self) -> Bool { @heading.path.has(:key) }
+
 fn has_key_in_place(path: [Step]) -> Bool {
   at = path.find(:key) else return true
   at == path.size - 1 and path.get(at - 1) is some(:index(_))
@@ -77,31 +114,62 @@ pub fn identifies(step: Step, kind: Kind) -> Bool {
 // when `is_held` is true. Whatever its name, it also creates the items of its innermost lists, but
 // never grants. Any other item is a parent, which has to be created by some other sheet.
 fn branches(sheet_name: Str, columns: [Placed], depth: Int, is_held: Bool) -> List<Branch> {
-  var found = List<Branch>()
-  for step, group in columns.group_by(column => column.heading.path[depth]) {
-    path = group[0].heading.path[..=depth]
-    ending = group.filter(column => column.heading.path.size == path.size)
-    inner = group.filter(column => column.heading.path.size > path.size)
+  require depth >= 0, every column in columns { depth < column.heading.path.size }
+  claim every column in columns { column.has_key() or reaches(result, column.column()) }
 
-    is_item = step is :index(_)
-    holds_this =
-      is_held or (is_item and sheet.is_named_after(sheet_name, path[path_to_grant.size..]))
-    has_inner_list = inner.any(column => column.heading.path[path.size..].any(s => s is :index(_)))
-    children = branches(sheet_name, inner, depth + 1, holds_this)
-    found.push(Branch {
-      step,
-      columns: ending.map(column => Column {
-        position: column.position,
-        kind: column.heading.kind,
-      }),
-      positions: ending.map(column => column.position)
-        + children.flat_map(child => child.positions),
-      children,
-      is_reference: is_item and not holds_this and (has_inner_list or path == path_to_grant),
-    })
+  groups = columns.group_by(column => column.heading.path[depth])
+  var found = List<Branch>()
+  for at in 0..groups.size {
+    invariant found.size == at
+    invariant every done in 0..at {
+      every column in groups.value_at(done) {
+        column.has_key() or found[done].reaches(column.column())
+      }
+    }
+
+    prove every column in groups.value_at(at) {
+      column.heading.path.get(depth) == groups.key_at(at)
+    }
+
+    found.push(branch_for(sheet_name, groups.value_at(at), depth, is_held))
+  }
+
+  prove every column in columns { column.has_key() or reaches(found, column.column()) } by {
+    if groups.position(column.heading.path[depth]) is some(at) {
+      prove groups.value_at(at).has(column)
+      prove column.has_key() or found[at].reaches(column.column())
+    }
   }
 
   found.sorted_by(branch => rank(branch.step))
+}
+
+// Returns the branch for columns that have the same steps as far as `depth`.
+fn branch_for(sheet_name: Str, group: [Placed], depth: Int, is_held: Bool) -> Branch {
+  claim every column in group {
+    if column.heading.path.get(depth) == result.step and not column.has_key() {
+      result.reaches(column.column())
+    }
+  }
+
+  claim group[0].heading.path.get(depth) == result.step
+
+  path = group[0].heading.path[..=depth]
+  step = path[depth]
+  ending = group.filter(column => column.heading.path.size == path.size)
+  inner = group.filter(column => column.heading.path.size > path.size)
+
+  is_item = step is :index(_)
+  holds_this = is_held or (is_item and sheet.is_named_after(sheet_name, path[path_to_grant.size..]))
+  has_inner_list = inner.any(column => column.heading.path[path.size..].any(s => s is :index(_)))
+  children = branches(sheet_name, inner, depth + 1, holds_this)
+  Branch {
+    step,
+    columns: ending.map(column => column.column()),
+    positions: ending.map(column => column.position) + children.flat_map(child => child.positions),
+    children,
+    is_reference: is_item and not holds_this and (has_inner_list or path == path_to_grant),
+  }
 }
 
 fn rank(step: Step) -> Int {
