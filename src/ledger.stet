@@ -33,6 +33,10 @@ pub type Ledger { pub readonly places: Map<Address, List<Statement>> }
 
 pub fn Ledger.new() -> Ledger { Ledger { places: Map() } }
 
+pub spec fn Ledger.has(self, statement: Statement) -> Bool {
+  any place in 0..@places.size { @places.value_at(place).has(statement) }
+}
+
 pub fn Ledger.record(edit self, address: Address, statement: Statement) -> Place {
   // An address leads to its own place, whenever it's given.
   claim 0 <= result < @places.size and @places.key_at(result) == address
@@ -43,6 +47,10 @@ pub fn Ledger.record(edit self, address: Address, statement: Statement) -> Place
   claim identical(@places[address], ((old @places).get(address) else []) + [statement])
   claim every other: Address {
     other == address or identical(@places.get(other), (old @places).get(other))
+  }
+
+  claim every any_statement: Statement {
+    @has(any_statement) == ((old self).has(any_statement) or any_statement == statement)
   }
 
   if @places.position(address) is some(place) {

@@ -1,9 +1,9 @@
 // Turns sheets back into a 360Giving package, or says what stands in the way.
-import ./cell
+import ./cell { Kind }
 import ./csv { Row }
 import ./heading { Step }
 import ./json { Value }
-import ./layout { Branch }
+import ./layout { Branch, Column }
 import ./ledger {
   Address, Content, Identity, Ledger, Link, Place, Source, Statement, all_agree, is_created,
 }
@@ -15,6 +15,11 @@ pub data Refused { problems: List<Problem> }
 
 // A sheet whose headings have been understood. They're still its first row.
 type Table { name: Text, branches: List<Branch>, rows: List<Row> }
+  claim if @rows.first() is some(headings) {
+    every position, text in headings {
+      text.is_empty() or layout.has_heading(@branches, position, text)
+    }
+  }
 
 // The row that's being read.
 type Line { sheet: Int, row: Int, cells: [Text] }
@@ -27,6 +32,11 @@ type Reader { sheet_names: List<Text>, ledger: Ledger, bad_cells: List<BadCell> 
 pub fn from_sheets(sheets: [Sheet]) -> Value {
   // It only succeeds by way of `assemble`, which can't be given a conflict or a missing parent.
   claim if succeeds { Ledger.assemble returned _ }
+
+  // Success means that no cell was refused, no cells disagree, and no parent is missing.
+  claim if succeeds {
+    read_all(sheets) returns found and found.bad_cells.is_empty() and found.ledger.is_sound()
+  }
 
   // It succeeds just when there's nothing to report, and otherwise gives the whole report.
   claim if read_all(sheets) returns found {
@@ -48,6 +58,15 @@ pub fn from_sheets(sheets: [Sheet]) -> Value {
 }
 
 fn read_all(sheets: [Sheet]) -> Reader {
+  // No cell that's filled in is passed over, in any row of any sheet.
+  claim if succeeds {
+    every file in sheets {
+      csv.parse(file.contents) returns rows and any index, name in result.sheet_names {
+        name == file.name and result.has_read_rows(index, rows, rows.size)
+      }
+    }
+  }
+
   tables = parse_tables(sheets)
   var reader = Reader {
     sheet_names: tables.map(table => table.name),
@@ -55,18 +74,74 @@ fn read_all(sheets: [Sheet]) -> Reader {
     bad_cells: [],
   }
 
-  for index, table in take tables { reader.read_table(index, table) }
+  spec parsed = tables
+  for index, table in take tables {
+    invariant reader.sheet_names == parsed.map(table => table.name)
+    invariant every done in 0..index {
+      reader.has_read_rows(done, parsed[done].rows, parsed[done].rows.size)
+    }
+
+    reader.read_table(index, table)
+  }
 
   reader
+}
+
+// Says that each filled cell below the headings, in the rows before `end`, has been dealt with.
+spec fn Reader.has_read_rows(self, index: Int, rows: [Row], end: Int) -> Bool {
+  every row in 1..min(end, rows.size) {
+    every column, text in rows[row] {
+      text.is_empty()
+        or @has_read_cell(Source { sheet: index, row, column }, rows[0].get(column) else "", text)
+    }
+  }
+}
+
+// A cell with no heading is refused, and a `#` isn't a value. Any other has its heading's type.
+spec fn Reader.has_read_cell(self, source: Source, title: Str, text: Str) -> Bool {
+  if title.is_empty() { return @has_refused(source) }
+
+  heading.parse(title) returns parsed
+    and (parsed.path.last() == Step.key or @has_read_value(source, parsed.kind, text))
+}
+
+// A cell's value is in the ledger, unless it's of the wrong type, and then it's refused.
+spec fn Reader.has_read_value(self, source: Source, kind: Kind, text: Str) -> Bool {
+  match value_in(kind, text) {
+    some(value) => @ledger.has(Statement { source, content: :value(value) })
+    none => @has_refused(source)
+  }
+}
+
+spec fn Reader.has_refused(self, source: Source) -> Bool {
+  any bad in @bad_cells { bad.source == source }
+}
+
+// Says that reading has only added to what was known earlier.
+spec fn Reader.keeps(self, earlier: Reader) -> Bool {
+  @sheet_names == earlier.sheet_names
+    and (every statement: Statement {
+      if earlier.ledger.has(statement) { @ledger.has(statement) }
+    })
+    and every source: Source {
+      if earlier.has_refused(source) { @has_refused(source) }
+    }
 }
 
 // No rows are read unless every sheet can be, or the rows of one that was left out would have their
 // children wrongly reported.
 fn parse_tables(sheets: [Sheet]) -> List<Table> {
+  claim if succeeds {
+    every file in sheets { result.any(table => table.is_from(file)) }
+  }
+
   var tables = List<Table>(), problems = List<Problem>()
   if not sheets.any(each => sheet.is_main_name(each.name)) { problems.push(:no_main_sheet) }
 
-  for each in sheets {
+  for index, each in sheets {
+    invariant not problems.is_empty()
+      or every file in sheets[..index] { tables.any(table => table.is_from(file)) }
+
     table = parse_table(each) catch problem {
       problems.push(problem)
       continue
@@ -86,7 +161,13 @@ fn parse_tables(sheets: [Sheet]) -> List<Table> {
   tables
 }
 
+spec fn Table.is_from(self, file: Sheet) -> Bool {
+  @name == file.name and csv.parse(file.contents) returns rows and @rows == rows
+}
+
 fn parse_table(file: Sheet) -> Table {
+  claim if succeeds { result.is_from(file) }
+
   name = file.name
   rows = csv.parse(file.contents) catch e {
     fail Problem.bad_cell(CellName { sheet: name, row: e.row, column: e.column }, e.mistake.message)
@@ -94,7 +175,7 @@ fn parse_table(file: Sheet) -> Table {
 
   // Spreadsheets often have a spare tab.
   is_spare = not sheet.is_main_name(name) and rows.all(row => row.all(text => text.is_empty()))
-  if is_spare { return Table { name, branches: [], rows: [] } }
+  if is_spare { return Table { name, branches: [], rows } }
 
   branches = layout.of(name, rows.first() else []) catch e {
     cell = CellName { sheet: name, row: 0, column: e.position }
@@ -131,21 +212,67 @@ fn Line.identity(self, item: Branch, first_cell: Source) -> Identity {
 }
 
 fn Reader.read_table(edit self, index: Int, table: Table) {
+  claim @keeps(old self)
+  claim @has_read_rows(index, table.rows, table.rows.size)
+
   for row in 1..table.rows.size {
-    line = Line { sheet: index, row, cells: table.rows[row] }
-    for column in 0..line.cells.size {
-      has_heading = table.rows[0].get(column) is some(text) and not text.is_empty()
-      if line.is_filled(column) and not has_heading {
-        @refuse(line.source(column), "this cell's column has no heading")
+    invariant @keeps(old self)
+    invariant @has_read_rows(index, table.rows, row)
+
+    @read_row(Line { sheet: index, row, cells: table.rows[row] }, table.rows[0], table.branches)
+  }
+}
+
+fn Reader.read_row(edit self, line: Line, headings: [Text], branches: [Branch]) {
+  proved require every position, text in headings {
+    text.is_empty() or layout.has_heading(branches, position, text)
+  }
+
+  claim @keeps(old self)
+  claim every column, text in line.cells {
+    text.is_empty() or @has_read_cell(line.source(column), headings.get(column) else "", text)
+  }
+
+  for column in 0..line.cells.size {
+    invariant @keeps(old self)
+    invariant every done in 0..column {
+      if line.is_filled(done) and (headings.get(done) else "").is_empty() {
+        @has_refused(line.source(done))
       }
     }
 
-    for branch in table.branches { @read_branch(line, branch, parent: none) }
+    has_heading = headings.get(column) is some(text) and not text.is_empty()
+    if line.is_filled(column) and not has_heading {
+      @refuse(line.source(column), "this cell's column has no heading")
+    }
+  }
+
+  spec before = self
+  for at, branch in branches {
+    invariant @keeps(before)
+    invariant every done in 0..at { @has_read_branch(line, branches[done]) }
+
+    @read_branch(line, branch, parent: none)
+  }
+}
+
+spec fn Reader.has_read_column(self, line: Line, column: Column) -> Bool {
+  if line.is_filled(column.position) {
+    @has_read_value(line.source(column.position), column.kind, line.cells[column.position])
+  }
+}
+
+spec fn Reader.has_read_branch(self, line: Line, branch: Branch) -> Bool {
+  every column: Column {
+    if branch.reaches(column) { @has_read_column(line, column) }
   }
 }
 
 // Records what a row's cells say about the place that a branch stands for, and those inside it.
 fn Reader.read_branch(edit self, line: Line, branch: Branch, parent: Place?) {
+  claim @keeps(old self)
+  claim @has_read_branch(line, branch)
+
   first_cell = line.first_filled(branch) else return
   link: Link = match branch.step {
     :field(name) => :field(name)
@@ -154,21 +281,20 @@ fn Reader.read_branch(edit self, line: Line, branch: Branch, parent: Place?) {
   }
 
   address = Address { parent, link }
-  for column in branch.columns {
-    if not line.is_filled(column.position) { continue }
+  for at, column in branch.columns {
+    invariant @keeps(old self)
+    invariant every done in 0..at { @has_read_column(line, branch.columns[done]) }
 
-    source = line.source(column.position)
-    text = line.cells[column.position]
-    match cell.decode(column.kind, text) {
-      some(value) =>
-        _ = @ledger.record(address, Statement { source, content: :value(value.compact()) })
-      none => @refuse(source, "expected {column.kind.expected}, but found {json.quote(text)}")
-    }
+    @read_cell(line, column, address)
   }
 
   // One statement of each shape is enough for a row.
   var stated: (Content, Place)? = none
-  for child in branch.children {
+  spec before = self
+  for at, child in branch.children {
+    invariant @keeps(before)
+    invariant every done in 0..at { @has_read_branch(line, branch.children[done]) }
+
     source = line.first_filled(child) else continue
     shape: Content = if child.step is :index(_) { :list } else { :object }
     place = match stated {
@@ -184,6 +310,23 @@ fn Reader.read_branch(edit self, line: Line, branch: Branch, parent: Place?) {
     @read_branch(line, child, place)
   }
 }
+
+fn Reader.read_cell(edit self, line: Line, column: Column, address: Address) {
+  claim @keeps(old self)
+  claim @has_read_column(line, column)
+
+  if not line.is_filled(column.position) { return }
+
+  source = line.source(column.position)
+  text = line.cells[column.position]
+  match value_in(column.kind, text) {
+    some(value) => _ = @ledger.record(address, Statement { source, content: :value(value) })
+    none => @refuse(source, "expected {column.kind.expected}, but found {json.quote(text)}")
+  }
+}
+
+// Returns a cell's value as the ledger keeps it, or none if the cell isn't of that kind.
+fn value_in(kind: Kind, text: Str) -> Text? { cell.decode(kind, text)?.compact() }
 
 fn Reader.refuse(edit self, source: Source, message: Str) {
   @bad_cells.push(BadCell { source, message })
