@@ -2,6 +2,8 @@
 // judged until they're all in, so the order of the rows can't decide a parent or a value.
 import ./json { Value }
 
+part proofs/ledger
+
 // A cell's position. Each part counts from 0, and the headings are row 0.
 pub data Source { sheet: Int, row: Int, column: Int }
 
@@ -30,6 +32,24 @@ pub data Statement {
 
 pub type Ledger { pub readonly places: Map<Address, List<Statement>> }
   claim every _, statements in @places { not statements.is_empty() }
+  claim every place in 0..@places.size { has_room_for(@places, @places.key_at(place), place) }
+
+// Says that an address's parent is a place before `end`, and that some cell gives it the right
+// shape. So a value with something inside it is always a conflict.
+pub spec fn has_room_for(
+  places: Map<Address, List<Statement>>,
+  address: Address,
+  end: Int,
+) -> Bool {
+  if address.parent is some(parent) {
+    shape: Content = if address.link is :item(_) { :list } else { :object }
+    has_shape(places, parent, shape) and parent < end
+  }
+}
+
+pub spec fn has_shape(places: Map<Address, List<Statement>>, place: Place, shape: Content) -> Bool {
+  0 <= place < places.size and places.value_at(place).any(statement => statement.content == shape)
+}
 
 pub fn Ledger.new() -> Ledger { Ledger { places: Map() } }
 
@@ -37,7 +57,17 @@ pub spec fn Ledger.has(self, statement: Statement) -> Bool {
   any place in 0..@places.size { @places.value_at(place).has(statement) }
 }
 
+pub spec fn Ledger.keeps_shapes(self, earlier: Ledger) -> Bool {
+  every place: Place {
+    every shape: Content {
+      if has_shape(earlier.places, place, shape) { has_shape(@places, place, shape) }
+    }
+  }
+}
+
 pub fn Ledger.record(edit self, address: Address, statement: Statement) -> Place {
+  proved require has_room_for(@places, address, @places.size)
+
   // An address leads to its own place, whenever it's given.
   claim 0 <= result < @places.size and @places.key_at(result) == address
   claim @places.size >= old @places.size
@@ -49,9 +79,9 @@ pub fn Ledger.record(edit self, address: Address, statement: Statement) -> Place
     other == address or identical(@places.get(other), (old @places).get(other))
   }
 
-  claim every any_statement: Statement {
-    @has(any_statement) == ((old self).has(any_statement) or any_statement == statement)
-  }
+  claim every other: Statement { @has(other) == ((old self).has(other) or other == statement) }
+
+  claim has_shape(@places, result, statement.content) and @keeps_shapes(old self)
 
   if @places.position(address) is some(place) {
     @places.value_at(place).push(statement)
@@ -111,28 +141,115 @@ pub fn Ledger.assemble(self) -> Map<Text, Value> {
   // No version is ever chosen over another, and no parent is made up.
   proved require @is_sound()
 
+  // Every cell's value is in the JSON, at its own place.
+  claim @is_all_in(result)
+
   var top = List<Place>(), children = List.filled(@places.size, List<Place>())
   for place in 0..@places.size {
+    invariant children.size == @places.size
+    invariant @are_children(top, none, place)
+    invariant every parent in 0..@places.size { @are_children(children[parent], parent, place) }
+
     match @places.key_at(place).parent {
       some(parent) => children[parent].push(place)
       none => top.push(place)
     }
   }
 
-  @fields_at(top, children)
+  fields = @fields_at(top, children)
+  prove every place in 0..@places.size {
+    @look_up(fields, place) is some(found) and @shows(found, place)
+  } by {
+    is_shown(self, fields, place)
+  }
+
+  fields
+}
+
+// Says that the JSON with these fields at its `top` has each statement's value at its place.
+pub spec fn Ledger.is_all_in(self, top: Map<Text, Value>) -> Bool {
+  every place in 0..@places.size {
+    every statement in @statements(place) {
+      if statement.content is :value(text) {
+        @look_up(top, place) is some(found) and is_spelled(found, text)
+      }
+    }
+  }
+}
+
+// Returns what the JSON has at a place, by following its address down from the `top`.
+pub spec fn Ledger.look_up(self, top: Map<Text, Value>, place: Int) -> Value? {
+  decreases max(place, 0)
+
+  if not 0 <= place < @places.size { return none }
+
+  address = @places.key_at(place)
+  parent = address.parent
+    else return if address.link is :field(name) { top.get(name) } else { none }
+  if not 0 <= parent < place { return none }
+
+  match (try @look_up(top, parent), address.link) {
+    (:object(fields), :field(name)) => fields.get(name)
+    (:list(items), :item(_)) => items.get(@count_children(parent, place))
+    else => none
+  }
+}
+
+pub spec fn is_spelled(value: Value, text: Str) -> Bool {
+  json.parse(text) returns parsed and identical(parsed, value)
+}
+
+// Returns how many of the places before `end` have this parent.
+spec fn Ledger.count_children(self, parent: Place?, end: Int) -> Int {
+  decreases max(end, 0)
+  claim result >= 0
+
+  if not 0 < end <= @places.size { return 0 }
+
+  @count_children(parent, end - 1) + if @places.key_at(end - 1).parent == parent { 1 } else { 0 }
 }
 
 fn Ledger.fields_at(self, places: [Place], children: [List<Place>]) -> Map<Text, Value> {
-  Map.of(places, place => {
+  proved require @are_all_children(children)
+  proved require every one in places { 0 <= one < @places.size }
+  proved require every one in places {
+    every other in places { @places.key_at(one).parent == @places.key_at(other).parent }
+  }
+
+  claim every place in places { @has_field_for(result, place) }
+
+  var fields = Map<Text, Value>()
+  for at, place in places {
+    invariant every done in 0..at { @has_field_for(fields, places[done]) }
+
     :field(name) = @places.key_at(place).link else panic("an object has only fields")
-    (copy name, @value_at(place, children))
-  })
+    fields[name] = @value_at(place, children)
+  }
+
+  fields
 }
 
 fn Ledger.value_at(self, place: Place, children: [List<Place>]) -> Value {
+  proved require @are_all_children(children)
+  claim @shows(result, place)
+
   match @statements(place)[0].content {
     :value(text) => json.parse(text) catch _ { panic("a recorded value is valid JSON") }
     :object => :object(@fields_at(children[place], children))
-    :list => :list(children[place].map(child => @value_at(child, children)))
+    :list => :list(@items_at(children[place], children))
   }
+}
+
+fn Ledger.items_at(self, places: [Place], children: [List<Place>]) -> List<Value> {
+  proved require @are_all_children(children)
+  claim result.size == places.size and every at, item in result { @shows(item, places[at]) }
+
+  var items = List<Value>()
+  for at, place in places {
+    invariant items.size == at and every done, item in items { @shows(item, places[done]) }
+
+    items.push(@value_at(place, children))
+  }
+
+  items
 }

@@ -5,7 +5,8 @@ import ./heading { Step }
 import ./json { Value }
 import ./layout { Branch, Column }
 import ./ledger {
-  Address, Content, Identity, Ledger, Link, Place, Source, Statement, all_agree, is_created,
+  Address, Content, Identity, Ledger, Link, Place, Source, Statement, all_agree, has_room_for,
+  has_shape, is_created,
 }
 import ./problem { CellName, Problem, Version }
 import ./sheet { Sheet }
@@ -38,6 +39,11 @@ pub fn from_sheets(sheets: [Sheet]) -> Value {
     read_all(sheets) returns found and found.bad_cells.is_empty() and found.ledger.is_sound()
   }
 
+  // The JSON then has every value that was read.
+  claim if succeeds {
+    read_all(sheets) returns found and result is :object(top) and found.ledger.is_all_in(top)
+  }
+
   // It succeeds just when there's nothing to report, and otherwise gives the whole report.
   claim if read_all(sheets) returns found {
     if found.report().is_empty() {
@@ -52,7 +58,9 @@ pub fn from_sheets(sheets: [Sheet]) -> Value {
   if not problems.is_empty() { fail Refused { problems } }
 
   var package = reader.ledger.assemble()
+  spec assembled = package
   if not package.has(standard.grants) { package[standard.grants] = :list([]) }
+  proof ledger.stays_in(reader.ledger, assembled, package)
 
   :object(package)
 }
@@ -120,6 +128,7 @@ spec fn Reader.has_refused(self, source: Source) -> Bool {
 // Says that reading has only added to what was known earlier.
 spec fn Reader.keeps(self, earlier: Reader) -> Bool {
   @sheet_names == earlier.sheet_names
+    and @ledger.keeps_shapes(earlier.ledger)
     and (every statement: Statement {
       if earlier.ledger.has(statement) { @ledger.has(statement) }
     })
@@ -270,6 +279,7 @@ spec fn Reader.has_read_branch(self, line: Line, branch: Branch) -> Bool {
 
 // Records what a row's cells say about the place that a branch stands for, and those inside it.
 fn Reader.read_branch(edit self, line: Line, branch: Branch, parent: Place?) {
+  proved require if parent is some(place) { has_shape(@ledger.places, place, shape_around(branch)) }
   claim @keeps(old self)
   claim @has_read_branch(line, branch)
 
@@ -294,9 +304,10 @@ fn Reader.read_branch(edit self, line: Line, branch: Branch, parent: Place?) {
   for at, child in branch.children {
     invariant @keeps(before)
     invariant every done in 0..at { @has_read_branch(line, branch.children[done]) }
+    invariant if stated is some((content, known)) { has_shape(@ledger.places, known, content) }
 
     source = line.first_filled(child) else continue
-    shape: Content = if child.step is :index(_) { :list } else { :object }
+    shape = shape_around(child)
     place = match stated {
       some((content, known)) if content == shape => known
       else => @ledger.record(address, Statement {
@@ -311,7 +322,12 @@ fn Reader.read_branch(edit self, line: Line, branch: Branch, parent: Place?) {
   }
 }
 
+fn shape_around(branch: Branch) -> Content {
+  if branch.step is :index(_) { :list } else { :object }
+}
+
 fn Reader.read_cell(edit self, line: Line, column: Column, address: Address) {
+  proved require has_room_for(@ledger.places, address, @ledger.places.size)
   claim @keeps(old self)
   claim @has_read_column(line, column)
 

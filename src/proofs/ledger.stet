@@ -1,0 +1,78 @@
+// Why the JSON that a ledger assembles has all of its values.
+part of ledger
+
+// Says that `listed` is the places before `end` that have this parent, in order.
+spec fn Ledger.are_children(self, listed: [Place], parent: Place?, end: Int) -> Bool {
+  end <= @places.size
+    and listed.size == @count_children(parent, end)
+    and (every child in listed { 0 <= child < end and @places.key_at(child).parent == parent })
+    and every child in 0..end {
+      if @places.key_at(child).parent == parent {
+        listed.get(@count_children(parent, child)) == child
+      }
+    }
+}
+
+spec fn Ledger.are_all_children(self, children: [List<Place>]) -> Bool {
+  children.size == @places.size
+    and every parent in 0..@places.size { @are_children(children[parent], parent, @places.size) }
+}
+
+// Says that `value` is what the ledger has at a place, with all that's inside it.
+spec fn Ledger.shows(self, value: Value, place: Int) -> Bool {
+  decreases max(@places.size - place, 0)
+
+  if not 0 <= place < @places.size { return false }
+
+  match @statements(place)[0].content {
+    :value(text) => is_spelled(value, text)
+    :object => value is :object(fields) and every child in place + 1..@places.size {
+      if @places.key_at(child).parent == place {
+        @places.key_at(child).link is :field(name)
+          and fields.get(name) is some(inner)
+          and @shows(inner, child)
+      }
+    }
+    :list => value is :list(items) and every child in place + 1..@places.size {
+      if @places.key_at(child).parent == place {
+        items.get(@count_children(place, child)) is some(inner) and @shows(inner, child)
+      }
+    }
+  }
+}
+
+spec fn Ledger.has_field_for(self, fields: Map<Text, Value>, place: Int) -> Bool {
+  0 <= place < @places.size
+    and @places.key_at(place).link is :field(name)
+    and fields.get(name) is some(inner)
+    and @shows(inner, place)
+}
+
+// If the fields at the top are right, then so is every place inside them.
+proof fn is_shown(ledger: Ledger, top: Map<Text, Value>, place: Int) {
+  require 0 <= place < ledger.places.size, ledger.is_sound()
+  require every outer in 0..ledger.places.size {
+    if ledger.places.key_at(outer).parent is none { ledger.has_field_for(top, outer) }
+  }
+
+  decreases place
+  claim ledger.look_up(top, place) is some(found) and ledger.shows(found, place)
+
+  if ledger.places.key_at(place).parent is some(parent) { is_shown(ledger, top, parent) }
+}
+
+// Adding a field at the top of the JSON hides nothing.
+pub proof fn stays_in(ledger: Ledger, top: Map<Text, Value>, larger: Map<Text, Value>) {
+  require ledger.is_all_in(top)
+  require every name: Text {
+    if top.has(name) { identical(larger.get(name), top.get(name)) }
+  }
+
+  claim ledger.is_all_in(larger)
+
+  prove every place in 0..ledger.places.size {
+    if ledger.look_up(top, place) is not none {
+      identical(ledger.look_up(larger, place), ledger.look_up(top, place))
+    }
+  }
+}
