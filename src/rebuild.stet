@@ -12,6 +12,8 @@ import ./problem { CellName, Problem, Version }
 import ./sheet { Sheet }
 import ./standard
 
+part proofs/rebuild
+
 pub data Refused { problems: List<Problem> }
 
 // A sheet whose headings have been understood. They're still its first row.
@@ -125,18 +127,6 @@ spec fn Reader.has_refused(self, source: Source) -> Bool {
   any bad in @bad_cells { bad.source == source }
 }
 
-// Says that reading has only added to what was known earlier.
-spec fn Reader.keeps(self, earlier: Reader) -> Bool {
-  @sheet_names == earlier.sheet_names
-    and @ledger.keeps_shapes(earlier.ledger)
-    and (every statement: Statement {
-      if earlier.ledger.has(statement) { @ledger.has(statement) }
-    })
-    and every source: Source {
-      if earlier.has_refused(source) { @has_refused(source) }
-    }
-}
-
 // No rows are read unless every sheet can be, or the rows of one that was left out would have their
 // children wrongly reported.
 fn parse_tables(sheets: [Sheet]) -> List<Table> {
@@ -168,10 +158,6 @@ fn parse_tables(sheets: [Sheet]) -> List<Table> {
   })
 
   tables
-}
-
-spec fn Table.is_from(self, file: Sheet) -> Bool {
-  @name == file.name and csv.parse(file.contents) returns rows and @rows == rows
 }
 
 fn parse_table(file: Sheet) -> Table {
@@ -262,18 +248,6 @@ fn Reader.read_row(edit self, line: Line, headings: [Text], branches: [Branch]) 
     invariant every done in 0..at { @has_read_branch(line, branches[done]) }
 
     @read_branch(line, branch, parent: none)
-  }
-}
-
-spec fn Reader.has_read_column(self, line: Line, column: Column) -> Bool {
-  if line.is_filled(column.position) {
-    @has_read_value(line.source(column.position), column.kind, line.cells[column.position])
-  }
-}
-
-spec fn Reader.has_read_branch(self, line: Line, branch: Branch) -> Bool {
-  every column: Column {
-    if branch.reaches(column) { @has_read_column(line, column) }
   }
 }
 
@@ -437,14 +411,6 @@ fn one_for_each_row(take references: List<Reference>) -> List<Reference> {
   proof dedup_keeps_rows(references)
   references.dedup_by(reference => reference.row())
   references
-}
-
-proof fn dedup_keeps_rows(references: [Reference]) {
-  claim every given in references {
-    references.deduped_by(reference => reference.row()).any(kept => kept.row() == given.row())
-  }
-
-  if references.size > 0 { dedup_keeps_rows(references[..references.size - 1]) }
 }
 
 fn Reader.orphan_at(self, reference: Reference) -> Problem {

@@ -1,0 +1,38 @@
+// Terms and lemmas that only the steps of the proofs in rebuild.stet need.
+part of rebuild
+
+spec fn Table.is_from(self, file: Sheet) -> Bool {
+  @name == file.name and csv.parse(file.contents) returns rows and @rows == rows
+}
+
+// Says that reading has only added to what was known earlier.
+spec fn Reader.keeps(self, earlier: Reader) -> Bool {
+  @sheet_names == earlier.sheet_names
+    and @ledger.keeps_shapes(earlier.ledger)
+    and (every statement: Statement {
+      if earlier.ledger.has(statement) { @ledger.has(statement) }
+    })
+    and every source: Source {
+      if earlier.has_refused(source) { @has_refused(source) }
+    }
+}
+
+spec fn Reader.has_read_column(self, line: Line, column: Column) -> Bool {
+  if line.is_filled(column.position) {
+    @has_read_value(line.source(column.position), column.kind, line.cells[column.position])
+  }
+}
+
+spec fn Reader.has_read_branch(self, line: Line, branch: Branch) -> Bool {
+  every column: Column {
+    if branch.reaches(column) { @has_read_column(line, column) }
+  }
+}
+
+proof fn dedup_keeps_rows(references: [Reference]) {
+  claim every given in references {
+    references.deduped_by(reference => reference.row()).any(kept => kept.row() == given.row())
+  }
+
+  if references.size > 0 { dedup_keeps_rows(references[..references.size - 1]) }
+}
