@@ -14,6 +14,9 @@ pub fn Kind.can_identify(self) -> Bool { self is :text | :number }
 
 // Returns the kind of column that a value goes in, and what its cell holds.
 pub fn encode(value: Value) -> (Kind, Text) {
+  // A blank cell would mean that there's no value.
+  claim not result.1.is_empty()
+
   match value {
     :text(text) if not text.is_empty() => (:text, text)
     :number(number) => (:number, number)
@@ -40,4 +43,12 @@ pub fn decode(kind: Kind, text: Str) -> Value? {
     }
     :json => json.parse(text) catch _ { return none }
   }
+}
+
+// A text, a number, true or false reads back from its cell just as it was.
+pub proof fn reads_back(value: Value) {
+  require value is :number(_) | :boolean(_) or (value is :text(text) and not text.is_empty())
+
+  written = encode(value)
+  claim identical(decode(written.0, written.1), value)
 }

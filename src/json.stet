@@ -1,10 +1,14 @@
 // Reads and writes JSON (RFC 8259). A number is kept as it was written, so no digit is ever lost.
 import scan
 
+part proofs/json
+
+pub type Number = Text where is_number(it)
+
 pub type Value =
   | null
   | boolean(Bool)
-  | number(Text)
+  | number(Number)
   | text(Text)
   | list(List<Value>)
   | object(Map<Text, Value>)
@@ -36,6 +40,8 @@ pub fn parse(text: Str) -> Value {
 
 // Returns whether all of `text` is a number as JSON spells them.
 pub fn is_number(text: Str) -> Bool {
+  claim if result { not text.is_empty() }
+
   var input = scan.new(text)
   _ = input.eat("-")
   if not input.eat("0") and input.eat_while(digits).is_empty() { return false }
@@ -105,12 +111,34 @@ fn read_fields(edit input: scan.Scanner) -> Map<Text, Value> {
 
 // Reads a string, with its quotes.
 pub fn read_string(edit input: scan.Scanner) -> Text {
+  // What `write_string` wrote is read back, whatever follows it.
+  claim every wanted: Text {
+    if (old input.rest).bytes.starts_with(quoted(wanted)) {
+      succeeds and result == wanted and (old input.rest).bytes == quoted(wanted) + input.rest.bytes
+    }
+  }
+
+  spec whole = input.rest.bytes
   start = input.offset()
   if not input.eat("\"") { fail input.error("expected a name in double quotes") }
 
   var text = ""
   loop {
+    invariant every wanted: Text {
+      if whole.starts_with(quoted(wanted)) { is_partly_read(whole, wanted, text, input.rest) }
+    }
+
+    spec (read, unread) = (text.bytes, input.rest.bytes)
     text.add(input.eat_until_one_of(needs_escape))
+    prove every wanted: Text {
+      if whole.starts_with(quoted(wanted)) {
+        is_partly_read(whole, wanted, text, input.rest)
+          and is_at_stop(wanted.bytes[text.size..], input.rest)
+      }
+    } by {
+      reads_run(whole, wanted, read, unread)
+    }
+
     if input.eat("\"") { return text }
     if input.is_at_end() {
       fail input.error_at(start, "this string has no closing quote")
@@ -127,12 +155,48 @@ pub fn read_string(edit input: scan.Scanner) -> Text {
 
 // Returns the character that an escape stands for, and the escape's size.
 fn escape_at_start(rest: [u8]) -> (Char, Size)? {
+  claim every byte: u8 {
+    if needs_escape.has(byte) and rest.starts_with(escaped(byte)) {
+      result is some((character, size)) and Int(character) == byte and size == escaped(byte).size
+    }
+  }
+
   index = escape_letters.find(try rest.get(1)) else return scan.unicode_escape(rest)
   (Char(escaped_characters[index]), 2)
 }
 
+// A string as it's written, with its quotes.
+pub spec fn quoted(text: [u8]) -> [u8] { ['"'] + string_end(text) }
+
+// The rest of a string, with its closing quote.
+spec fn string_end(text: [u8]) -> [u8] {
+  claim result.size > text.size
+
+  first = text.first() else return ['"']
+  escaped(first) + string_end(text[1..])
+}
+
+spec fn escaped(byte: u8) -> [u8] {
+  match byte {
+    '"' | '\\' => ['\\', byte]
+    0x08 => `\b`.bytes
+    0x0c => `\f`.bytes
+    '\n' => `\n`.bytes
+    '\r' => `\r`.bytes
+    '\t' => `\t`.bytes
+    _ if byte < ' ' => `\u00`.bytes + [hex_digit(byte / 16), hex_digit(byte % 16)]
+    else => [byte]
+  }
+}
+
+spec fn hex_digit(digit: Int) -> u8 {
+  u8.wrap(if digit < 10 { '0' + digit } else { 'a' + digit - 10 })
+}
+
 // Returns `text` as a JSON string.
 pub fn quote(text: Str) -> Text {
+  claim result.bytes == quoted(text)
+
   var output = ""
   write_string(edit output, text)
   output
@@ -154,23 +218,37 @@ pub fn Value.indented(self) -> Text {
 }
 
 fn write_string(edit output: Text, text: Str) {
+  claim output.bytes == (old output).bytes + quoted(text)
+
   var input = scan.new(text)
   output.push('"')
   loop {
+    invariant output.bytes + string_end(input.rest) == (old output).bytes + quoted(text)
+
+    proof plain_run(input.rest, input.rest.bytes.find_in_or_end(needs_escape))
     output.add(input.eat_until_one_of(needs_escape))
     character = input.next() else break
-    output.push('\\')
-    match escaped_characters.find(u8(Int(character))) {
-      some(index) => output.push_char(Char(escape_letters[index]))
-      none => output.add("u{Int(character).hex(4)}")
-    }
+    write_escape(edit output, u8(Int(character)))
   }
 
   output.push('"')
 }
 
+fn write_escape(edit output: Text, byte: u8) {
+  proved require needs_escape.has(byte)
+  claim output.bytes == (old output).bytes + escaped(byte)
+
+  output.push('\\')
+  match escaped_characters.find(byte) {
+    some(index) => output.push_char(Char(escape_letters[index]))
+    none => output.add("u{Int(byte).hex(4)}")
+  }
+}
+
 // `depth` is how far the value is indented, or none to write it on one line.
 fn write_value(edit output: Text, value: Value, depth: Int?) {
+  claim output.size > old output.size
+
   inner = depth.map(outer => outer + 1)
   match value {
     :null => output.add("null")
