@@ -45,9 +45,9 @@ pub fn decode(kind: Kind, text: Str) -> Value? {
   }
 }
 
-// A text, a number, true or false reads back from its cell just as it was.
+// Any value reads back from its cell just as it was. Deeper ones are refused when JSON is read.
 pub proof fn reads_back(value: Value) {
-  require value is :number(_) | :boolean(_) or (value is :text(text) and not text.is_empty())
+  require value.is_within(json.max_nesting)
 
   written = encode(value)
   claim identical(decode(written.0, written.1), value)

@@ -27,11 +27,17 @@ const escape_letters = "\"\\/bfnrt"
 const escaped_characters = "\"\\/\u{8}\u{c}\n\r\t"
 
 pub fn parse(text: Str) -> Value {
-  var input = scan.new(text)
-  value = read_value(edit input) catch TooDeep(_) {
-    fail input.error("values are nested more than {max_nesting} deep")
+  // What `compact` wrote is read back as just the same value, unless it's nested too deeply.
+  claim every wanted: Value {
+    if text.bytes == spelling(wanted) and wanted.is_within(max_nesting) {
+      succeeds and identical(result, wanted)
+    }
   }
 
+  claim if succeeds { result.is_within(max_nesting) }
+
+  var input = scan.new(text)
+  value = read_value(edit input, max_nesting)
   input.skip_while(whitespace)
   if not input.is_at_end() { fail input.error("expected the end of the JSON") }
 
@@ -40,30 +46,56 @@ pub fn parse(text: Str) -> Value {
 
 // Returns whether all of `text` is a number as JSON spells them.
 pub fn is_number(text: Str) -> Bool {
-  claim if result { not text.is_empty() }
+  claim if result {
+    not text.is_empty() and every byte in text.bytes { number_characters.has(byte) }
+  }
 
   var input = scan.new(text)
   _ = input.eat("-")
   if not input.eat("0") and input.eat_while(digits).is_empty() { return false }
+  prove has_passed_number(text, input.rest)
   if input.eat(".") and input.eat_while(digits).is_empty() { return false }
+  prove has_passed_number(text, input.rest)
   if input.eat("e") or input.eat("E") {
     _ = input.eat("+") or input.eat("-")
+    prove has_passed_number(text, input.rest)
     if input.eat_while(digits).is_empty() { return false }
   }
+
+  prove has_passed_number(text, input.rest)
 
   input.is_at_end()
 }
 
 fn eat_mark(edit input: scan.Scanner, mark: Str) -> Bool {
+  spec unread = (old input.rest).bytes
+  claim if unread.first() is some(byte) and not whitespace.has(byte) {
+    result == unread.starts_with(mark)
+      and input.rest.bytes == if result { unread[mark.size..] } else { unread }
+  }
+
   input.skip_while(whitespace)
   input.eat(mark)
 }
 
-fn read_value(edit input: scan.Scanner) -> Value {
-  max_depth max_nesting
+// `levels` is how deep the value may be, counting itself.
+fn read_value(edit input: scan.Scanner, levels: Int) -> Value {
+  claim every wanted: Value {
+    if is_next(wanted, old input.rest, levels) {
+      succeeds
+        and identical(result, wanted)
+        and (old input.rest).bytes == spelling(wanted) + input.rest.bytes
+    }
+  }
 
-  if eat_mark(edit input, "\{") { return :object(read_fields(edit input)) }
-  if input.eat("[") { return :list(read_items(edit input)) }
+  claim if succeeds { result.is_within(levels) }
+
+  if levels <= 0 {
+    fail input.error("values are nested more than {max_nesting} deep")
+  }
+
+  if eat_mark(edit input, "\{") { return :object(read_fields(edit input, levels - 1)) }
+  if input.eat("[") { return :list(read_items(edit input, levels - 1)) }
   if input.peek_byte() == '"' { return :text(read_string(edit input)) }
   if input.eat("true") { return :boolean(true) }
   if input.eat("false") { return :boolean(false) }
@@ -76,25 +108,103 @@ fn read_value(edit input: scan.Scanner) -> Value {
   :number(number)
 }
 
-fn read_items(edit input: scan.Scanner) -> List<Value> {
+fn read_items(edit input: scan.Scanner, levels: Int) -> List<Value> {
+  claim every wanted: List<Value> {
+    if are_items_next(wanted, old input.rest, levels) {
+      succeeds
+        and identical(result, wanted)
+        and (old input.rest).bytes == items_from(wanted, 0) + input.rest.bytes
+    }
+  }
+
+  claim if succeeds {
+    every item in result { item.is_within(levels) }
+  }
+
+  spec whole = input.rest.bytes
   var items = List<Value>()
   if eat_mark(edit input, "]") { return items }
 
   loop {
-    items.push(read_value(edit input))
+    invariant every wanted: List<Value> {
+      if are_items_next(wanted, whole, levels) {
+        items.size < wanted.size
+          and identical(items, wanted[..items.size])
+          and comma_before(items.size) + input.rest.bytes
+            == items_from(wanted, items.size) + whole[items_from(wanted, 0).size..]
+      }
+    }
+
+    prove every wanted: List<Value> {
+      if are_items_next(wanted, whole, levels) { is_next(wanted[items.size], input.rest, levels) }
+    }
+
+    items.push(read_value(edit input, levels))
     if eat_mark(edit input, "]") { return items }
     if not input.eat(",") { fail input.error("expected , or ]") }
   }
 }
 
-fn read_fields(edit input: scan.Scanner) -> Map<Text, Value> {
+fn read_fields(edit input: scan.Scanner, levels: Int) -> Map<Text, Value> {
+  claim every wanted: Map<Text, Value> {
+    if are_fields_next(wanted, old input.rest, levels) {
+      succeeds
+        and identical(result, wanted)
+        and (old input.rest).bytes == fields_from(wanted, 0) + input.rest.bytes
+    }
+  }
+
+  claim if succeeds {
+    every at in 0..result.size { result.value_at(at).is_within(levels) }
+  }
+
+  proof maps_go_by_entries()
+  spec whole = input.rest.bytes
+  prove every wanted: Map<Text, Value> {
+    if are_fields_next(wanted, whole, levels) {
+      whole.first() == if wanted.size == 0 { '}' } else { '"' }
+    }
+  }
+
   var fields = Map<Text, Value>()
   if eat_mark(edit input, "}") { return fields }
 
   loop {
+    invariant every at in 0..fields.size { fields.value_at(at).is_within(levels) }
+    invariant every wanted: Map<Text, Value> {
+      if are_fields_next(wanted, whole, levels) {
+        fields.size < wanted.size
+          and identical(fields.entry_list(), wanted.entry_list()[..fields.size])
+          and comma_before(fields.size) + input.rest.bytes
+            == fields_from(wanted, fields.size) + whole[fields_from(wanted, 0).size..]
+      }
+    }
+
     input.skip_while(whitespace)
     start = input.offset()
+    prove every wanted: Map<Text, Value> {
+      if are_fields_next(wanted, whole, levels) {
+        input.rest.bytes
+          == quoted(wanted.key_at(fields.size))
+            + [':']
+            + spelling(wanted.value_at(fields.size))
+            + fields_from(wanted, fields.size + 1)
+            + whole[fields_from(wanted, 0).size..]
+      }
+    }
+
     name = read_string(edit input)
+    prove every wanted: Map<Text, Value> {
+      if are_fields_next(wanted, whole, levels) {
+        name == wanted.key_at(fields.size)
+          and not fields.has(name)
+          and input.rest.bytes
+            == [':']
+              + spelling(wanted.value_at(fields.size))
+              + fields_from(wanted, fields.size + 1)
+              + whole[fields_from(wanted, 0).size..]
+      }
+    }
 
     // Most readers keep the last of two such fields, which silently loses the first.
     if fields.has(name) {
@@ -103,7 +213,13 @@ fn read_fields(edit input: scan.Scanner) -> Map<Text, Value> {
 
     if not eat_mark(edit input, ":") { fail input.error("expected :") }
 
-    fields[name] = read_value(edit input)
+    prove every wanted: Map<Text, Value> {
+      if are_fields_next(wanted, whole, levels) {
+        is_next(wanted.value_at(fields.size), input.rest, levels)
+      }
+    }
+
+    fields[name] = read_value(edit input, levels)
     if eat_mark(edit input, "}") { return fields }
     if not input.eat(",") { fail input.error("expected , or }") }
   }
@@ -165,6 +281,56 @@ fn escape_at_start(rest: [u8]) -> (Char, Size)? {
   (Char(escaped_characters[index]), 2)
 }
 
+// A value as it's written on one line.
+pub spec fn spelling(value: Value) -> [u8] {
+  claim not result.is_empty()
+
+  match value {
+    :null => "null".bytes
+    :boolean(is_true) => if is_true { "true".bytes } else { "false".bytes }
+    :number(number) => number.bytes
+    :text(text) => quoted(text)
+    :list(items) => ['['] + items_from(items, 0)
+    :object(fields) => ['{'] + fields_from(fields, 0)
+  }
+}
+
+// The items from `at` on, and the closing bracket.
+spec fn items_from(items: [Value], at: Int) -> [u8] {
+  if 0 <= at < items.size {
+    comma_before(at) + spelling(items[at]) + items_from(items, at + 1)
+  } else {
+    [']']
+  }
+}
+
+spec fn fields_from(fields: Map<Text, Value>, at: Int) -> [u8] {
+  if 0 <= at < fields.size {
+    comma_before(at)
+      + quoted(fields.key_at(at))
+      + [':']
+      + spelling(fields.value_at(at))
+      + fields_from(fields, at + 1)
+  } else {
+    ['}']
+  }
+}
+
+spec fn comma_before(at: Int) -> [u8] {
+  if at > 0 { [','] } else { [] }
+}
+
+// Says that a value is nested at most this deep, counting itself.
+pub spec fn Value.is_within(self, levels: Int) -> Bool {
+  decreases max(levels, 0)
+
+  levels > 0 and match self {
+    :list(items) => every item in items { item.is_within(levels - 1) }
+    :object(fields) => every at in 0..fields.size { fields.value_at(at).is_within(levels - 1) }
+    else => true
+  }
+}
+
 // A string as it's written, with its quotes.
 pub spec fn quoted(text: [u8]) -> [u8] { ['"'] + string_end(text) }
 
@@ -204,6 +370,8 @@ pub fn quote(text: Str) -> Text {
 
 // Returns the JSON on one line.
 pub fn Value.compact(self) -> Text {
+  claim result.bytes == spelling(self)
+
   var output = ""
   write_value(edit output, self, none)
   output
@@ -247,7 +415,7 @@ fn write_escape(edit output: Text, byte: u8) {
 
 // `depth` is how far the value is indented, or none to write it on one line.
 fn write_value(edit output: Text, value: Value, depth: Int?) {
-  claim output.size > old output.size
+  claim if depth is none { output.bytes == (old output).bytes + spelling(value) }
 
   inner = depth.map(outer => outer + 1)
   match value {
@@ -258,6 +426,10 @@ fn write_value(edit output: Text, value: Value, depth: Int?) {
     :list(items) => {
       output.push('[')
       for index, item in items {
+        invariant if depth is none {
+          output.bytes + items_from(items, index) == (old output).bytes + spelling(value)
+        }
+
         if index > 0 { output.push(',') }
         start_line(edit output, inner)
         write_value(edit output, item, inner)
@@ -269,6 +441,10 @@ fn write_value(edit output: Text, value: Value, depth: Int?) {
     :object(fields) => {
       output.push('{')
       for index in 0..fields.size {
+        invariant if depth is none {
+          output.bytes + fields_from(fields, index) == (old output).bytes + spelling(value)
+        }
+
         if index > 0 { output.push(',') }
         start_line(edit output, inner)
         write_string(edit output, fields.key_at(index))

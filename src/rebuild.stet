@@ -316,7 +316,15 @@ fn Reader.read_cell(edit self, line: Line, column: Column, address: Address) {
 }
 
 // Returns a cell's value as the ledger keeps it, or none if the cell isn't of that kind.
-fn value_in(kind: Kind, text: Str) -> Text? { cell.decode(kind, text)?.compact() }
+fn value_in(kind: Kind, text: Str) -> Text? {
+  // Nothing is lost by keeping it as text, so cells with different values never seem to agree.
+  claim (result is none) == (cell.decode(kind, text) is none)
+  claim if result is some(kept) {
+    if json.parse(kept) returns parsed { identical(cell.decode(kind, text), parsed) }
+  }
+
+  cell.decode(kind, text)?.compact()
+}
 
 fn Reader.refuse(edit self, source: Source, message: Str) {
   @bad_cells.push(BadCell { source, message })

@@ -40,3 +40,30 @@ proof fn reads_run(whole: [u8], wanted: [u8], read: [u8], unread: [u8]) {
   prove needs_escape.has(unread[run])
   prove size == run
 }
+
+// Says that the input starts with this value, and that a number there wouldn't run on.
+spec fn is_next(value: Value, input: [u8], levels: Int) -> Bool {
+  value.is_within(levels)
+    and input.starts_with(spelling(value))
+    and if input.get(spelling(value).size) is some(next) {
+      not number_characters.has(next)
+    } else {
+      true
+    }
+}
+
+spec fn are_items_next(items: [Value], input: [u8], levels: Int) -> Bool {
+  input.starts_with(items_from(items, 0)) and every item in items { item.is_within(levels) }
+}
+
+spec fn are_fields_next(fields: Map<Text, Value>, input: [u8], levels: Int) -> Bool {
+  input.starts_with(fields_from(fields, 0))
+    and every at in 0..fields.size { fields.value_at(at).is_within(levels) }
+}
+
+// Says that all of `text` before `rest` is characters that a number may have.
+spec fn has_passed_number(text: [u8], rest: [u8]) -> Bool {
+  rest.size <= text.size
+    and rest == text[text.size - rest.size..]
+    and every at in 0..text.size - rest.size { number_characters.has(text[at]) }
+}
