@@ -4,6 +4,8 @@ import ./cell { Kind }
 import ./json
 import ./standard
 
+part proofs/heading
+
 pub type Step =
   | field(Text)
   | index(Int)  // an item of a list
@@ -25,12 +27,37 @@ pub fn usual_kind(path: [Step]) -> Kind {
   if path is [:field(name)] and standard.amount_fields.has(name) { :number } else { :text }
 }
 
+// A heading reads back as the same path and type, whatever its fields are called.
+pub proof fn reads_back(heading: Heading) {
+  require heading.is_valid()
+  claim parse(heading.text()) == heading
+}
+
+pub spec fn Heading.is_valid(self) -> Bool {
+  1 <= @path.size <= json.max_nesting and every step in @path { step.is_valid() }
+}
+
+spec fn Step.is_valid(self) -> Bool {
+  if self is :index(index) { index >= 0 } else { true }
+}
+
 pub fn Heading.text(self) -> Text {
-  path = @path.map(step => step.text()).join("/")
+  claim result.bytes == steps_from(@path, 0) + suffix(self)
+
+  var path = ""
+  for at, step in @path {
+    invariant path.bytes + steps_from(@path, at) == steps_from(@path, 0)
+
+    if at > 0 { path.push('/') }
+    path.add(step.text())
+  }
+
   if @kind == usual_kind(@path) { path } else { "{path}:{@kind.name}" }
 }
 
 pub fn Step.text(self) -> Text {
+  claim result.bytes == step_bytes(self)
+
   match self {
     :field(name) => if is_plain_name(name) { name } else { json.quote(name) }
     :index(index) => "{index}"
@@ -48,9 +75,32 @@ fn is_plain_name(name: Str) -> Bool {
 }
 
 pub fn parse(text: Str) -> Heading {
-  var input = scan.new(text)
-  var path: List<Step> = [read_step(edit input)]
-  while input.eat("/") { path.push(read_step(edit input)) }
+  claim every wanted: Heading {
+    if is_text_of(text, wanted) { succeeds and result == wanted }
+  }
+
+  var input = scan.new(text), path = List<Step>()
+  loop {
+    invariant every wanted: Heading {
+      if is_text_of(text, wanted) {
+        path.size < wanted.path.size
+          and path.is_prefix_of(wanted.path)
+          and slash_before(path.size) + input.rest.bytes
+            == steps_from(wanted.path, path.size) + suffix(wanted)
+      }
+    }
+
+    prove every wanted: Heading {
+      if is_text_of(text, wanted) { is_step_next(wanted.path[path.size], input.rest) }
+    }
+
+    path.push(read_step(edit input))
+    if not input.eat("/") { break }
+  }
+
+  prove every wanted: Heading {
+    if is_text_of(text, wanted) { path == wanted.path and input.rest.bytes == suffix(wanted) }
+  }
 
   if path.size > json.max_nesting {
     fail input.error("it has more than {json.max_nesting} parts")
@@ -65,9 +115,22 @@ pub fn parse(text: Str) -> Heading {
 }
 
 fn read_step(edit input: scan.Scanner) -> Step {
+  claim every wanted: Step {
+    if is_step_next(wanted, old input.rest) {
+      succeeds
+        and result == wanted
+        and (old input.rest).bytes == step_bytes(wanted) + input.rest.bytes
+    }
+  }
+
+  spec whole = input.rest.bytes
   if input.peek_byte() == '"' { return :field(json.read_string(edit input)) }
 
   word = input.eat_until_one_of(step_end)
+  prove every wanted: Step {
+    if is_step_next(wanted, whole) { word.bytes == step_bytes(wanted) }
+  }
+
   if word == key_mark { return :key }
   if is_plain_name(word) { return :field(word) }
   if word.is_empty() { fail input.error("a name is missing") }
