@@ -123,12 +123,19 @@ fn read_cell(input: [u8]) -> (Text, Int) {
   (cell.into_text() else fail Mistake.not_utf8, at)
 }
 
+pub proof fn reads_back(file: [u8], rows: List<Row>) {
+  require is_file_of(file, rows)
+  claim parse(file) == rows
+}
+
 // Says that a file is just these rows, as they're written. Each has at least one cell.
 pub spec fn is_file_of(file: [u8], rows: [Row]) -> Bool {
   file == rows_from(rows, 0) and every row in rows { not row.is_empty() }
 }
 
 pub spec fn rows_from(rows: [Row], at: Int) -> [u8] {
+  claim at < 0 or result.size >= rows.size - at
+
   if 0 <= at < rows.size { cells_from(rows[at], 0) + rows_from(rows, at + 1) } else { [] }
 }
 

@@ -1,7 +1,7 @@
 // Turns a 360Giving package into sheets: one for the grants, and one for each list of objects in
 // them. Each row starts with the identifiers of the items that it's in.
 import ./cell
-import ./csv
+import ./csv { Row }
 import ./heading { Heading, Step }
 import ./json { Value }
 import ./sheet { Sheet }
@@ -152,22 +152,80 @@ fn id_cell(path: [Step], item: Value) -> Cell? {
 }
 
 fn Table.add_row(edit self, take cells: List<Cell>) {
+  // The new row has each cell, in the column for its heading. Earlier rows and columns stay put.
+  claim (old @rows).is_prefix_of(@rows) and @rows.size == old @rows.size + 1
+  claim (old @columns).keys().is_prefix_of(@columns.keys())
+  claim @has_cells(@rows[old @rows.size], old cells)
+
   var row = List<(Int, Text)>()
-  for each in take cells {
+  for at, each in take cells {
+    invariant (old @columns).keys().is_prefix_of(@columns.keys())
+    invariant @has_cells(row, (old cells)[..at])
+
     row.push((@columns.position_or_insert(each.heading, ()), take each.text))
   }
 
   @rows.push(row)
 }
 
+spec fn Table.has_cells(self, row: [(Int, Text)], cells: [Cell]) -> Bool {
+  row.size == cells.size and every at, each in cells {
+    @columns.keys().get(row[at].0) == each.heading and row[at].1 == each.text
+  }
+}
+
 fn Table.to_csv(self) -> List<u8> {
-  var output = ""
-  csv.write_row(edit output, @columns.map((column, _) => column.text()))
-  for row in @rows {
-    var cells: List<Text> = List.filled(@columns.size, "")
-    for (column, text) in row { cells[column] = text }
-    csv.write_row(edit output, cells)
+  // The file reads back as the headings and then the rows, with each cell in its own column.
+  claim if not @columns.is_empty() {
+    csv.parse(result).size == @rows.size + 1 and @starts_as(csv.parse(result))
   }
 
-  output.into_bytes()
+  var output = ""
+  headings = @columns.keys().map(column => column.text())
+  csv.write_row(edit output, headings)
+  spec var lines: List<Row> = [headings]
+  for at, row in @rows {
+    invariant lines.size == at + 1 and @starts_as(lines)
+    invariant output.bytes == csv.rows_from(lines, 0)
+    invariant every line in lines {
+      every text in line { text.size <= Size.max_items() and is_utf8(text) }
+    }
+
+    cells = spread(row, @columns.size)
+    csv.write_row(edit output, cells)
+    proof csv.one_more_row(lines, cells, 0)
+    spec lines = lines + [cells]
+  }
+
+  file = output.into_bytes()
+  prove lines.size <= file.size
+  prove if not @columns.is_empty() { csv.parse(file) == lines } by { csv.reads_back(file, lines) }
+  file
+}
+
+// Says that `lines` are this table's headings and its first rows.
+spec fn Table.starts_as(self, lines: [Row]) -> Bool {
+  1 <= lines.size <= @rows.size + 1
+    and (every line in lines { line.size == @columns.size })
+    and (every at, column in @columns.keys() { lines[0][at] == column.text() })
+    and every at in 1..lines.size { is_spread(@rows[at - 1], lines[at]) }
+}
+
+spec fn is_spread(row: [(Int, Text)], cells: [Text]) -> Bool {
+  every (column, text) in row { text.is_empty() or cells.get(column) == text }
+}
+
+// Returns all of a row's cells, including the blank ones.
+fn spread(row: [(Int, Text)], width: Size) -> Row {
+  claim result.size == width and is_spread(row, result)
+
+  var cells: Row = List.filled(width, "")
+  for at, (column, text) in row {
+    invariant cells.size == width and is_spread(row[..at], cells)
+
+    if not cells[column].is_empty() { panic("a row has one value for each heading") }
+    cells[column] = text
+  }
+
+  cells
 }

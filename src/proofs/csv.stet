@@ -30,3 +30,11 @@ proof fn plain_run(cell: [u8], size: Int) {
 
   if size > 0 { plain_run(cell[1..], size - 1) }
 }
+
+pub proof fn one_more_row(rows: [Row], next: Row, at: Int) {
+  require 0 <= at <= rows.size
+  decreases rows.size - at
+  claim rows_from(rows + [next], at) == rows_from(rows, at) + cells_from(next, 0)
+
+  if at < rows.size { one_more_row(rows, next, at + 1) }
+}
