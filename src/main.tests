@@ -33,6 +33,9 @@ test "to-csv refuses what it can't read" with scenarios {
       == failure(1, "line 2, column 3 of the JSON: expected a name in double quotes")
     write_file("x", `{"grants":[1]}`)
     expect run_command("to-csv x out") == failure(1, "grant 1 isn't an object")
+    write_file("x", "[]")
+    expect run_command("to-csv x out")
+      == failure(1, `expected an object with a list of grants, as in {"grants": []}`)
     write_file("x", [u8(0xff)])
     expect run_command("to-csv x out") == failure(1, "the JSON isn't UTF-8")
     expect read_file("out/grants.csv") is none
@@ -149,5 +152,25 @@ test "of two runs that save the same file, neither replaces the other's" with sc
   with_sheets(() => {
     expect run_command("to-csv other.json other") == CommandResult {}
     check_concurrent("to-json out back.json", "to-json other back.json")
+  })
+}
+
+// Generated packages are small, so this one has many of everything, and a long text and amount.
+fn wide_package() -> Text {
+  numbers = List.filled_by(300, n => n)
+  fields = numbers.map(n => "\"f{n}\":{n}").join(",")
+  lists = numbers.map(n => "\"list{n}\":[\{\"id\":\"0{n}\"}]").join(",")
+  twins = numbers.map(n => "\{\"id\":\"same\",\"inner\":[\{\"n\":{n}}]}").join(",")
+  long = "\"title\":\"{"é, ".repeat(20_000)}\",\"amountAwarded\":{"9".repeat(500)}.10"
+  "\{{fields},\"grants\":[\{{long},{fields},{lists},\"twins\":[{twins}]}]}"
+}
+
+test "hundreds of fields, sheets and items make the round trip" with scenarios {
+  set_time_limit(120s)
+  with_tool(() => {
+    write_file("wide.json", wide_package())
+    expect run_command("to-csv wide.json out") == CommandResult {}
+    expect run_command("to-json out back.json") == CommandResult {}
+    expect json.parse(read_file("back.json") else "") == json.parse(wide_package())
   })
 }

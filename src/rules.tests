@@ -59,11 +59,32 @@ fn any_package(edit rng: Rng) -> Value {
   :object(fields)
 }
 
+fn round_trip(package: Value) -> Value {
+  sheets = flatten.to_sheets(package).sorted_by(each => each.name[..])
+  json.parse(rebuild.from_sheets(sheets).indented())
+}
+
 test "a round trip keeps every value, and the order of every list" (seed: u64) {
   var rng = random.new(seed)
   package = any_package(edit rng)
-  sheets = flatten.to_sheets(package).sorted_by(each => each.name[..])
-  expect json.parse(rebuild.from_sheets(sheets).indented()) == package
+  expect round_trip(package) == package
+}
+
+// Whether an item needs a `#` depends on its neighbours, so this tries every small list.
+test "every pair of small items makes the round trip, as grants or inside one" {
+  ids = ["", `"id":"1"`, `"id":1`, `"id":"2"`, `"id":""`, `"id":true`, `"id":{"a":1}`, `"id":[{}]`]
+  bodies = ["", `"x":1`, `"x":{}`, `"x":[{"y":1}]`, `"x":{"y":[{}]}`]
+  items = ids.flat_map(id => {
+    bodies.map(body => "\{{[id, body].filter(part => part != "").join(",")}}")
+  })
+
+  (open, close) = each(("", ""), (`{"a":[`, "]}"))
+  for first in items {
+    for second in items {
+      package = json.parse("\{\"grants\":[{open}{first},{second}{close}]}")
+      expect round_trip(package) == package
+    }
+  }
 }
 
 test "every row keeps its parent when rows, columns and sheets are shuffled" (seed: u64) {

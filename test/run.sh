@@ -29,6 +29,16 @@ expect_exit 0 "$PROGRAM" to-json sheets back.json
 expect_text back.json '"amountAwarded": 10.50'
 expect_exit 3 "$PROGRAM" to-json sheets back.json
 
+# Output that's lost is a failure.
+if [ -w /dev/full ]; then
+  expect_exit 3 sh -c '"$PROGRAM" to-json sheets > /dev/full'
+fi
+
+# A sheet that can't be read isn't skipped.
+mkdir sheets/more.csv
+expect_exit 2 "$PROGRAM" to-json sheets
+rmdir sheets/more.csv
+
 printf 'G9,008\r\n' >> sheets/fundingOrganization.csv
 expect_exit 1 "$PROGRAM" to-json sheets
 expect_text err 'fundingOrganization.csv, row 3, column A: this row has no parent'
@@ -36,5 +46,6 @@ expect_text err 'fundingOrganization.csv, row 3, column A: this row has no paren
 expect_exit 2 "$PROGRAM" to-csv missing new
 expect_text err 'no such file or folder'
 
+expect_exit 2 "$PROGRAM" to-csv
 expect_exit 0 "$PROGRAM" --help
 expect_text out usage
