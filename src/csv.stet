@@ -123,6 +123,7 @@ fn read_cell(input: [u8]) -> (Text, Int) {
   (cell.into_text() else fail Mistake.not_utf8, at)
 }
 
+// Rows read back as they were written.
 pub proof fn reads_back(file: [u8], rows: List<Row>) {
   require is_file_of(file, rows)
   claim parse(file) == rows

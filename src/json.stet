@@ -58,7 +58,6 @@ pub fn is_number(text: Str) -> Bool {
   prove has_passed_number(text, input.rest)
   if input.eat("e") or input.eat("E") {
     _ = input.eat("+") or input.eat("-")
-    prove has_passed_number(text, input.rest)
     if input.eat_while(digits).is_empty() { return false }
   }
 

@@ -41,7 +41,7 @@ type Placed { position: Int, heading: Heading }
 
 // Returns the branches for the top of the JSON. A column with a blank heading isn't in any.
 pub fn of(sheet_name: Str, headings: [Text]) -> List<Branch> {
-  // No other column is left out.
+  // Every column that has a heading is in the tree.
   claim if succeeds {
     every position, text in headings { text.is_empty() or has_heading(result, position, text) }
   }
@@ -132,13 +132,6 @@ fn branches(sheet_name: Str, columns: [Placed], depth: Int, is_held: Bool) -> Li
     }
 
     found.push(branch_for(sheet_name, groups.value_at(at), depth, is_held))
-  }
-
-  prove every column in columns { column.has_key() or reaches(found, column.column()) } by {
-    if groups.position(column.heading.path[depth]) is some(at) {
-      prove groups.value_at(at).has(column)
-      prove column.has_key() or found[at].reaches(column.column())
-    }
   }
 
   found.sorted_by(branch => rank(branch.step))

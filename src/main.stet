@@ -52,6 +52,7 @@ fn to_csv(file: Path, folder: Path) {
 // The folder appears whole or not at all. It has to be new or empty, both to spare someone's edits
 // and because a sheet left from earlier would be read back with the new ones.
 fn save_sheets(folder: Path, sheets: [Sheet]) {
+  // Every sheet gets a file.
   claim if succeeds {
     every each in sheets { file_trees.TreeWriter.add_file(name: each.name) returned _ }
   }
@@ -75,6 +76,8 @@ fn to_json(folder: Path, file: Path?) {
   }
 
   claim if succeeds { write_json returned _ }
+
+  // It's made from all the sheets that were read.
   claim before rebuild.from_sheets(given) {
     last read_sheets(from) returned found and from == folder and given == found
   }

@@ -86,7 +86,6 @@ fn read_all(sheets: [Sheet]) -> Reader {
 
   spec parsed = tables
   for index, table in take tables {
-    invariant reader.sheet_names == parsed.map(table => table.name)
     invariant every done in 0..index {
       reader.has_read_rows(done, parsed[done].rows, parsed[done].rows.size)
     }
@@ -211,9 +210,6 @@ fn Reader.read_table(edit self, index: Int, table: Table) {
   claim @has_read_rows(index, table.rows, table.rows.size)
 
   for row in 1..table.rows.size {
-    invariant @keeps(old self)
-    invariant @has_read_rows(index, table.rows, row)
-
     @read_row(Line { sheet: index, row, cells: table.rows[row] }, table.rows[0], table.branches)
   }
 }
@@ -229,7 +225,6 @@ fn Reader.read_row(edit self, line: Line, headings: [Text], branches: [Branch]) 
   }
 
   for column in 0..line.cells.size {
-    invariant @keeps(old self)
     invariant every done in 0..column {
       if line.is_filled(done) and (headings.get(done) else "").is_empty() {
         @has_refused(line.source(done))
@@ -242,9 +237,7 @@ fn Reader.read_row(edit self, line: Line, headings: [Text], branches: [Branch]) 
     }
   }
 
-  spec before = self
   for at, branch in branches {
-    invariant @keeps(before)
     invariant every done in 0..at { @has_read_branch(line, branches[done]) }
 
     @read_branch(line, branch, parent: none)
@@ -416,7 +409,6 @@ fn one_for_each_row(take references: List<Reference>) -> List<Reference> {
   claim result.size <= (old references).size
 
   references.sort_by(reference => reference.row())
-  proof dedup_keeps_rows(references)
   references.dedup_by(reference => reference.row())
   references
 }

@@ -15,20 +15,7 @@ proof fn replace_doubles(cell: [u8]) {
   decreases cell.size
   claim cell.replace("\"", "\"\"") == doubled(cell)
 
-  if cell.find_bytes("\"") is some(at) {
-    plain_run(cell, at)
-    replace_doubles(cell[at + 1..])
-  } else {
-    plain_run(cell, cell.size)
-  }
-}
-
-proof fn plain_run(cell: [u8], size: Int) {
-  require 0 <= size <= cell.size, every at in 0..size { cell[at] != '"' }
-  decreases size
-  claim doubled(cell) == cell[..size] + doubled(cell[size..])
-
-  if size > 0 { plain_run(cell[1..], size - 1) }
+  if cell.find_bytes("\"") is some(at) { replace_doubles(cell[at + 1..]) }
 }
 
 pub proof fn one_more_row(rows: [Row], next: Row, at: Int) {

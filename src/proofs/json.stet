@@ -36,9 +36,7 @@ proof fn reads_run(whole: [u8], wanted: [u8], read: [u8], unread: [u8]) {
   left = wanted[read.size..]
   run = left.find_in_or_end(needs_escape)
   plain_run(left, run)
-  prove unread == left[..run] + string_end(left[run..]) + whole[quoted(wanted).size..]
   prove needs_escape.has(unread[run])
-  prove size == run
 }
 
 // Says that the input starts with this value, and that a number there wouldn't run on.

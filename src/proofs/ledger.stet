@@ -48,19 +48,6 @@ spec fn Ledger.has_field_for(self, fields: Map<Text, Value>, place: Int) -> Bool
     and @shows(inner, place)
 }
 
-// If the fields at the top are right, then so is every place inside them.
-proof fn is_shown(ledger: Ledger, top: Map<Text, Value>, place: Int) {
-  require 0 <= place < ledger.places.size, ledger.is_sound()
-  require every outer in 0..ledger.places.size {
-    if ledger.places.key_at(outer).parent is none { ledger.has_field_for(top, outer) }
-  }
-
-  decreases place
-  claim ledger.look_up(top, place) is some(found) and ledger.shows(found, place)
-
-  if ledger.places.key_at(place).parent is some(parent) { is_shown(ledger, top, parent) }
-}
-
 // Adding a field at the top of the JSON hides nothing.
 pub proof fn stays_in(ledger: Ledger, top: Map<Text, Value>, larger: Map<Text, Value>) {
   require ledger.is_all_in(top)

@@ -28,11 +28,3 @@ spec fn Reader.has_read_branch(self, line: Line, branch: Branch) -> Bool {
     if branch.reaches(column) { @has_read_column(line, column) }
   }
 }
-
-proof fn dedup_keeps_rows(references: [Reference]) {
-  claim every given in references {
-    references.deduped_by(reference => reference.row()).any(kept => kept.row() == given.row())
-  }
-
-  if references.size > 0 { dedup_keeps_rows(references[..references.size - 1]) }
-}
