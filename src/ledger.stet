@@ -122,7 +122,7 @@ pub spec fn is_created(statements: [Statement]) -> Bool {
 // Nothing is in conflict, and no parent is missing.
 pub spec fn Ledger.is_sound(self) -> Bool {
   every place in 0..@places.size {
-    all_agree(@statements(place)) and is_created(@statements(place))
+    all_agree(@places.value_at(place)) and is_created(@places.value_at(place))
   }
 }
 
@@ -169,7 +169,7 @@ pub fn Ledger.assemble(self) -> Map<Text, Value> {
 // Says that the JSON with these fields at its `top` has each statement's value at its place.
 pub spec fn Ledger.is_all_in(self, top: Map<Text, Value>) -> Bool {
   every place in 0..@places.size {
-    every statement in @statements(place) {
+    every statement in @places.value_at(place) {
       if statement.content is :value(text) {
         @look_up(top, place) is some(found) and is_spelled(found, text)
       }

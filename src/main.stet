@@ -113,6 +113,13 @@ fn read_sheets(folder: Path) -> List<Sheet> {
 }
 
 fn write_json(file: Path?, text: Str) {
+  claim if succeeds {
+    match file {
+      some(path) => io.save_new(path, text.bytes) returned _
+      none => io.write_stdout(text.bytes) returned _
+    }
+  }
+
   if file is some(path) { io.save_new(path, text) } else { io.write_stdout(text) }
 }
 

@@ -334,16 +334,16 @@ fn Reader.report(self) -> List<Problem> {
 
   // So is every row that names a missing parent, and every disagreement.
   claim every place in 0..@ledger.places.size {
-    if not is_created(@ledger.statements(place)) {
-      every statement in @ledger.statements(place) {
+    if not is_created(@ledger.places.value_at(place)) {
+      every statement in @ledger.places.value_at(place) {
         any problem in result { @reports_orphan(problem, statement.source) }
       }
     }
   }
 
   claim every place in 0..@ledger.places.size {
-    if not all_agree(@ledger.statements(place)) {
-      any problem in result { @reports_conflict(problem, @ledger.statements(place)) }
+    if not all_agree(@ledger.places.value_at(place)) {
+      any problem in result { @reports_conflict(problem, @ledger.places.value_at(place)) }
     }
   }
 
