@@ -27,6 +27,8 @@
 - An item with no `id` or `#` is a new item in each row, so it never merges or conflicts with
   another row's. The number in a heading only groups and orders the cells of one row.
 - A row with no parent is reported once, for the outermost parent that's missing.
+- Two `:json` cells conflict if they list an object's fields in different orders.
+- The three amount headings are numbers in package.csv too.
 - A value conflicts with cells inside it, so clear a `[]` cell before you add rows to that list.
 - A cell of the wrong type, such as an amount of `£1,000`, is reported, as is one with no heading.
 - If a sheet's CSV or headings can't be read, its first mistake is reported, and no rows are joined.
@@ -34,6 +36,7 @@
   further sheets are skipped, and a short row counts as ending in blank cells.
 - Files that don't end in .csv, or that start with `.` or `~$`, are ignored. Case doesn't matter in
   a sheet's name.
+- A sheet that can't be opened, or is a link that leads out of the folder, stops the conversion.
 - In a new sheet's name, anything but an ASCII letter or digit in a field's name becomes `_`. A name
   that's taken gets `-2`, `-3` and so on.
 - Sheets are written with CR LF and no byte-order mark. Any line ending is read, and a mark at the

@@ -53,24 +53,52 @@ There's no schema validation, and the standard's column titles and code lists ar
 
 ## What's proved and what's tested
 
-Each cell is read into a statement about a place in the JSON. Given those statements, it's proved
-that:
+The proofs are about runs that finish. They say nothing of one that panics or runs out of memory.
 
+**To sheets.** It's proved that each layer reads back just what it wrote:
+
+- A value's cell is never blank, and reads back as the same value, with its type and all its digits.
+  That includes the JSON in a `:json` cell, nested up to 200 deep.
+- A heading reads back as the same path and type, whatever its fields are called. With no suffix,
+  the three amounts are numbers and all else is text.
+- A sheet's CSV reads back as its headings and rows, with each filled cell under its own heading.
+  That no two values go in one cell is checked on every run.
+- Every sheet that's made gets a file.
+
+Dividing the JSON into sheets and rows, with their identifiers and `#`, is only tested, so **the
+round trip as a whole is only tested**.
+
+**To JSON.** Each cell is read into a statement about a place in the JSON. Given what the parsers of
+CSV and of headings return, it's proved that:
+
+- No sheet, row or filled cell is passed over. A cell is refused if it has no heading or isn't of
+  its heading's type. Any other becomes a statement with its value, unless it's a `#`.
 - Statements with the same address (parent, and field or identifier) reach the same place, in
   whatever order they come, and none overwrites another.
-- A place is found to be in conflict exactly when two of its statements differ, and its entry in the
-  report has each of them with its own value, sheet, row and column.
-- A parent is found to be missing exactly when rows name it and none creates it.
-- No JSON is put together, saved or printed while there's a conflict or a missing parent.
+- Once all the sheets' CSV and headings can be read, the JSON is made exactly when no cell is
+  refused, no statements about one place differ, and each parent that's named is also created.
+- That JSON has each statement's value at its place, and none is saved or printed otherwise.
+- Otherwise the report has each refused cell, each row that names a missing parent, and each
+  statement in a conflict, with its own value, sheet, row and column. All of it is sent to standard
+  error, however long it is.
 
-It's also proved that a text or number cell is decoded as it's written, and that files are only
-written by the two library calls that make a new file or folder, with replacing turned off.
+**Which place a cell is about is only tested:** finding a row's identifiers, and whether its sheet
+creates an item or names it as a parent. So are:
 
-The rest is only tested: both parsers, turning rows into statements, turning missing parents into a
-list of rows, collecting and printing the report, building the JSON from the statements, and **the
-round trip as a whole**. The tests use generated packages, shuffled sheets, a plain model of the
-report, and simulated kills, power cuts and disk failures. One takes 20,000 grants through the built
-program, and checks them with Python's readers.
+- both parsers and that of headings, on text that this program didn't write, and the report of a
+  sheet that can't be read;
+- that the report has nothing extra, and its wording, row numbers and column letters;
+- writing the JSON with indentation, and passing each sheet's bytes to and from its file.
+
+**Files.** It's proved that they're only written by the two library calls that make a new file or
+folder, with replacing turned off. That those never leave half of the output is only tested, by
+simulated kills, power cuts and disk failures, and by two runs at once.
+
+**The tests** take generated packages, every pair of some small items, and a very wide package
+through the round trip, and shuffle the sheets. A plain model of the rules above gives the JSON or
+the report for 10,000 drawn folders, with `#`, blank identifiers, lists in the main sheet, added
+sheets, typed columns and bad cells. A script takes 20,000 grants through the built program, checks
+them with Python's readers, and then checks a report of 60,000 problems.
 
 Everything is held in memory. 100,000 grants (70 MB of JSON) took 1 s and 0.6 GB to convert to
 sheets, and 2 s and 1.3 GB to convert back.
