@@ -85,8 +85,8 @@ CSV and of headings return, it's proved that:
 **Which place a cell is about is only tested:** finding a row's identifiers, and whether its sheet
 creates an item or names it as a parent. So are:
 
-- both parsers and that of headings, on text that this program didn't write, and the report of a
-  sheet that can't be read;
+- how JSON, CSV and headings are read if this program didn't write them, which spellings count as
+  numbers, and the report of a sheet that can't be read;
 - that the report has nothing extra, and its wording, row numbers and column letters;
 - writing the JSON with indentation, and passing each sheet's bytes to and from its file.
 
