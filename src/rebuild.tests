@@ -20,6 +20,14 @@ test "rows join their parents by identifier, and lists keep the order of their o
       + `{"id":"G2","a":[{"id":"1","b":[{"x":"third"}]}]}]}`
 }
 
+test "a sheet that adds to an item doesn't move it, whatever the sheet is called" {
+  changes = "{each("changes", "updates")}.csv|id,r/0/id,r/0/url|G1,new,n|G1,partner,p"
+  sheets: List<Text> = [changes, "grants.csv|id|G1", "r.csv|id,r/0/id|G1,lead|G1,partner"]
+  expect outcome(sheets.sorted())
+    == `{"grants":[{"id":"G1","r":[{"id":"lead"},{"id":"partner","url":"p"},`
+      + `{"id":"new","url":"n"}]}]}`
+}
+
 test "lists may be in the main sheet, and rows with the same identifiers merge" {
   expect outcome(["grants.csv|id,title,a/0/id,a/1/id,b/0|G1,T,01,1,x|G1,T,1,2,|,,,,|G1,,,,y"])
     == `{"grants":[{"id":"G1","title":"T","a":[{"id":"01"},{"id":"1"},{"id":"2"}],"b":["x","y"]}]}`
