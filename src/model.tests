@@ -2,7 +2,7 @@
 // The model works out each cell's place on its own, and uses none of the program's logic.
 import random { Rng }
 import ./csv { Row }
-import ./helpers { pick, sheet_of, without_order }
+import ./helpers { pick, sheet_of }
 import ./json { Value }
 import ./problem { CellName, Problem }
 import ./rebuild
@@ -23,6 +23,7 @@ type Fact {
   row: Int,
   columns: List<Int>,
   is_created: Bool,
+  turn: List<Int>,  // an item's earliest turn gives its position in its list
 }
 
 const has_field = "a field inside it"
@@ -71,22 +72,43 @@ fn Drawn.place(self, row: Int, steps: [Text]) -> List<Part> {
   })
 }
 
-// Returns whether this sheet creates what's at `steps`, or only names it as a parent.
-fn Drawn.creates(self, steps: [Text]) -> Bool {
-  if @name is "grants.csv" | "package.csv" or not is_index(steps[steps.size - 1]) { return true }
-  if steps.size == 2 { return false }
-
-  is_in_own_list = any end in 3..=steps.size {
+// Returns whether this sheet is named after a list that `steps` goes through.
+fn Drawn.is_home_of(self, steps: [Text]) -> Bool {
+  @name is "grants.csv" | "package.csv" or any end in 3..=steps.size {
     is_index(steps[end - 1])
       and steps[2..end].filter(step => not is_index(step)).join(".") + ".csv" == @name
   }
+}
+
+// Returns whether this sheet creates what's at `steps`, or only names it as a parent.
+fn Drawn.creates(self, steps: [Text]) -> Bool {
+  if @is_home_of(steps) or not is_index(steps[steps.size - 1]) { return true }
+  if steps.size == 2 { return false }
 
   has_inner_list = any column in 0..@rows[0].size {
     inner = @steps(column)
     inner.first_items(steps.size) == steps and inner[steps.size..].any(step => is_index(step))
   }
 
-  is_in_own_list or not has_inner_list
+  not has_inner_list
+}
+
+fn Drawn.count_parents(self) -> Int {
+  var parents = Set<List<Text>>()
+  for column in 0..@rows[0].size {
+    steps = @steps(column)
+    for end in 1..=steps.size {
+      if not @creates(steps[..end]) { parents.add(copy steps[..end]) }
+    }
+  }
+
+  parents.size
+}
+
+// A list's own sheets come first, then others that create its items, and then those that name them.
+fn Drawn.turn(self, position: Int, row: Int, steps: [Text]) -> List<Int> {
+  standing = if @is_home_of(steps) { 0 } else if @creates(steps) { 1 } else { 2 }
+  [standing, position, row, steps[steps.size - 1].to_int() else 0]
 }
 
 // Returns the JSON for one of the cells that are drawn, or none if it's of the wrong type.
@@ -105,7 +127,7 @@ type Finding = List<Text>
 
 type Model { facts: List<Fact> = [], bad_cells: List<Finding> = [] }
 
-fn Model.read_row(edit self, sheet: Drawn, row: Int) {
+fn Model.read_row(edit self, sheet: Drawn, position: Int, row: Int) {
   var inside = Map<(List<Text>, Text), List<Int>>()
   for column in sheet.filled(row) {
     steps = sheet.steps(column)
@@ -128,13 +150,23 @@ fn Model.read_row(edit self, sheet: Drawn, row: Int) {
     }
 
     place = sheet.place(row, steps)
-    @facts.push(Fact { place, says, sheet: sheet.name, row, columns: [column], is_created: true })
+    turn = sheet.turn(position, row, steps)
+    @facts.push(Fact {
+      place,
+      says,
+      sheet: sheet.name,
+      row,
+      columns: [column],
+      is_created: true,
+      turn,
+    })
   }
 
   for (steps, says), columns in inside {
     place = sheet.place(row, steps)
     is_created = sheet.creates(steps)
-    @facts.push(Fact { place, says, sheet: sheet.name, row, columns, is_created })
+    turn = sheet.turn(position, row, steps)
+    @facts.push(Fact { place, says, sheet: sheet.name, row, columns, is_created, turn })
   }
 }
 
@@ -176,7 +208,7 @@ fn Model.findings(self) -> List<Finding> {
 
 fn Model.parts_in(self, place: [Part]) -> List<Part> {
   var parts = List<Part>()
-  for fact in @facts {
+  for fact in @facts.sorted_by(each => each.turn[..]) {
     if fact.place[..fact.place.size - 1] == place { parts.push_unique(fact.place[place.size]) }
   }
 
@@ -281,8 +313,8 @@ fn lines_of(problem: Problem) -> List<Text> {
 // Expects the program to do just what the model does, and returns the kinds of outcome.
 fn compare(folder: [Drawn]) -> List<Text> {
   var model = Model {}
-  for sheet in folder {
-    for row in 1..sheet.rows.size { model.read_row(sheet, row) }
+  for position, sheet in folder.sorted_by(each => each.count_parents()) {
+    for row in 1..sheet.rows.size { model.read_row(sheet, position, row) }
   }
 
   findings = model.findings()
@@ -295,7 +327,7 @@ fn compare(folder: [Drawn]) -> List<Text> {
   }
 
   expect findings == []
-  expect without_order(package) == without_order(model.package())
+  expect package == model.package()
   if folder.count(sheet => sheet.rows.size > 1) > 1 { ["joined"] } else { [] }
 }
 
