@@ -26,6 +26,8 @@
 - Identifiers match only if they're spelled exactly alike, including case and spaces.
 - An item with no `id` or `#` is a new item in each row, so it never merges or conflicts with
   another row's. The number in a heading only groups and orders the cells of one row.
+- A list takes the order of the rows in its own sheet. Any of its items in grants.csv, or in the
+  sheet of a list around it, come before those, and items that only other sheets create come last.
 - A row with no parent is reported once, for the outermost parent that's missing.
 - Two `:json` cells conflict if they list an object's fields in different orders.
 - The three amount headings are numbers in package.csv too.

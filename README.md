@@ -87,6 +87,7 @@ creates an item or names it as a parent. So are:
 
 - how JSON, CSV and headings are read if this program didn't write them, which spellings count as
   numbers, and the report of a sheet that can't be read;
+- the order of a list's items;
 - that the report has nothing extra, and its wording, row numbers and column letters;
 - writing the JSON with indentation, and passing each sheet's bytes to and from its file.
 

@@ -1,6 +1,7 @@
 // A sheet's headings, arranged as a tree with the shape of the JSON.
 import ./cell { Kind }
 import ./heading { Heading, Step }
+import ./ledger { Role }
 import ./sheet
 import ./standard
 
@@ -12,7 +13,7 @@ pub data Branch {
   columns: List<Column>,   // those whose paths end here
   children: List<Branch>,  // the identifier and the key come first, and items are in order
   positions: List<Int>,    // of `columns`, and then of the children's
-  is_reference: Bool,      // it's an item that rows name as their parent, and don't create
+  role: Role,              // what the sheet does for it, if it's an item
 }
 
 // Says that a walk down from this branch comes to the column, and isn't stopped by a `#`.
@@ -155,13 +156,14 @@ fn branch_for(sheet_name: Str, group: [Placed], depth: Int, is_held: Bool) -> Br
   is_item = step is :index(_)
   holds_this = is_held or (is_item and sheet.is_named_after(sheet_name, path[path_to_grant.size..]))
   has_inner_list = inner.any(column => column.heading.path[path.size..].any(s => s is :index(_)))
+  is_parent = is_item and (has_inner_list or path == path_to_grant)
   children = branches(sheet_name, inner, depth + 1, holds_this)
   Branch {
     step,
     columns: ending.map(column => column.column()),
     positions: ending.map(column => column.position) + children.flat_map(child => child.positions),
     children,
-    is_reference: is_item and not holds_this and (has_inner_list or path == path_to_grant),
+    role: if holds_this { :holds } else if is_parent { :names } else { :adds },
   }
 }
 
@@ -175,5 +177,5 @@ fn rank(step: Step) -> Int {
 
 // Returns how many parents a row may name below these branches.
 pub fn count_references(among: [Branch]) -> Int {
-  among.sum(branch => count_references(branch.children) + if branch.is_reference { 1 } else { 0 })
+  among.sum(branch => count_references(branch.children) + if branch.role is :names { 1 } else { 0 })
 }

@@ -2,7 +2,7 @@
 fn draw(among: [Branch]) -> Text {
   among
     .map(branch => {
-      mark = if branch.is_reference { "?" } else { "" }
+      mark = if branch.role is :names { "?" } else { "" }
       columns = branch.columns.map(column => "={column.position}").join("")
       children = if branch.children.is_empty() { "" } else { "({draw(branch.children)})" }
       "{branch.step.text()}{mark}{columns}{children}"

@@ -30,7 +30,16 @@ pub data Statement {
   is_reference: Bool = false,  // the row only names this place as its parent, and doesn't create it
 }
 
-pub type Ledger { pub readonly places: Map<Address, List<Statement>> }
+// What a sheet does for the items in its rows. The earlier cases have more say in a list's order.
+pub type Role =
+  | holds  // it's named after their list, or after one that they're inside
+  | adds   // it isn't, but it still creates those that no other sheet does
+  | names  // it only names them as parents
+
+pub type Ledger {
+  pub readonly places: Map<Address, List<Statement>>,
+  mentions: List<(Place, Role)> = [],  // of items, in the order that they were read
+}
   claim every _, statements in @places { not statements.is_empty() }
   claim every place in 0..@places.size { has_room_for(@places, @places.key_at(place), place) }
 
@@ -92,6 +101,14 @@ pub fn Ledger.record(edit self, address: Address, statement: Statement) -> Place
   @places.size - 1
 }
 
+// Notes that a row has an item, which decides where the item goes in its list. It has no place if
+// its only cell was refused.
+pub fn Ledger.mention(edit self, item: Address, role: Role) {
+  claim identical(@places, old @places)
+
+  if @places.position(item) is some(place) { @mentions.push((place, role)) }
+}
+
 pub fn Ledger.statements(self, place: Place) -> [Statement] { @places.value_at(place) }
 
 // Returns the places that cells disagree about.
@@ -135,8 +152,30 @@ fn Ledger.places_where(self, is_wanted: fn([Statement]) -> Bool) -> List<Place> 
   found
 }
 
-// Returns the fields at the top of the JSON. Fields and items are in the order of their first
-// mention.
+// Returns each item's first mention in its best role. Fields have none.
+fn Ledger.ranks(self) -> List<(Int, Int)> {
+  var ranks = List.filled(@places.size, (Int.max_value(), 0))
+  for turn, (place, role) in @mentions { ranks[place] = min(ranks[place], (Int(role), turn)) }
+  ranks
+}
+
+// Returns the places inside each place. Items are in order of rank, and fields as they were read.
+fn Ledger.children(self) -> List<List<Place>> {
+  claim @are_all_children(result)
+
+  var children = List.filled(@places.size, List<Place>())
+  for place in 0..@places.size {
+    invariant children.size == @places.size
+    invariant every parent in 0..@places.size { @are_children(children[parent], parent, place) }
+
+    if @places.key_at(place).parent is some(parent) { children[parent].push(place) }
+  }
+
+  ranks = @ranks()
+  children.map(places => places.sorted_by(place => ranks[place]))
+}
+
+// Returns the fields at the top of the JSON.
 pub fn Ledger.assemble(self) -> Map<Text, Value> {
   // No version is ever chosen over another, and no parent is made up.
   proved require @is_sound()
@@ -144,19 +183,14 @@ pub fn Ledger.assemble(self) -> Map<Text, Value> {
   // Every cell's value is in the JSON, at its own place.
   claim @is_all_in(result)
 
-  var top = List<Place>(), children = List.filled(@places.size, List<Place>())
+  var top = List<Place>()
   for place in 0..@places.size {
-    invariant children.size == @places.size
     invariant @are_children(top, none, place)
-    invariant every parent in 0..@places.size { @are_children(children[parent], parent, place) }
 
-    match @places.key_at(place).parent {
-      some(parent) => children[parent].push(place)
-      none => top.push(place)
-    }
+    if @places.key_at(place).parent is none { top.push(place) }
   }
 
-  fields = @fields_at(top, children)
+  fields = @fields_at(top, @children())
 
   // The fields at the top are right, and so, by induction, is every place inside them.
   prove every place in 0..@places.size {
@@ -190,7 +224,7 @@ pub spec fn Ledger.look_up(self, top: Map<Text, Value>, place: Int) -> Value? {
 
   match (try @look_up(top, parent), address.link) {
     (:object(fields), :field(name)) => fields.get(name)
-    (:list(items), :item(_)) => items.get(@count_children(parent, place))
+    (:list(items), :item(_)) => items.get(try @position_in(parent, place))
     else => none
   }
 }
@@ -209,8 +243,13 @@ spec fn Ledger.count_children(self, parent: Place?, end: Int) -> Int {
   @count_children(parent, end - 1) + if @places.key_at(end - 1).parent == parent { 1 } else { 0 }
 }
 
+// An item is looked for wherever `children` puts it, so the claims don't say what that order is.
+spec fn Ledger.position_in(self, list: Place, item: Place) -> Int? {
+  (try @children().get(list)).find(item)
+}
+
 fn Ledger.fields_at(self, places: [Place], children: [List<Place>]) -> Map<Text, Value> {
-  proved require @are_all_children(children)
+  proved require identical(children, @children())
   proved require every one in places { 0 <= one < @places.size }
   proved require every one in places {
     every other in places { @places.key_at(one).parent == @places.key_at(other).parent }
@@ -228,7 +267,7 @@ fn Ledger.fields_at(self, places: [Place], children: [List<Place>]) -> Map<Text,
 }
 
 fn Ledger.value_at(self, place: Place, children: [List<Place>]) -> Value {
-  proved require @are_all_children(children)
+  proved require identical(children, @children())
   claim @shows(result, place)
 
   match @statements(place)[0].content {
@@ -239,7 +278,7 @@ fn Ledger.value_at(self, place: Place, children: [List<Place>]) -> Value {
 }
 
 fn Ledger.items_at(self, places: [Place], children: [List<Place>]) -> List<Value> {
-  proved require @are_all_children(children)
+  proved require identical(children, @children())
   claim result.size == places.size and every at, item in result { @shows(item, places[at]) }
 
   var items = List<Value>()

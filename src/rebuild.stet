@@ -150,8 +150,7 @@ fn parse_tables(sheets: [Sheet]) -> List<Table> {
 
   if not problems.is_empty() { fail Refused { problems } }
 
-  // Items come out in the order of their first mention, so that has to be the row that creates
-  // them.
+  // Outer sheets are read first, so their fields, items and cells come before those of inner ones.
   tables.sort_by(table => {
     (layout.count_references(table.branches), not sheet.is_package_name(table.name))
   })
@@ -280,13 +279,15 @@ fn Reader.read_branch(edit self, line: Line, branch: Branch, parent: Place?) {
       else => @ledger.record(address, Statement {
         source,
         content: shape,
-        is_reference: branch.is_reference,
+        is_reference: branch.role is :names,
       })
     }
 
     stated = (shape, place)
     @read_branch(line, child, place)
   }
+
+  if branch.step is :index(_) { @ledger.mention(address, branch.role) }
 }
 
 fn shape_around(branch: Branch) -> Content {

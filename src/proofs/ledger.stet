@@ -1,15 +1,13 @@
 // Why the JSON that a ledger assembles has all of its values.
 part of ledger
 
-// Says that `listed` is the places before `end` that have this parent, in order.
+// Says that `listed` is the places before `end` that have this parent, once each.
 spec fn Ledger.are_children(self, listed: [Place], parent: Place?, end: Int) -> Bool {
   end <= @places.size
     and listed.size == @count_children(parent, end)
     and (every child in listed { 0 <= child < end and @places.key_at(child).parent == parent })
     and every child in 0..end {
-      if @places.key_at(child).parent == parent {
-        listed.get(@count_children(parent, child)) == child
-      }
+      if @places.key_at(child).parent == parent { listed.has(child) }
     }
 }
 
@@ -35,7 +33,9 @@ spec fn Ledger.shows(self, value: Value, place: Int) -> Bool {
     }
     :list => value is :list(items) and every child in place + 1..@places.size {
       if @places.key_at(child).parent == place {
-        items.get(@count_children(place, child)) is some(inner) and @shows(inner, child)
+        @position_in(place, child) is some(at)
+          and items.get(at) is some(inner)
+          and @shows(inner, child)
       }
     }
   }
