@@ -33,6 +33,19 @@ test "lists may be in the main sheet, and rows with the same identifiers merge" 
     == `{"grants":[{"id":"G1","title":"T","a":[{"id":"01"},{"id":"1"},{"id":"2"}],"b":["x","y"]}]}`
 }
 
+test "an identifier in an id:json column joins rows, as any other does" {
+  recipients = `r.csv|id,r/0/id,r/0/id:json,r/0/name|G1,R1,,Hall|G1,,null,Club|G1,,"""R2""",Trust`
+  expect outcome(["grants.csv|id|G1", recipients, "r.l.csv|id,r/0/id,r/0/l/0/name|G1,R2,York"])
+    == `{"grants":[{"id":"G1","r":[{"id":"R1","name":"Hall"},{"id":null,"name":"Club"},`
+      + `{"id":"R2","name":"Trust","l":[{"name":"York"}]}]}]}`
+
+  expect outcome([`grants.csv|id,id:json,amountAwarded|G1,,100|,"""G1""",200`]) == """
+    cells disagree about grants[id "G1"]/amountAwarded:
+      grants.csv, row 2, column C: 100
+      grants.csv, row 3, column C: 200
+    """
+}
+
 test "items with no identifier never merge" {
   expect outcome(["grants.csv|id|G1", "a.csv|id,a/0/x|G1,same|G1,same", "spare.csv|,|"])
     == `{"grants":[{"id":"G1","a":[{"x":"same"},{"x":"same"}]}]}`
