@@ -50,13 +50,19 @@ fn Drawn.filled(self, row: Int) -> List<Int> {
   List.filled_by(@rows[row].size, column => column).filter(column => @rows[row][column] != "")
 }
 
+// Returns what one of the cells that are drawn would call an item, if it's text or a number.
+table name_in(kind: Str, text: Str) -> Text? {
+  "text" or "number" | _                   => "\"{text}\""
+  "json"             | "1" or "2" or "1.0" => "\"{text}\""
+  "json"             | `"1"` or `"2"`      => "{text}"
+  _                  | _                   => none
+}
+
 // Returns a row's first cell that gives `item` its `id` or its `#`.
 fn Drawn.identifier(self, row: Int, item: [Text], name: Text) -> Text? {
-  column = try @filled(row).first_where(column => {
-    @steps(column) == item + [name] and @kind(column) is "text" | "number"
-  })
-
-  "{name} \"{@rows[row][column]}\""
+  columns = @filled(row).filter(column => @steps(column) == item + [name])
+  names = columns.filter_map(column => name_in(@kind(column), @rows[row][column]))
+  "{name} {try names.first()}"
 }
 
 fn Drawn.place(self, row: Int, steps: [Text]) -> List<Part> {
@@ -119,6 +125,7 @@ table json_for(kind: Str, text: Str) -> Text? {
   "boolean" | "false"                       => "false"
   "json"    | "1" or "2" or "1.0" or "true" => "{text}"
   "json"    | "false" or "null" or "[]"     => "{text}"
+  "json"    | `"1"` or `"2"` or `""`        => "{text}"
   _         | _                             => none
 }
 
@@ -246,7 +253,7 @@ const column_groups: List<Text> = [
   "a/0", "a/0/0", "b/0,b/1", "a/0/x", "a/0/id", "a/0/id,a/0/x", "a/0/id,a/0/x:number",
   "a/0/id,a/1/id,a/1/x", "a/0/id:number", "a/0/id/x", "a/0/#", "a/0/id,a/0/#", "a/0/id,a/0/b/0/x",
   "a/0/id,a/0/b/0/id,a/0/b/0/y:json", "a/0/#,a/0/b/0/#", "a/0/id,a/0/b/0/id,a/0/b/0/c/0/x",
-  "a/b/0/id,a/b/0/c/0/x", "b/0/id,b/0/x", "b/0/id,b/0/c/0/x",
+  "a/b/0/id,a/b/0/c/0/x", "b/0/id,b/0/x", "b/0/id,b/0/c/0/x", "a/0/id:json,a/0/x",
 ]
 
 const any_cells: List<Text> = ["1", "2", "1.0", "01", "true", "TRUE", "null", "[]", "£1", " "]
@@ -255,6 +262,10 @@ const any_cells: List<Text> = ["1", "2", "1.0", "01", "true", "TRUE", "null", "[
 fn draw_cell(edit rng: Rng, heading: Str, untidiness: F64) -> Text {
   if rng.chance(untidiness) { return pick(edit rng, any_cells) }
   if heading.is_empty() { return "" }
+
+  if heading.ends_with("id:json") {
+    return pick(edit rng, [`"1"`, `"1"`, `"2"`, "1", "2", "null", `""`, ""])
+  }
 
   name = heading.cut(':').0
   if name.ends_with("id") or name.ends_with("#") {
@@ -310,6 +321,23 @@ fn lines_of(problem: Problem) -> List<Text> {
   }
 }
 
+// Returns whether two items of one list, anywhere in `value`, have the same identifier.
+fn has_twins(value: Value) -> Bool {
+  if value is :object(fields) { return fields.any((_, inner) => has_twins(inner)) }
+
+  :list(items) = value else return false
+  ids = items.filter_map(item => {
+    :object(fields) = item else return none
+    match try fields.get("id") {
+      :text(id) if not id.is_empty() => "{id}"
+      :number(id) => "{id}"
+      else => none
+    }
+  })
+
+  Set.of(ids).size < ids.size or items.any(has_twins)
+}
+
 // Expects the program to do just what the model does, and returns the kinds of outcome.
 fn compare(folder: [Drawn]) -> List<Text> {
   var model = Model {}
@@ -325,6 +353,10 @@ fn compare(folder: [Drawn]) -> List<Text> {
     expect reported.size == findings.size
     return reported.map(line => "{line.cut(' ').0}")
   }
+
+  // Whatever the model says, only a `#` may keep rows with the same identifier apart.
+  has_key = folder.any(sheet => sheet.rows[0].any(heading => heading.ends_with("#")))
+  expect has_key or not has_twins(package)
 
   expect findings == []
   expect package == model.package()
