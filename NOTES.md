@@ -23,7 +23,8 @@
 - The JSON has to be an object whose `grants` is a list of objects, nested at most 200 deep.
 - JSON that has the same field twice in one object is refused, as is half of a surrogate pair.
 - The order of an object's fields isn't kept.
-- Identifiers match only if they're spelled exactly alike, including case and spaces.
+- Identifiers match only if they're spelled exactly alike, including case and spaces. An `id`
+  identifies its item if it's a number or text that isn't empty, even in an `id:json` column.
 - An item with no `id` or `#` is a new item in each row, so it never merges or conflicts with
   another row's. The number in a heading only groups and orders the cells of one row.
 - A list takes the order of the rows in its own sheet. Any of its items in grants.csv, or in the

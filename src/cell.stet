@@ -45,6 +45,15 @@ pub fn decode(kind: Kind, text: Str) -> Value? {
   }
 }
 
+// Returns what a filled cell in an `id` column calls its item. A `:json` cell goes by its value, so
+// `"G1"` there is the same as `G1` in a column of text.
+pub fn identifier(kind: Kind, text: Str) -> Text? {
+  if kind.can_identify() { return "{text}" }
+
+  (own_kind, own_text) = encode(try decode(kind, text))
+  if own_kind.can_identify() { own_text } else { none }
+}
+
 // Any value reads back from its cell just as it was. Deeper ones are refused when JSON is read.
 pub proof fn reads_back(value: Value) {
   require value.is_within(json.max_nesting)

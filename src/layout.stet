@@ -101,12 +101,8 @@ fn has_key_in_place(path: [Step]) -> Bool {
 }
 
 fn names_grant(column: Heading) -> Bool {
-  column.path is [_, _, step] and identifies(step, column.kind)
-}
-
-// Returns whether a column just inside an item says which item it is.
-pub fn identifies(step: Step, kind: Kind) -> Bool {
-  step is :key or (step == :field(standard.identifier) and kind.can_identify())
+  [_, _, step] = column.path else return false
+  step is :key or (step == :field(standard.identifier) and column.kind.can_identify())
 }
 
 // Groups columns by their step at `depth`.

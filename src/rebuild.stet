@@ -194,11 +194,17 @@ fn Line.first_filled(self, branch: Branch) -> Source? {
 fn Line.identity(self, item: Branch, first_cell: Source) -> Identity {
   var id = "", key = ""
   for child in item.children {
-    column = child.columns.first_where(column => {
-      layout.identifies(child.step, column.kind) and @is_filled(column.position)
-    }) else continue
+    for column in child.columns {
+      if not @is_filled(column.position) { continue }
 
-    if child.step is :key { key = @cells[column.position] } else { id = @cells[column.position] }
+      text = @cells[column.position]
+      match child.step {
+        :key => key = text
+        :field(name) if name == standard.identifier and id.is_empty() =>
+          id = cell.identifier(column.kind, text) else ""
+        else => {}
+      }
+    }
   }
 
   if id.is_empty() and key.is_empty() { :unnamed(first_cell) } else { :named(id, key) }
