@@ -112,6 +112,16 @@ test "to-json reports every problem, and writes nothing" with scenarios {
   })
 }
 
+test "a sheet's name can't hide the report, or add a line to it" with scenarios {
+  with_sheets(() => {
+    write_file("out/a\n\u{1b}[8m.csv", "id\nG2\n")
+    report = `"a\n\u001b[8m.csv", row 2, column A: this row has no parent: `
+      + `there is no grants[id "G2"]`
+      + "\ngrantsheets: 1 problem, so no JSON was written\n"
+    expect run_command("to-json out") == CommandResult { exit_code: 1, stderr: report }
+  })
+}
+
 test "a long report is printed in full" with scenarios {
   with_sheets(() => {
     var sheet = "id,title,,amountAwarded\n", cells = "", orphans = "", versions = ""
