@@ -1,3 +1,5 @@
+import ./helpers { sheet_of }
+
 // Each sheet is its name and then its rows, with | between them. Returns the JSON or the report.
 fn outcome(sheets: [Text]) -> Text {
   files = sheets.map(text => {
@@ -123,4 +125,25 @@ test "every sheet that can't be read is reported, and its rows aren't missed by 
     b.csv, row 1, column B: this heading can't be used: a name is missing
     """
   expect outcome(["grants.csv"]).contains("the sheet needs an id column")
+}
+
+test "no text from a folder can add a line to the report, or a terminal's code" (text: Text) {
+  odd = text + each("\n", "\r", "\u{1b}[8m")
+  field = json.quote(odd)
+
+  // The first has a conflict, a bad cell and a row with no parent. The second can't be read.
+  rows: List<Row> =
+    each([["id", field, field, "amountAwarded"], [odd, odd, "other", odd]], [["id", odd + "/"]])
+
+  sheets = [sheet_of("grants.csv", [["id"]]), sheet_of("{odd}.csv", rows)]
+  _ = from_sheets(sheets) catch e {
+    for problem in e.problems {
+      line_breaks = if problem is :conflict(_, versions) { versions.size } else { 0 }
+      expect problem.text().bytes.filter(byte => byte < ' ') == List.filled(line_breaks, '\n')
+    }
+
+    return
+  }
+
+  panic("these sheets have problems")
 }
