@@ -39,6 +39,7 @@
   further sheets are skipped, and a short row counts as ending in blank cells.
 - Files that don't end in .csv, or that start with `.` or `~$`, are ignored. Case doesn't matter in
   a sheet's name.
+- The report gives a sheet's name as a JSON string if it has control characters.
 - A sheet that can't be opened, or is a link that leads out of the folder, stops the conversion.
 - In a new sheet's name, anything but an ASCII letter or digit in a field's name becomes `_`. A name
   that's taken gets `-2`, `-3` and so on.

@@ -130,7 +130,7 @@ fn run(command: Command) {
   }
 }
 
-// Prints the message on standard error, with any control characters escaped, and returns the code.
+// Prints the message on standard error, and returns the code.
 fn report_error(exit_code: u8, message: Str) -> u8 {
   io.print_error("{program}: {message}")
   exit_code
