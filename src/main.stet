@@ -27,6 +27,11 @@ claim never uses files except [
 
 claim before file_trees.save_tree_with(_, options, _) { not options.replace_target }
 
+// JSON has one way out, so nothing gets around the claims of `to_json`. `cli` only prints help.
+claim never uses io.save_new except [write_json]
+claim never uses Stdout except [write_json, cli.read, cli.report]
+claim never uses write_json except [to_json]
+
 const program = "grantsheets"
 
 // The ways that a run can fail. Each one holds the message for the user.
@@ -119,6 +124,12 @@ fn write_json(file: Path?, text: Str) {
       none => io.write_stdout(text.bytes) returned _
     }
   }
+
+  // Nothing else is written.
+  claim io.save_new.calls.size + io.write_stdout.calls.size <= 1
+  claim before io.save_new(_, saved) { saved == text.bytes }
+  claim before io.write_stdout(printed) { printed == text.bytes }
+  claim never uses Stdout except [io.write_stdout]
 
   if file is some(path) { io.save_new(path, text) } else { io.write_stdout(text) }
 }
