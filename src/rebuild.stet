@@ -77,6 +77,9 @@ fn read_all(sheets: [Sheet]) -> Reader {
     }
   }
 
+  // Only a missing main sheet, or a sheet's CSV or headings, can keep the rows from being read.
+  claim if can_be_read(sheets) { succeeds }
+
   tables = parse_tables(sheets)
   var reader = Reader {
     sheet_names: tables.map(table => table.name),
@@ -94,6 +97,15 @@ fn read_all(sheets: [Sheet]) -> Reader {
   }
 
   reader
+}
+
+// Says that there's a main sheet, and that each sheet's CSV and headings can be used.
+spec fn can_be_read(sheets: [Sheet]) -> Bool {
+  sheets.any(file => sheet.is_main_name(file.name)) and every file in sheets { is_usable(file) }
+}
+
+spec fn is_usable(file: Sheet) -> Bool {
+  csv.parse(file.contents) returns rows and layout.of(file.name, rows.first() else []) returns _
 }
 
 // Says that each filled cell below the headings, in the rows before `end`, has been dealt with.
@@ -133,10 +145,13 @@ fn parse_tables(sheets: [Sheet]) -> List<Table> {
     every file in sheets { result.any(table => table.is_from(file)) }
   }
 
+  claim if can_be_read(sheets) { succeeds }
+
   var tables = List<Table>(), problems = List<Problem>()
   if not sheets.any(each => sheet.is_main_name(each.name)) { problems.push(:no_main_sheet) }
 
   for index, each in sheets {
+    invariant if can_be_read(sheets) { problems.is_empty() }
     invariant not problems.is_empty()
       or every file in sheets[..index] { tables.any(table => table.is_from(file)) }
 
@@ -160,6 +175,7 @@ fn parse_tables(sheets: [Sheet]) -> List<Table> {
 
 fn parse_table(file: Sheet) -> Table {
   claim if succeeds { result.is_from(file) }
+  claim if is_usable(file) { succeeds }
 
   name = file.name
   rows = csv.parse(file.contents) catch e {
