@@ -95,6 +95,42 @@ test "to-json saves the JSON or prints it, and ignores files that aren't sheets"
   })
 }
 
+// This and the sheets below have every part of their formats, for `--thorough` to damage.
+const full_package = """
+  \{"title": "Ours", "grants": [
+    \{"id": "G1", "title": "The \\"Caf\\u00e9\\"\\r\\n\\ud83d\\ude00", "amountAwarded": 1.50E+3,
+     "budget": \{"2026": -0.10}, "regrant": true, "tags": ["a", null],
+     "r": [\{"id": "007", "l": [\{"name": "Leeds"}]}, \{"id": "007"}]},
+    \{"id": "G2", "r": []}]}
+  """
+
+test "a package with every kind of value makes the round trip" with scenarios {
+  with_tool(() => {
+    write_file("full.json", full_package)
+    expect run_command("to-csv full.json out") == CommandResult {}
+    expect run_command("to-json out back.json") == CommandResult {}
+    expect json.parse(read_file("back.json") else "") == json.parse(full_package)
+  })
+}
+
+test "sheets that a spreadsheet saved give the same package" with scenarios {
+  with_tool(() => {
+    write_file("out/package.csv", "title\rOurs\r")
+    write_file(
+      "out/grants.csv",
+      "\u{feff}"
+        + `id,title,amountAwarded,"budget/""2026"":number",regrant:boolean,tags/0,`
+        + "tags/1:json,r:json,\r\n"
+        + "G1,\"The \"\"Café\"\"\r\n😀\",1.50E+3,-0.10,TRUE,a,null,,\r\n,,,,,,,,\r\nG2,,,,,,,[],\r\n",
+    )
+
+    write_file("out/r.csv", "id,r/0/id,r/0/#\nG1,007,1\nG1,007,2")
+    write_file("out/r.l.csv", "r/0/l/0/name,r/0/#,r/0/id,id\nLeeds,1,007,G1\n")
+    expect run_command("to-json out back.json") == CommandResult {}
+    expect json.parse(read_file("back.json") else "") == json.parse(full_package)
+  })
+}
+
 test "to-json reports every problem, and writes nothing" with scenarios {
   with_sheets(() => {
     write_file("out/More.CSV", "id,amountAwarded\nG1,10.5\nG2,\n")
