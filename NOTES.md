@@ -8,6 +8,18 @@
   every row keeps its parent, but the list takes the new order of the rows.
 - **Do `1000` and `1000.00` disagree?** They do here, since amounts are kept as they're written, and
   choosing one would drop the other.
+- **Should these be reported, where today they make a new item?** Each may be meant or be a slip,
+  and the JSON is written with no warning:
+  - a row in grants.csv with a blank `id`, as when someone carries a grant on to a second line;
+  - a row in an added sheet, such as changes.csv, with a recipient's `id` that no other sheet has;
+  - a row with an `id` but no `#`, where the list's other items with that `id` have one.
+- **Should the sheets survive being opened in a spreadsheet with a double click?** Cells are written
+  exactly, so it may drop leading zeros or run one that starts with `=`. Marking such cells would
+  prevent that, but every other reader of the CSV would see the marks.
+- **Should other files in the folder be mentioned?** They're ignored, so edits that were saved as
+  recipientOrganization.xlsx are left out with no warning.
+- **Should a `:json` cell be compared by its parts?** It's compared whole. So two conflict if they
+  list an object's fields in different orders, and `[]` conflicts with rows added to that list.
 
 ## Rules that must always hold
 1. What I convert to sheets and back has every value that it had: unfamiliar fields, exact amounts,
@@ -30,7 +42,6 @@
 - A list takes the order of the rows in its own sheet. Any of its items in grants.csv, or in the
   sheet of a list around it, come before those, and items that only other sheets create come last.
 - A row with no parent is reported once, for the outermost parent that's missing.
-- Two `:json` cells conflict if they list an object's fields in different orders.
 - The three amount headings are numbers in package.csv too.
 - A value conflicts with cells inside it, so clear a `[]` cell before you add rows to that list.
 - A cell of the wrong type, such as an amount of `£1,000`, is reported, as is one with no heading.
@@ -41,6 +52,7 @@
   a sheet's name.
 - The report gives a sheet's name as a JSON string if it has control characters.
 - A sheet that can't be opened, or is a link that leads out of the folder, stops the conversion.
+- The folder for new sheets can't be given as `.` or be a link, and the one around it has to exist.
 - In a new sheet's name, anything but an ASCII letter or digit in a field's name becomes `_`. A name
   that's taken gets `-2`, `-3` and so on.
 - Sheets are written with CR LF and no byte-order mark. Any line ending is read, and a mark at the

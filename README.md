@@ -71,12 +71,14 @@ round trip as a whole is only tested**.
 **To JSON.** Each cell is read into a statement about a place in the JSON. Given what the parsers of
 CSV and of headings return, it's proved that:
 
-- No sheet, row or filled cell is passed over. A cell is refused if it has no heading or isn't of
-  its heading's type. Any other becomes a statement with its value, unless it's a `#`.
+- Of the files that count as sheets, no file, row or filled cell is passed over. A cell is refused
+  if it has no heading or isn't of its heading's type. Any other becomes a statement with its value,
+  unless it's a `#`.
 - Statements with the same address (parent, and field or identifier) reach the same place, in
   whatever order they come, and none overwrites another.
-- Once all the sheets' CSV and headings can be read, the JSON is made exactly when no cell is
-  refused, no statements about one place differ, and each parent that's named is also created.
+- If there's a grants.csv, and every sheet's CSV and headings are accepted, the JSON is made exactly
+  when no cell is refused, no statements about one place differ, and each parent that's named is
+  also created.
 - That JSON has each statement's value at its place, and none is saved or printed otherwise.
 - Otherwise the report has each refused cell, each row that names a missing parent, and each
   statement in a conflict, with its own value, sheet, row and column. All of it is sent to standard
@@ -87,7 +89,9 @@ creates an item or names it as a parent. So are:
 
 - how JSON, CSV and headings are read if this program didn't write them, which spellings count as
   numbers, and the report of a sheet that can't be read;
-- the order of a list's items;
+- which files count as sheets, which sets of headings are accepted, and that a good cell is never
+  refused;
+- the order of a list's items, and that the JSON has nothing extra;
 - that the report has nothing extra, and its wording, row numbers and column letters;
 - writing the JSON with indentation, and passing each sheet's bytes to and from its file.
 
@@ -102,4 +106,4 @@ sheets, typed columns and bad cells. A script takes 20,000 grants through the bu
 them with Python's readers, and then checks a report of 60,000 problems.
 
 Everything is held in memory. 100,000 grants (70 MB of JSON) took 1 s and 0.6 GB to convert to
-sheets, and 2 s and 1.3 GB to convert back.
+sheets, and 2 s and 1.3 GB to convert back. Even a blank cell takes over 30 bytes as it's read.
