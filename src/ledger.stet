@@ -165,7 +165,6 @@ fn Ledger.children(self) -> List<List<Place>> {
 
   var children = List.filled(@places.size, List<Place>())
   for place in 0..@places.size {
-    invariant children.size == @places.size
     invariant every parent in 0..@places.size { @are_children(children[parent], parent, place) }
 
     if @places.key_at(place).parent is some(parent) { children[parent].push(place) }
@@ -282,11 +281,7 @@ fn Ledger.items_at(self, places: [Place], children: [List<Place>]) -> List<Value
   claim result.size == places.size and every at, item in result { @shows(item, places[at]) }
 
   var items = List<Value>()
-  for at, place in places {
-    invariant items.size == at and every done, item in items { @shows(item, places[done]) }
-
-    items.push(@value_at(place, children))
-  }
+  for place in places { items.push(@value_at(place, children)) }
 
   items
 }

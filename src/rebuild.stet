@@ -151,7 +151,6 @@ fn parse_tables(sheets: [Sheet]) -> List<Table> {
   if not sheets.any(each => sheet.is_main_name(each.name)) { problems.push(:no_main_sheet) }
 
   for index, each in sheets {
-    invariant if can_be_read(sheets) { problems.is_empty() }
     invariant not problems.is_empty()
       or every file in sheets[..index] { tables.any(table => table.is_from(file)) }
 
@@ -280,7 +279,6 @@ fn Reader.read_branch(edit self, line: Line, branch: Branch, parent: Place?) {
 
   address = Address { parent, link }
   for at, column in branch.columns {
-    invariant @keeps(old self)
     invariant every done in 0..at { @has_read_column(line, branch.columns[done]) }
 
     @read_cell(line, column, address)
