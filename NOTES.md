@@ -1,29 +1,9 @@
 # Notes
 
-## Open questions about the spec
-- **Should JSON still be written when there's something to report?** The spec only says that
-  conflicts and rows with no parent are reported. Any JSON would have to leave a cell out, so none
-  is written.
-- **Is the order of a list a value?** An untouched round trip keeps it. If someone sorts a sheet,
-  every row keeps its parent, but the list takes the new order of the rows.
-- **Do `1000` and `1000.00` disagree?** They do here, since amounts are kept as they're written, and
-  choosing one would drop the other.
-- **Should these be reported, where today they make a new item?** Each may be meant or be a slip,
-  and the JSON is written with no warning:
-  - a row in grants.csv with a blank `id`, as when someone carries a grant on to a second line;
-  - a row in an added sheet, such as changes.csv, with a recipient's `id` that no other sheet has;
-  - a row with an `id` but no `#`, where the list's other items with that `id` have one.
-- **Should the sheets survive being opened in a spreadsheet with a double click?** Cells are written
-  exactly, so it may drop leading zeros or run one that starts with `=`. Marking such cells would
-  prevent that, but every other reader of the CSV would see the marks.
-- **Should other files in the folder be mentioned?** They're ignored, so edits that were saved as
-  recipientOrganization.xlsx are left out with no warning.
-- **Should a `:json` cell be compared by its parts?** It's compared whole. So two conflict if they
-  list an object's fields in different orders, and `[]` conflicts with rows added to that list.
-
 ## Rules that must always hold
 1. What I convert to sheets and back has every value that it had: unfamiliar fields, exact amounts,
-   leading zeros and types.
+   leading zeros and types. That's so even with missing or repeated ids, or lists whose sheet names
+   clash.
 2. Each row joins the parent that its identifiers name, however I sort the sheets.
 3. I'm told about every row that has no parent.
 4. When cells disagree about a value, I'm shown each version with its sheet, row and column, and
@@ -32,6 +12,10 @@
 6. A conversion never replaces a file of mine, and never leaves half of its output.
 
 ## Other rules
+- No JSON is written while there's a problem.
+- Sorting a sheet may reorder its list.
+- `1000` and `1000.00` disagree, inside `:json` cells too.
+- Cells get no marks for a spreadsheet's sake.
 - The JSON has to be an object whose `grants` is a list of objects, nested at most 200 deep.
 - JSON that has the same field twice in one object is refused, as is half of a surrogate pair.
 - The order of an object's fields isn't kept.
@@ -43,7 +27,8 @@
   sheet of a list around it, come before those, and items that only other sheets create come last.
 - A row with no parent is reported once, for the outermost parent that's missing.
 - The three amount headings are numbers in package.csv too.
-- A value conflicts with cells inside it, so clear a `[]` cell before you add rows to that list.
+- A value, even in a `:json` cell, is never merged with cells inside it. So `[]` conflicts with rows
+  that are added to that list, until you clear its cell.
 - A cell of the wrong type, such as an amount of `£1,000`, is reported, as is one with no heading.
 - If a sheet's CSV or headings can't be read, its first mistake is reported, and no rows are joined.
 - Every sheet but package.csv needs an `id` or `#` column for the grant. Blank rows and wholly blank
