@@ -79,6 +79,11 @@ test "each row with no parent is reported once" {
     """
 }
 
+test "a row of totals isn't a grant" {
+  expect outcome(["grants.csv|id,title,amountAwarded|G1,Roof,100|G2,Van,200|,Total,300"])
+    == "grants.csv, row 4, column B: this row has no id"
+}
+
 test "a conflict gives each version with its sheet, row and column" {
   expect outcome([
     "grants.csv|id,title,amountAwarded|G1,\"two|lines\",1000||G1,,1000.00|G2,,5",
