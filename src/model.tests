@@ -132,9 +132,18 @@ table json_for(kind: Str, text: Str) -> Text? {
 // A line of the report, by each of the ways that it may be given.
 type Finding = List<Text>
 
-type Model { facts: List<Fact> = [], bad_cells: List<Finding> = [] }
+type Model {
+  facts: List<Fact> = [],
+  bad_cells: List<Finding> = [],
+  without_id: Map<(Text, Int), Finding> = Map(),  // by sheet and row
+}
 
 fn Model.read_row(edit self, sheet: Drawn, position: Int, row: Int) {
+  is_nameless = sheet.name == "grants.csv" and sheet.place(row, ["grants", "0"])[1].label == "no id"
+  if is_nameless and sheet.filled(row).first() is some(column) {
+    @without_id[(sheet.name, row)] = ["nameless {sheet.name} {row} {column}"]
+  }
+
   var inside = Map<(List<Text>, Text), List<Int>>()
   for column in sheet.filled(row) {
     steps = sheet.steps(column)
@@ -209,6 +218,9 @@ fn Model.findings(self) -> List<Finding> {
       orphans.get_or_insert((fact.sheet, fact.row), []).append(ways)
     }
   }
+
+  // A grant is outside all else in its row.
+  for row, finding in @without_id { orphans[row] = finding }
 
   @bad_cells + versions + orphans.values()
 }
@@ -321,20 +333,27 @@ fn lines_of(problem: Problem) -> List<Text> {
   }
 }
 
+fn id_of(item: Value) -> Text? {
+  :object(fields) = item else return none
+  match try fields.get("id") {
+    :text(id) if not id.is_empty() => "{id}"
+    :number(id) => "{id}"
+    else => none
+  }
+}
+
+fn grants_in(package: Value) -> List<Value> {
+  :object(fields) = package else panic("a package is an object")
+  :list(grants) = fields["grants"] else panic("its grants are a list")
+  grants
+}
+
 // Returns whether two items of one list, anywhere in `value`, have the same identifier.
 fn has_twins(value: Value) -> Bool {
   if value is :object(fields) { return fields.any((_, inner) => has_twins(inner)) }
 
   :list(items) = value else return false
-  ids = items.filter_map(item => {
-    :object(fields) = item else return none
-    match try fields.get("id") {
-      :text(id) if not id.is_empty() => "{id}"
-      :number(id) => "{id}"
-      else => none
-    }
-  })
-
+  ids = items.filter_map(id_of)
   Set.of(ids).size < ids.size or items.any(has_twins)
 }
 
@@ -357,6 +376,9 @@ fn compare(folder: [Drawn]) -> List<Text> {
   // Whatever the model says, only a `#` may keep rows with the same identifier apart.
   has_key = folder.any(sheet => sheet.rows[0].any(heading => heading.ends_with("#")))
   expect has_key or not has_twins(package)
+
+  // Nor may there be a grant that nothing identifies.
+  expect has_key or grants_in(package).all(grant => id_of(grant) is not none)
 
   expect findings == []
   expect package == model.package()
