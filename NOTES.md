@@ -21,7 +21,9 @@
 - The order of an object's fields isn't kept.
 - Identifiers match only if they're spelled exactly alike, including case and spaces. An `id`
   identifies its item if it's a number or text that isn't empty, even in an `id:json` column.
-- An item with no `id` or `#` is a new item in each row, so it never merges or conflicts with
+- A row of grants.csv that has neither such an `id` nor a `#` is reported, at its leftmost filled
+  cell, even one with no heading.
+- Any other item with no `id` or `#` is a new item in each row, so it never merges or conflicts with
   another row's. The number in a heading only groups and orders the cells of one row.
 - A list takes the order of the rows in its own sheet. Any of its items in grants.csv, or in the
   sheet of a list around it, come before those, and items that only other sheets create come last.

@@ -40,6 +40,8 @@ Every other list of objects gets a sheet in the same way, whether or not it's in
 - **Rows join by `id`.** A row names the grant that it's in, and any items between. Rows with the
   same identifiers are about the same item, and have to agree. Where the JSON's identifiers are
   repeated or missing, a `#` column tells the items apart. It doesn't go into the JSON.
+- **A grant needs an `id` or a `#`,** so a row of totals in grants.csv is reported. An older folder
+  may have real grants with neither: give each a `#`.
 - **A heading gives its column's type.** Cells are text, apart from a grant's `amountAwarded`,
   `amountAppliedFor` and `amountDisbursed`. Otherwise the heading ends in `:number`, `:boolean`,
   `:text` or `:json`. The last is for `null`, `""`, `{}`, `[]` and lists such as `["a","b"]`. A field

@@ -87,10 +87,11 @@ fn add_rows(edit tables: Tables, path: [Step], items: [Value], parent_links: [Ce
     id = id_cell(path, item)
 
     // Without a key, items that share an identifier would merge, inner rows couldn't name an item
-    // that has none, and an empty item would be a blank row.
+    // that has none, an empty item would be a blank row, and a grant would be taken for a slip.
     needs_key = match id {
       some(shared) => uses_of_id[shared.text] > 1
-      none => parts.is_empty() or parts.any(part => rows_in(part.value) is not none)
+      none =>
+        path.is_empty() or parts.is_empty() or parts.any(part => rows_in(part.value) is not none)
     }
 
     var links = copy parent_links

@@ -39,7 +39,7 @@ test "a field has a column for each type that it takes" {
 
 test "a key tells items apart where their identifiers can't" {
   expect sheets_for(`{"id":"A","a":[{}]},{"id":"A"},{"a":[{"id":"1"}]},{"title":"T"}`) == [
-    ["grants.csv", "{core},#", "A,,,,,,1", "A,,,,,,2", ",,,,,,3", ",T,,,,,"],
+    ["grants.csv", "{core},#", "A,,,,,,1", "A,,,,,,2", ",,,,,,3", ",T,,,,,4"],
     ["a.csv", "id,#,a/0/#,a/0/id", "A,1,1,", ",3,,1"],
   ]
 }

@@ -84,6 +84,9 @@ pub fn of(sheet_name: Str, headings: [Text]) -> List<Branch> {
   branches(sheet_name, placed, depth: 0, is_held: is_package)
 }
 
+// Returns the grant's branch, from those that `of` gave for any sheet but the package's.
+pub fn grant_in(top: [Branch]) -> read Branch { top[0].children[0] }
+
 spec fn is_placed(placed: [Placed], position: Int, text: Str) -> Bool {
   heading.parse(text) returns parsed
     and (parsed.path.last() == Step.key or any column in placed {

@@ -326,6 +326,7 @@ fn lines_of(problem: Problem) -> List<Text> {
   match problem {
     :no_main_sheet => ["no main sheet"]
     :bad_cell(cell, _) => ["bad {position(cell)}"]
+    :no_id(cell) => ["nameless {position(cell)}"]
     :no_parent(cell, parent) => ["orphan {position(cell)} {parent}"]
     :blank_parent(cell, list) => ["blank {position(cell)} {list}"]
     :conflict(place, versions) =>
@@ -397,5 +398,7 @@ test "the model is matched on many folders, which have every kind of outcome" {
     for kind in Set.of(compare(draw_folder(edit rng))) { folders_with.increment(kind) }
   }
 
-  for kind in ["joined", "bad", "orphan", "blank", "version"] { expect folders_with[kind] >= 200 }
+  for kind in ["joined", "bad", "nameless", "orphan", "blank", "version"] {
+    expect folders_with[kind] >= 200
+  }
 }

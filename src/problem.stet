@@ -11,6 +11,7 @@ pub data Version { cell: CellName, says: Text }
 pub type Problem =
   | no_main_sheet
   | bad_cell(CellName, message: Text)
+  | no_id(CellName)
   | no_parent(CellName, parent: Text)
   | blank_parent(CellName, list: Text)
   | conflict(place: Text, versions: List<Version>)
@@ -26,13 +27,17 @@ pub fn Problem.text(self) -> Text {
     every version in versions { result.contains("\n  {version.cell.text()}: {version.says}") }
   }
 
-  claim if self is :bad_cell(cell, _) | :no_parent(cell, _) | :blank_parent(cell, _) {
+  claim if self is :bad_cell(cell, _)
+      | :no_id(cell)
+      | :no_parent(cell, _)
+      | :blank_parent(cell, _) {
     result.starts_with("{cell.text()}: ")
   }
 
   match self {
     :no_main_sheet => "the folder has no {sheet.main_name}"
     :bad_cell(cell, message) => "{cell.text()}: {message}"
+    :no_id(cell) => "{cell.text()}: this row has no id"
     :no_parent(cell, parent) => "{cell.text()}: this row has no parent: there is no {parent}"
     :blank_parent(cell, list) => "{cell.text()}: this row has no parent: its id in {list} is blank"
     :conflict(place, versions) => {

@@ -30,16 +30,19 @@ type Line { sheet: Int, row: Int, cells: [Text] }
 // A cell that's filled in, but can't go in the ledger.
 type BadCell { source: Source, message: Text }
 
-type Reader { sheet_names: List<Text>, ledger: Ledger, bad_cells: List<BadCell> }
+type Reader {
+  sheet_names: List<Text>,
+  ledger: Ledger,
+  bad_cells: List<BadCell>,
+  rows_without_id: List<Source>,  // of the main sheet, each by its leftmost filled cell
+}
 
 pub fn from_sheets(sheets: [Sheet]) -> Value {
   // It only succeeds by way of `assemble`, which can't be given a conflict or a missing parent.
   claim if succeeds { Ledger.assemble returned _ }
 
-  // Success means that no cell was refused, no cells disagree, and no parent is missing.
-  claim if succeeds {
-    read_all(sheets) returns found and found.bad_cells.is_empty() and found.ledger.is_sound()
-  }
+  // Success means that no cell or row was refused, no cells disagree, and no parent is missing.
+  claim if succeeds { read_all(sheets) returns found and found.is_sound() }
 
   // The JSON then has every value that was read.
   claim if succeeds {
@@ -85,6 +88,7 @@ fn read_all(sheets: [Sheet]) -> Reader {
     sheet_names: tables.map(table => table.name),
     ledger: Ledger(),
     bad_cells: [],
+    rows_without_id: [],
   }
 
   spec parsed = tables
@@ -132,6 +136,10 @@ spec fn Reader.has_read_value(self, source: Source, kind: Kind, text: Str) -> Bo
     some(value) => @ledger.has(Statement { source, content: :value(value) })
     none => @has_refused(source)
   }
+}
+
+spec fn Reader.is_sound(self) -> Bool {
+  @bad_cells.is_empty() and @rows_without_id.is_empty() and @ledger.is_sound()
 }
 
 spec fn Reader.has_refused(self, source: Source) -> Bool {
@@ -229,9 +237,18 @@ fn Reader.read_table(edit self, index: Int, table: Table) {
   claim @keeps(old self)
   claim @has_read_rows(index, table.rows, table.rows.size)
 
+  is_main = sheet.is_main_name(table.name)
   for row in 1..table.rows.size {
-    @read_row(Line { sheet: index, row, cells: table.rows[row] }, table.rows[0], table.branches)
+    line = Line { sheet: index, row, cells: table.rows[row] }
+    @read_row(line, table.rows[0], table.branches)
+    if is_main { @check_id(line, layout.grant_in(table.branches)) }
   }
+}
+
+// A row that doesn't say which grant it's about is likely to be a total or a note.
+fn Reader.check_id(edit self, line: Line, grant: Branch) {
+  leftmost = line.source(line.cells.find_where(text => not text.is_empty()) else return)
+  if line.identity(grant, leftmost) is :unnamed(_) { @rows_without_id.push(leftmost) }
 }
 
 fn Reader.read_row(edit self, line: Line, headings: [Text], branches: [Branch]) {
@@ -353,11 +370,15 @@ fn Reader.report(self) -> List<Problem> {
     }
   }
 
-  // So is every row that names a missing parent, and every disagreement.
+  // So is every row that has no id or names a missing parent, and every disagreement.
+  claim every source in @rows_without_id {
+    any problem in result { @reports_row(problem, source) }
+  }
+
   claim every place in 0..@ledger.places.size {
     if not is_created(@ledger.places.value_at(place)) {
       every statement in @ledger.places.value_at(place) {
-        any problem in result { @reports_orphan(problem, statement.source) }
+        any problem in result { @reports_row(problem, statement.source) }
       }
     }
   }
@@ -369,10 +390,10 @@ fn Reader.report(self) -> List<Problem> {
   }
 
   // Sheets that have none of those aren't refused.
-  claim result.is_empty() == (@bad_cells.is_empty() and @ledger.is_sound())
+  claim result.is_empty() == @is_sound()
 
   @bad_cells.map(bad => Problem.bad_cell(@name_of(bad.source), bad.message))
-    + @orphans(@ledger.missing_parents())
+    + @stray_rows()
     + @ledger.conflicts().map(place => @conflict_at(place))
 }
 
@@ -384,8 +405,9 @@ spec fn Reader.is_name_of(self, cell: CellName, source: Source) -> Bool {
   @is_in_row_of(cell, source) and cell.column == source.column
 }
 
-spec fn Reader.reports_orphan(self, problem: Problem, source: Source) -> Bool {
-  problem is :no_parent(cell, _) | :blank_parent(cell, _) and @is_in_row_of(cell, source)
+spec fn Reader.reports_row(self, problem: Problem, source: Source) -> Bool {
+  problem is :no_id(cell) | :no_parent(cell, _) | :blank_parent(cell, _)
+    and @is_in_row_of(cell, source)
 }
 
 // Each statement is listed, with its own value, sheet, row and column.
@@ -402,45 +424,65 @@ fn Reader.name_of(self, source: Source) -> CellName {
   CellName { sheet: @sheet_names[source.sheet], row: source.row, column: source.column }
 }
 
-// Reports each row that names a missing parent. It's reported once, for the outermost of them.
-fn Reader.orphans(self, missing_parents: [Place]) -> List<Problem> {
-  claim every place in missing_parents {
+// Reports each row that has no id, or names a missing parent. It's reported once, for its outermost
+// item.
+fn Reader.stray_rows(self) -> List<Problem> {
+  claim every source in @rows_without_id {
+    any problem in result { @reports_row(problem, source) }
+  }
+
+  claim every place in @ledger.missing_parents() {
     every statement in @ledger.statements(place) {
-      any problem in result { @reports_orphan(problem, statement.source) }
+      any problem in result { @reports_row(problem, statement.source) }
     }
   }
 
-  claim if missing_parents.is_empty() { result.is_empty() }
+  claim if @rows_without_id.is_empty() and @ledger.is_sound() { result.is_empty() }
 
-  references = missing_parents.flat_map(place => {
-    @ledger.statements(place).map(statement => Reference { source: statement.source, place })
+  nameless = @rows_without_id.map(source => Stray { source, slip: :no_id })
+  orphans = @ledger.missing_parents().flat_map(place => {
+    @ledger.statements(place).map(each => Stray { source: each.source, slip: :no_parent(place) })
   })
 
-  one_for_each_row(references).map(reference => @orphan_at(reference))
+  one_for_each_row(nameless + orphans).map(stray => @problem_for(stray))
 }
 
-// A cell that names a missing parent.
-type Reference { source: Source, place: Place }
+// A cell that shows why its row has no place in the JSON.
+type Stray { source: Source, slip: Slip }
 
-fn Reference.row(self) -> (Int, Int) { (@source.sheet, @source.row) }
+type Slip = no_id | no_parent(Place)
 
-// Returns each row's first reference, in the order of the rows.
-fn one_for_each_row(take references: List<Reference>) -> List<Reference> {
-  claim every given in old references { result.any(kept => kept.row() == given.row()) }
-  claim result.size <= (old references).size
+fn Stray.row(self) -> (Int, Int) { (@source.sheet, @source.row) }
 
-  references.sort_by(reference => reference.row())
-  references.dedup_by(reference => reference.row())
-  references
+// A grant is outside all else in its row, and a place comes before those inside it.
+fn Slip.rank(self) -> Int {
+  match self {
+    :no_id => -1
+    :no_parent(place) => place
+  }
 }
 
-fn Reader.orphan_at(self, reference: Reference) -> Problem {
-  claim @reports_orphan(result, reference.source)
+// Returns each row's outermost slip, in the order of the rows.
+fn one_for_each_row(take strays: List<Stray>) -> List<Stray> {
+  claim every given in old strays { result.any(kept => kept.row() == given.row()) }
+  claim result.size <= (old strays).size
 
-  cell = @name_of(reference.source)
-  match @ledger.places.key_at(reference.place) {
-    Address { parent: some(list), link: :item(:unnamed(_)) } => :blank_parent(cell, @describe(list))
-    else => :no_parent(cell, @describe(reference.place))
+  strays.sort_by(stray => (stray.row(), stray.slip.rank()))
+  strays.dedup_by(stray => stray.row())
+  strays
+}
+
+fn Reader.problem_for(self, stray: Stray) -> Problem {
+  claim @reports_row(result, stray.source)
+
+  cell = @name_of(stray.source)
+  match stray.slip {
+    :no_id => :no_id(cell)
+    :no_parent(place) => match @ledger.places.key_at(place) {
+      Address { parent: some(list), link: :item(:unnamed(_)) } =>
+        :blank_parent(cell, @describe(list))
+      else => :no_parent(cell, @describe(place))
+    }
   }
 }
 

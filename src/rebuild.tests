@@ -84,6 +84,15 @@ test "a row of totals isn't a grant" {
     == "grants.csv, row 4, column B: this row has no id"
 }
 
+test "a row with no id is reported at its leftmost filled cell, unless it has a #" {
+  expect outcome(["Grants.CSV|title,id,id:json,#|Roof,,,1|,,,|Van,,null|,,null|,,,,note"]) == """
+    Grants.CSV, row 6, column E: this cell's column has no heading
+    Grants.CSV, row 4, column A: this row has no id
+    Grants.CSV, row 5, column C: this row has no id
+    Grants.CSV, row 6, column E: this row has no id
+    """
+}
+
 test "a conflict gives each version with its sheet, row and column" {
   expect outcome([
     "grants.csv|id,title,amountAwarded|G1,\"two|lines\",1000||G1,,1000.00|G2,,5",
