@@ -93,6 +93,24 @@ test "a row with no id is reported at its leftmost filled cell, unless it has a 
     """
 }
 
+test "a mistyped or missing id in an added sheet doesn't make a second recipient" {
+  r = "recipientOrganization"
+  expect outcome([
+    "changes.csv|id,{r}/0/id,{r}/0/url|G1,GB-CHC-123,hall.example",
+    "grants.csv|id|G1",
+    "{r}.csv|id,{r}/0/id,{r}/0/name|G1,GB-CHC-0123,Hall",
+  ])
+    == "changes.csv, row 2, column B: this row has no parent: "
+      + `there is no grants[id "G1"]/recipientOrganization[id "GB-CHC-123"]`
+
+  expect outcome([
+    "changes.csv|id,{r}/0/url|G1,hall.example",
+    "grants.csv|id,{r}/0/id,{r}/0/name|G1,GB-CHC-0123,Hall",
+  ])
+    == "changes.csv, row 2, column B: this row has no parent: "
+      + `its id in grants[id "G1"]/recipientOrganization is blank`
+}
+
 test "a conflict gives each version with its sheet, row and column" {
   expect outcome([
     "grants.csv|id,title,amountAwarded|G1,\"two|lines\",1000||G1,,1000.00|G2,,5",
