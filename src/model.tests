@@ -86,7 +86,22 @@ fn Drawn.is_home_of(self, steps: [Text]) -> Bool {
   }
 }
 
-// Returns whether this sheet creates what's at `steps`, or only names it as a parent.
+// Returns whether `steps` leads to an item whose list has a home, which isn't this sheet.
+fn Drawn.visits(self, steps: [Text], folder: [Drawn]) -> Bool {
+  if @is_home_of(steps) or not is_index(steps[steps.size - 1]) { return false }
+
+  folder.any(
+    home => home.is_home_of(steps) and any column in 0..home.rows[0].size {
+      unnumbered(home.steps(column).first_items(steps.size)) == unnumbered(steps)
+    }
+  )
+}
+
+fn unnumbered(steps: [Text]) -> List<Text> {
+  steps.map(step => if is_index(step) { "0" } else { step })
+}
+
+// Returns whether this sheet would create what's at `steps`, if no other were its home.
 fn Drawn.creates(self, steps: [Text]) -> Bool {
   if @is_home_of(steps) or not is_index(steps[steps.size - 1]) { return true }
   if steps.size == 2 { return false }
@@ -97,6 +112,16 @@ fn Drawn.creates(self, steps: [Text]) -> Bool {
   }
 
   not has_inner_list
+}
+
+// A value that is an item, or a list with one, can't put it in a list that has a home elsewhere.
+// But the sheet that creates an item may give any of its fields whole.
+fn Drawn.may_give(self, value: Str, steps: [Text], folder: [Drawn]) -> Bool {
+  if @visits(steps, folder) { return false }
+  if value != "[1]" or not @visits(steps + ["0"], folder) { return true }
+
+  item = steps[..=(steps.find_last_where(step => is_index(step)) else panic("it's in a grant"))]
+  @creates(item) and not @visits(item, folder)
 }
 
 fn Drawn.count_parents(self) -> Int {
@@ -125,6 +150,7 @@ table json_for(kind: Str, text: Str) -> Text? {
   "boolean" | "false"                       => "false"
   "json"    | "1" or "2" or "1.0" or "true" => "{text}"
   "json"    | "false" or "null" or "[]"     => "{text}"
+  "json"    | "[1]"                         => "{text}"
   "json"    | `"1"` or `"2"` or `""`        => "{text}"
   _         | _                             => none
 }
@@ -138,7 +164,8 @@ type Model {
   without_id: Map<(Text, Int), Finding> = Map(),  // by sheet and row
 }
 
-fn Model.read_row(edit self, sheet: Drawn, position: Int, row: Int) {
+fn Model.read_row(edit self, folder: [Drawn], position: Int, row: Int) {
+  sheet = folder[position]
   is_nameless = sheet.name == "grants.csv" and sheet.place(row, ["grants", "0"])[1].label == "no id"
   if is_nameless and sheet.filled(row).first() is some(column) {
     @without_id[(sheet.name, row)] = ["nameless {sheet.name} {row} {column}"]
@@ -173,14 +200,14 @@ fn Model.read_row(edit self, sheet: Drawn, position: Int, row: Int) {
       sheet: sheet.name,
       row,
       columns: [column],
-      is_created: true,
+      is_created: sheet.may_give(says, steps, folder),
       turn,
     })
   }
 
   for (steps, says), columns in inside {
     place = sheet.place(row, steps)
-    is_created = sheet.creates(steps)
+    is_created = sheet.creates(steps) and not sheet.visits(steps, folder)
     turn = sheet.turn(position, row, steps)
     @facts.push(Fact { place, says, sheet: sheet.name, row, columns, is_created, turn })
   }
@@ -266,6 +293,7 @@ const column_groups: List<Text> = [
   "a/0/id,a/1/id,a/1/x", "a/0/id:number", "a/0/id/x", "a/0/#", "a/0/id,a/0/#", "a/0/id,a/0/b/0/x",
   "a/0/id,a/0/b/0/id,a/0/b/0/y:json", "a/0/#,a/0/b/0/#", "a/0/id,a/0/b/0/id,a/0/b/0/c/0/x",
   "a/b/0/id,a/b/0/c/0/x", "b/0/id,b/0/x", "b/0/id,b/0/c/0/x", "a/0/id:json,a/0/x",
+  "a/0/id,a/0/b:json",
 ]
 
 const any_cells: List<Text> = ["1", "2", "1.0", "01", "true", "TRUE", "null", "[]", "£1", " "]
@@ -286,7 +314,7 @@ fn draw_cell(edit rng: Rng, heading: Str, untidiness: F64) -> Text {
 
   if rng.chance(0.4) { return "" }
   if heading.ends_with(":boolean") { return pick(edit rng, ["true", "TRUE", "false"]) }
-  if heading.ends_with(":json") { return pick(edit rng, ["null", "[]", "1"]) }
+  if heading.ends_with(":json") { return pick(edit rng, ["null", "[]", "[1]", "1"]) }
 
   pick(edit rng, ["1", "1", "1", "2", "1.0"])
 }
@@ -361,8 +389,9 @@ fn has_twins(value: Value) -> Bool {
 // Expects the program to do just what the model does, and returns the kinds of outcome.
 fn compare(folder: [Drawn]) -> List<Text> {
   var model = Model {}
-  for position, sheet in folder.sorted_by(each => each.count_parents()) {
-    for row in 1..sheet.rows.size { model.read_row(sheet, position, row) }
+  in_order = folder.sorted_by(each => each.count_parents())
+  for position, sheet in in_order {
+    for row in 1..sheet.rows.size { model.read_row(in_order, position, row) }
   }
 
   findings = model.findings()

@@ -102,6 +102,43 @@ test "every row keeps its parent when rows, columns and sheets are shuffled" (se
   expect without_order(rebuild.from_sheets(sheets)) == without_order(package)
 }
 
+fn count_items(value: Value) -> Int {
+  match value {
+    :list(items) => items.size + items.sum(count_items)
+    :object(fields) => fields.values().sum(count_items)
+    else => 0
+  }
+}
+
+// A grant's lists r, r/l and r/t, in each arrangement of homes that they can have.
+const homes: List<List<(Text, Text)>> = [
+  [("grants.csv", "id,r/1/id,r/1/l/0/id,r/1/t/0\n1,1,1,1")],
+  [("grants.csv", "id\n1"), ("R.csv", "id,r/0/id,r/0/l/2/id,r/0/t/0\n1,1,1,1")],
+  [
+    ("grants.csv", "id,r/0/id\n1,1"),
+    ("r.l.csv", "id,r/0/id,r/0/l/0/id\n1,1,1"),
+    ("r.t.csv", "id,r/0/id,r/0/t/0"),
+  ],
+]
+
+test "another sheet's row never adds an item to a list that has a home" (seed: u64) {
+  var rng = random.new(seed)
+  var sheets =
+    homes[each(0..homes.size)].map(((name, rows)) => Sheet { name, contents: rows.bytes })
+  items_at_home = count_items(rebuild.from_sheets(sheets))
+
+  columns: Row = [
+    "r/0", "r/0/#", "r/0/x", "r/1/id", "r/0/l/0/id", "r/0/l/0/x", "r/0/t/1", "r/0/t:json",
+  ]
+  titles: Row = ["id", "r/0/id"] + rng.sample(columns, rng.below(3))
+  row = titles.map(_ => pick(edit rng, ["1", "1", "1", "1", "2", "[2]", ""]))
+  sheets.push(sheet_of(pick(edit rng, ["changes.csv", "l.csv", "r-2.csv"]), [titles, row]))
+  rng.shuffle(edit sheets)
+
+  package = rebuild.from_sheets(sheets) catch _ { return }
+  expect count_items(package) == items_at_home
+}
+
 type Letter = a | b | c
 
 // A row of the sheet of grants, of recipients or of locations. Each sheet has as many of the
