@@ -10,6 +10,8 @@
    none of them is chosen for me.
 5. No cell that I filled in is silently left out of the JSON.
 6. A conversion never replaces a file of mine, and never leaves half of its output.
+7. A row of another sheet never adds an item to a list that has a home, however the sheets are
+   sorted.
 
 ## Other rules
 - No JSON is written while there's a problem.
@@ -26,7 +28,11 @@
 - Any other item with no `id` or `#` is a new item in each row, so it never merges or conflicts with
   another row's. The number in a heading only groups and orders the cells of one row.
 - A list takes the order of the rows in its own sheet. Any of its items in grants.csv, or in the
-  sheet of a list around it, come before those, and items that only other sheets create come last.
+  sheet of a list around it, come before those. A list with no home takes the order of the rows
+  that create its items, a sheet at a time.
+- A column makes a sheet a list's home even if it has no filled cell, and whatever the items are.
+- A `:json` cell that holds items of a list with a home in another sheet is reported as having no
+  parent, unless its own sheet creates the item that the cell is in. Rule 1 needs that exception.
 - A row with no parent is reported once, for the outermost parent that's missing.
 - The three amount headings are numbers in package.csv too.
 - A value, even in a `:json` cell, is never merged with cells inside it. So `[]` conflicts with rows

@@ -47,9 +47,14 @@ Every other list of objects gets a sheet in the same way, whether or not it's in
   `:text` or `:json`. The last is for `null`, `""`, `{}`, `[]` and lists such as `["a","b"]`. A field
   that has several types gets a column for each. A blank cell means that there's no such field.
 - **You can add sheets and columns.** For example, grants.csv can have `beneficiaryLocation/0/name`
-  and `beneficiaryLocation/1/name`. A sheet creates the items of the list that it's named after,
-  with all that's in them, and the items of its innermost lists. Any other item that it names is a
-  parent, which another sheet has to create. Only grants.csv creates grants.
+  and `beneficiaryLocation/1/name`.
+- **Add an item in its list's home.** That's grants.csv, the sheet named after the list, or one named
+  after a list around it, if it has a column for the list's items. So add a grant in grants.csv, and
+  a recipient in recipientOrganization.csv. Any other sheet, such as changes.csv, can only add fields
+  to those items, and a row there with an unknown or blank `id` is reported.
+- **In a list with no home, a mistyped or blank `id` isn't caught.** Any sheet that has it as an
+  innermost list creates its items, so the slip makes one more. That's so if you rename
+  recipientOrganization.csv to recipients.csv, or if to-csv had to number a sheet, as in a-2.csv.
 
 There's no schema validation, and the standard's column titles and code lists aren't known.
 
@@ -103,7 +108,7 @@ simulated kills, power cuts and disk failures, and by two runs at once.
 
 **The tests** take generated packages, every pair of some small items, and a very wide package
 through the round trip, and shuffle the sheets. A plain model of the rules above gives the JSON or
-the report for 10,000 drawn folders, with `#`, blank identifiers, lists in the main sheet, added
+the report for 15,000 drawn folders, with `#`, blank identifiers, lists in the main sheet, added
 sheets, typed columns and bad cells. A script takes 20,000 grants through the built program, checks
 them with Python's readers, and then checks a report of 60,000 problems.
 

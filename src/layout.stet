@@ -14,6 +14,9 @@ pub data Branch {
   children: List<Branch>,  // the identifier and the key come first, and items are in order
   positions: List<Int>,    // of `columns`, and then of the children's
   role: Role,              // what the sheet does for it, if it's an item
+
+  // The paths from here to items that a cell of `columns` could hold, but may not create.
+  kept_elsewhere: List<List<Step>> = [],
 }
 
 // Says that a walk down from this branch comes to the column, and isn't stopped by a `#`.
@@ -112,7 +115,8 @@ fn names_grant(column: Heading) -> Bool {
 //
 // A sheet creates the items of the list that it's named after, with everything in them, which is
 // when `is_held` is true. Whatever its name, it also creates the items of its innermost lists, but
-// never grants. Any other item is a parent, which has to be created by some other sheet.
+// never grants. Any other item is a parent, which has to be created by some other sheet. That's
+// as far as its own headings tell, and `defer_to_homes` then allows for the other sheets'.
 fn branches(sheet_name: Str, columns: [Placed], depth: Int, is_held: Bool) -> List<Branch> {
   require depth >= 0, every column in columns { depth < column.heading.path.size }
   claim every column in columns { column.has_key() or reaches(result, column.column()) }
@@ -177,4 +181,59 @@ fn rank(step: Step) -> Int {
 // Returns how many parents a row may name below these branches.
 pub fn count_references(among: [Branch]) -> Int {
   among.sum(branch => count_references(branch.children) + if branch.role is :names { 1 } else { 0 })
+}
+
+// Lists that have a home, each by the path to its items, with 0 for every index.
+pub type Homes = Set<List<Step>>
+
+fn Branch.path_from(self, around: [Step]) -> List<Step> {
+  around + [if @step is :index(_) { Step.index(0) } else { @step }]
+}
+
+// Returns the lists that the sheet with these branches is a home of.
+pub fn homes_in(among: [Branch], around: [Step] = []) -> List<List<Step>> {
+  among.flat_map(branch => {
+    path = branch.path_from(around)
+    var found = homes_in(branch.children, path)
+    if branch.step is :index(_) and branch.role is :holds { found.push(path) }
+    found
+  })
+}
+
+// Returns a sheet's branches, changed so that it only names the items whose home is another sheet.
+pub fn defer_to_homes(top: [Branch], all: Homes) -> List<Branch> {
+  claim every column: Column {
+    if reaches(top, column) { reaches(result, column) }
+  }
+
+  own = Set.of(homes_in(top))
+  top.map(branch => branch.deferring(all, own, around: [], is_in_named: false))
+}
+
+fn Branch.deferring(self, all: Homes, own: Homes, around: [Step], is_in_named: Bool) -> Branch {
+  claim every column: Column {
+    if @reaches(column) { result.reaches(column) }
+  }
+
+  path = @path_from(around)
+  role = if all.has(path) and not own.has(path) { Role.names } else { @role }
+
+  // A sheet that creates an item may give it whole lists, as to-csv does in a sheet such as
+  // a-2.csv.
+  is_named = if @step is :index(_) { role is :names } else { is_in_named }
+  can_hold_items = @step is :index(_) or @columns.any(column => column.kind is :json)
+  Branch {
+    step: @step,
+    columns: @columns,
+    positions: @positions,
+    children: @children.map(child => child.deferring(all, own, path, is_named)),
+    role,
+    kept_elsewhere: if is_named and can_hold_items { homes_below(path, all, own) } else { [] },
+  }
+}
+
+fn homes_below(path: [Step], all: Homes, own: Homes) -> List<List<Step>> {
+  all.filter_map(home => {
+    if home.starts_with(path) and not own.has(home) { copy home[path.size..] } else { none }
+  })
 }

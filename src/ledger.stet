@@ -33,8 +33,8 @@ pub data Statement {
 // What a sheet does for the items in its rows. The earlier cases have more say in a list's order.
 pub type Role =
   | holds  // it's named after their list, or after one that they're inside
-  | adds   // it isn't, but it still creates those that no other sheet does
-  | names  // it only names them as parents
+  | adds   // it isn't, but it creates them, since their list has no home
+  | names  // it only names them, and another sheet has to create them
 
 pub type Ledger {
   pub readonly places: Map<Address, List<Statement>>,

@@ -79,22 +79,22 @@ fn Drawn.place(self, row: Int, steps: [Text]) -> List<Part> {
 }
 
 // Returns whether this sheet is named after a list that `steps` goes through.
-fn Drawn.is_home_of(self, steps: [Text]) -> Bool {
+fn Drawn.is_named_after(self, steps: [Text]) -> Bool {
   @name is "grants.csv" | "package.csv" or any end in 3..=steps.size {
     is_index(steps[end - 1])
       and steps[2..end].filter(step => not is_index(step)).join(".") + ".csv" == @name
   }
 }
 
-// Returns whether `steps` leads to an item whose list has a home, which isn't this sheet.
-fn Drawn.visits(self, steps: [Text], folder: [Drawn]) -> Bool {
-  if @is_home_of(steps) or not is_index(steps[steps.size - 1]) { return false }
+// Returns whether this sheet has the name and a column to be a home of the items at `steps`.
+fn Drawn.is_home_of(self, steps: [Text]) -> Bool {
+  is_index(steps[steps.size - 1]) and @is_named_after(steps) and any column in 0..@rows[0].size {
+    unnumbered(@steps(column).first_items(steps.size)) == unnumbered(steps)
+  }
+}
 
-  folder.any(
-    home => home.is_home_of(steps) and any column in 0..home.rows[0].size {
-      unnumbered(home.steps(column).first_items(steps.size)) == unnumbered(steps)
-    }
-  )
+fn Drawn.visits(self, steps: [Text], folder: [Drawn]) -> Bool {
+  not @is_home_of(steps) and folder.any(other => other.is_home_of(steps))
 }
 
 fn unnumbered(steps: [Text]) -> List<Text> {
@@ -103,7 +103,7 @@ fn unnumbered(steps: [Text]) -> List<Text> {
 
 // Returns whether this sheet would create what's at `steps`, if no other were its home.
 fn Drawn.creates(self, steps: [Text]) -> Bool {
-  if @is_home_of(steps) or not is_index(steps[steps.size - 1]) { return true }
+  if @is_named_after(steps) or not is_index(steps[steps.size - 1]) { return true }
   if steps.size == 2 { return false }
 
   has_inner_list = any column in 0..@rows[0].size {
@@ -138,7 +138,7 @@ fn Drawn.count_parents(self) -> Int {
 
 // A list's own sheets come first, then others that create its items, and then those that name them.
 fn Drawn.turn(self, position: Int, row: Int, steps: [Text]) -> List<Int> {
-  standing = if @is_home_of(steps) { 0 } else if @creates(steps) { 1 } else { 2 }
+  standing = if @is_named_after(steps) { 0 } else if @creates(steps) { 1 } else { 2 }
   [standing, position, row, steps[steps.size - 1].to_int() else 0]
 }
 
@@ -423,7 +423,7 @@ test "any sheets give the model's JSON, or else just the model's report" (seed: 
 test "the model is matched on many folders, which have every kind of outcome" {
   set_time_limit(120s)
   var rng = random.new(1), folders_with = Map<Text, Int>()
-  for _ in 0..10_000 {
+  for _ in 0..15_000 {
     for kind in Set.of(compare(draw_folder(edit rng))) { folders_with.increment(kind) }
   }
 

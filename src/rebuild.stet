@@ -133,7 +133,9 @@ spec fn Reader.has_read_cell(self, source: Source, title: Str, text: Str) -> Boo
 // A cell's value is in the ledger, unless it's of the wrong type, and then it's refused.
 spec fn Reader.has_read_value(self, source: Source, kind: Kind, text: Str) -> Bool {
   match value_in(kind, text) {
-    some(value) => @ledger.has(Statement { source, content: :value(value) })
+    some(value) => any is_reference: Bool {
+      @ledger.has(Statement { source, content: :value(value), is_reference })
+    }
     none => @has_refused(source)
   }
 }
@@ -176,6 +178,11 @@ fn parse_tables(sheets: [Sheet]) -> List<Table> {
   tables.sort_by(table => {
     (layout.count_references(table.branches), not sheet.is_package_name(table.name))
   })
+
+  homes = Set.of(tables.flat_map(table => layout.homes_in(table.branches)))
+  for edit table in tables {
+    table.branches = layout.defer_to_homes(table.branches, homes)
+  }
 
   tables
 }
@@ -298,7 +305,7 @@ fn Reader.read_branch(edit self, line: Line, branch: Branch, parent: Place?) {
   for at, column in branch.columns {
     invariant every done in 0..at { @has_read_column(line, branch.columns[done]) }
 
-    @read_cell(line, column, address)
+    @read_cell(line, column, address, branch.kept_elsewhere)
   }
 
   // One statement of each shape is enough for a row.
@@ -331,7 +338,13 @@ fn shape_around(branch: Branch) -> Content {
   if branch.step is :index(_) { :list } else { :object }
 }
 
-fn Reader.read_cell(edit self, line: Line, column: Column, address: Address) {
+fn Reader.read_cell(
+  edit self,
+  line: Line,
+  column: Column,
+  address: Address,
+  kept_elsewhere: [List<Step>],
+) {
   proved require has_room_for(@ledger.places, address, @ledger.places.size)
   claim @keeps(old self)
   claim @has_read_column(line, column)
@@ -341,8 +354,29 @@ fn Reader.read_cell(edit self, line: Line, column: Column, address: Address) {
   source = line.source(column.position)
   text = line.cells[column.position]
   match value_in(column.kind, text) {
-    some(value) => _ = @ledger.record(address, Statement { source, content: :value(value) })
+    some(value) => {
+      is_reference = holds_any(column.kind, text, kept_elsewhere)
+      _ = @ledger.record(address, Statement { source, content: :value(value), is_reference })
+    }
     none => @refuse(source, "expected {column.kind.expected}, but found {json.quote(text)}")
+  }
+}
+
+// Returns whether a cell's value has something at any of these paths.
+fn holds_any(kind: Kind, text: Str, paths: [List<Step>]) -> Bool {
+  not paths.is_empty()
+    and cell.decode(kind, text) is some(value)
+    and paths.any(path => has_part_at(value, path))
+}
+
+// An index stands for any item of a list.
+fn has_part_at(value: Value, path: [Step]) -> Bool {
+  step = path.first() else return true
+  match step {
+    :field(name) =>
+      value is :object(fields) and fields.get(name) is some(inner) and has_part_at(inner, path[1..])
+    :index(_) => value is :list(items) and items.any(item => has_part_at(item, path[1..]))
+    :key => false
   }
 }
 

@@ -23,11 +23,10 @@ test "rows join their parents by identifier, and lists keep the order of their o
 }
 
 test "a sheet that adds to an item doesn't move it, whatever the sheet is called" {
-  changes = "{each("changes", "updates")}.csv|id,r/0/id,r/0/url|G1,new,n|G1,partner,p"
+  changes = "{each("changes", "updates")}.csv|id,r/0/id,r/0/url|G1,partner,p"
   sheets: List<Text> = [changes, "grants.csv|id|G1", "r.csv|id,r/0/id|G1,lead|G1,partner"]
   expect outcome(sheets.sorted())
-    == `{"grants":[{"id":"G1","r":[{"id":"lead"},{"id":"partner","url":"p"},`
-      + `{"id":"new","url":"n"}]}]}`
+    == `{"grants":[{"id":"G1","r":[{"id":"lead"},{"id":"partner","url":"p"}]}]}`
 }
 
 test "lists may be in the main sheet, and rows with the same identifiers merge" {
@@ -109,6 +108,20 @@ test "a mistyped or missing id in an added sheet doesn't make a second recipient
   ])
     == "changes.csv, row 2, column B: this row has no parent: "
       + `its id in grants[id "G1"]/recipientOrganization is blank`
+}
+
+test "any sheet creates the items of a list that has no home" {
+  expect outcome([
+    "changes.csv|id,r/0/id|G1,A", "grants.csv|id|G1", "more.csv|id,r/0/x|G1,B", "r.csv|id",
+  ]) == `{"grants":[{"id":"G1","r":[{"id":"A"},{"x":"B"}]}]}`
+}
+
+test "a :json cell in an added sheet can't bring items to a list that has a home" {
+  home: List<Text> = ["grants.csv|id,x/r/0|G1"]
+  expect outcome(home + [`more.csv|id,x:json|G1,"{""r"":[1]}"`])
+    == `more.csv, row 2, column B: this row has no parent: there is no grants[id "G1"]/x`
+  expect outcome(home + [`more.csv|id,x:json|G1,"{""r"":[],""s"":[1]}"`])
+    == `{"grants":[{"id":"G1","x":{"r":[],"s":[1]}}]}`
 }
 
 test "a conflict gives each version with its sheet, row and column" {

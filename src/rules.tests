@@ -87,6 +87,14 @@ test "every pair of small items makes the round trip, as grants or inside one" {
   }
 }
 
+test "lists whose sheet names clash make the round trip" {
+  long = "x".repeat(200)
+  (first, second) = each(("a", "A"), ("a-b", "a_b"), ("grants", "package"), ("{long}1", "{long}2"))
+  items = `[{"id":"1","b":[{"id":"1"},{}]},{"id":"1","b":[2]},{"b":[{"c":[{}]}]},{"x":1}]`
+  package = json.parse("\{\"grants\":[\{\"{first}\":{each("[\{}]", items)},\"{second}\":{items}}]}")
+  expect round_trip(package) == package
+}
+
 test "every row keeps its parent when rows, columns and sheets are shuffled" (seed: u64) {
   var rng = random.new(seed)
   package = any_package(edit rng)
