@@ -124,6 +124,13 @@ test "a :json cell in an added sheet can't bring items to a list that has a home
     == `{"grants":[{"id":"G1","x":{"r":[],"s":[1]}}]}`
 }
 
+test "a forgotten # doesn't make a third twin" {
+  expect outcome(["grants.csv|id,#,title|G1,1,Roof|G1,2,Van|G1,,Boiler"])
+    == "grants.csv, row 4, column A: this id needs its #"
+  expect outcome(["grants.csv|id,#|G1,1|G1,2", "a.csv|a/0/x,id|x,G1"])
+    == "a.csv, row 2, column B: this id needs its #"
+}
+
 test "a conflict gives each version with its sheet, row and column" {
   expect outcome([
     "grants.csv|id,title,amountAwarded|G1,\"two|lines\",1000||G1,,1000.00|G2,,5",
