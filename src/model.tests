@@ -23,6 +23,7 @@ type Fact {
   row: Int,
   columns: List<Int>,
   is_created: Bool,
+  id_column: Int?,  // of the cell that identifies it, if it's an item
   turn: List<Int>,  // an item's earliest turn gives its position in its list
 }
 
@@ -58,11 +59,16 @@ table name_in(kind: Str, text: Str) -> Text? {
   _                  | _                   => none
 }
 
-// Returns a row's first cell that gives `item` its `id` or its `#`.
+// Returns the column of a row's first cell that gives `item` its `id` or its `#`.
+fn Drawn.naming_column(self, row: Int, item: [Text], name: Text) -> Int? {
+  @filled(row).first_where(column => {
+    @steps(column) == item + [name] and name_in(@kind(column), @rows[row][column]) is not none
+  })
+}
+
 fn Drawn.identifier(self, row: Int, item: [Text], name: Text) -> Text? {
-  columns = @filled(row).filter(column => @steps(column) == item + [name])
-  names = columns.filter_map(column => name_in(@kind(column), @rows[row][column]))
-  "{name} {try names.first()}"
+  column = try @naming_column(row, item, name)
+  "{name} {try name_in(@kind(column), @rows[row][column])}"
 }
 
 fn Drawn.place(self, row: Int, steps: [Text]) -> List<Part> {
@@ -201,6 +207,7 @@ fn Model.read_row(edit self, folder: [Drawn], position: Int, row: Int) {
       row,
       columns: [column],
       is_created: sheet.may_give(says, steps, folder),
+      id_column: sheet.naming_column(row, steps, "id"),
       turn,
     })
   }
@@ -209,7 +216,8 @@ fn Model.read_row(edit self, folder: [Drawn], position: Int, row: Int) {
     place = sheet.place(row, steps)
     is_created = sheet.creates(steps) and not sheet.visits(steps, folder)
     turn = sheet.turn(position, row, steps)
-    @facts.push(Fact { place, says, sheet: sheet.name, row, columns, is_created, turn })
+    id_column = sheet.naming_column(row, steps, "id")
+    @facts.push(Fact { place, says, sheet: sheet.name, row, columns, is_created, id_column, turn })
   }
 }
 
@@ -226,6 +234,18 @@ fn Model.is_missing(self, place: [Part]) -> Bool {
   not @facts.any(fact => fact.place == place and fact.is_created)
 }
 
+// Returns whether an item has no `#`, though one beside it is created with the same id and a `#`.
+fn Model.lacks_key(self, place: [Part]) -> Bool {
+  end = place.size - 1
+  @facts.any(fact => {
+    fact.is_created
+      and fact.place[..fact.place.size - 1] == place[..end]
+      and fact.place[end].label.starts_with("{place[end].label}, #")
+  })
+}
+
+fn Model.is_stray(self, place: [Part]) -> Bool { @lacks_key(place) or @is_missing(place) }
+
 fn Model.findings(self) -> List<Finding> {
   var versions = List<Finding>(), orphans = Map<(Text, Int), Finding>()
   for fact in @facts {
@@ -234,9 +254,11 @@ fn Model.findings(self) -> List<Finding> {
       versions.push(fact.ways("version", "{describe(place)} {fact.says}"))
     }
 
-    // A row is reported once, for any missing parent that isn't inside another.
-    if @is_missing(place) and not any end in 1..place.size { @is_missing(place[..end]) } {
-      ways = if place[place.size - 1].label == "no id" {
+    // A row is reported once, for any stray item that isn't inside another.
+    if @is_stray(place) and not any end in 1..place.size { @is_stray(place[..end]) } {
+      ways: Finding = if @lacks_key(place) {
+        ["keyless {fact.sheet} {fact.row} {fact.id_column else panic("it has an id")}"]
+      } else if place[place.size - 1].label == "no id" {
         fact.ways("blank", describe(place[..place.size - 1]))
       } else {
         fact.ways("orphan", describe(place))

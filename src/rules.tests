@@ -110,6 +110,28 @@ test "every row keeps its parent when rows, columns and sheets are shuffled" (se
   expect without_order(rebuild.from_sheets(sheets)) == without_order(package)
 }
 
+test "a twin's row that's copied without its # is refused, in any sheet" (seed: u64) {
+  var rng = random.new(seed)
+  twins = List.filled_by(2, _ => {
+    var fields = any_fields(edit rng, 2)
+    fields["id"] = :text("G")
+    Value.object(fields)
+  })
+
+  (open, close) = each(("", ""), (`[{"id":"1","a":`, "}]"))
+  package = json.parse("\{\"grants\":{open}{Value.list(twins).compact()}{close}}")
+  sheets = flatten.to_sheets(package)
+  for at, file in sheets {
+    rows = csv.parse(file.contents)
+    column = rows[0].find(if open == "" { "#" } else { "a/0/#" }) else continue
+    var edited_rows = copy rows, edited = copy sheets
+    edited_rows.push(rows[1 + rng.below(rows.size - 1)])
+    edited_rows[rows.size][column] = ""
+    edited[at] = sheet_of(file.name, edited_rows)
+    expect rebuild.from_sheets(edited) fails rebuild.Refused { .. }
+  }
+}
+
 fn count_items(value: Value) -> Int {
   match value {
     :list(items) => items.size + items.sum(count_items)
