@@ -33,7 +33,10 @@
 - A column makes a sheet a list's home even if it has no filled cell, and whatever the items are.
 - A `:json` cell that holds items of a list with a home in another sheet is reported as having no
   parent, unless its own sheet creates the item that the cell is in. Rule 1 needs that exception.
-- A row with no parent is reported once, for the outermost parent that's missing.
+- Where an item is created with an `id` and a `#`, each row that gives that `id` with no `#`, in the
+  same list of the same parent, is reported at its `id` cell.
+- A row that lacks an id, a `#` or a parent is reported once, for its outermost such item. Its bad
+  cells and conflicts are still reported.
 - The three amount headings are numbers in package.csv too.
 - A value, even in a `:json` cell, is never merged with cells inside it. So `[]` conflicts with rows
   that are added to that list, until you clear its cell.

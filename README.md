@@ -39,7 +39,8 @@ Every other list of objects gets a sheet in the same way, whether or not it's in
   could be misread is in double quotes, as in `budget/"2026"`.
 - **Rows join by `id`.** A row names the grant that it's in, and any items between. Rows with the
   same identifiers are about the same item, and have to agree. Where the JSON's identifiers are
-  repeated or missing, a `#` column tells the items apart. It doesn't go into the JSON.
+  repeated or missing, a `#` column tells the items apart. It doesn't go into the JSON. A row that
+  gives such an item's `id` has to give its `#` too.
 - **A grant needs an `id` or a `#`,** so a row of totals in grants.csv is reported. An older folder
   may have real grants with neither: give each a `#`.
 - **A heading gives its column's type.** Cells are text, apart from a grant's `amountAwarded`,

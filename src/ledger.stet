@@ -36,9 +36,12 @@ pub type Role =
   | adds   // it isn't, but it creates them, since their list has no home
   | names  // it only names them, and another sheet has to create them
 
+// Says that a row has an item. `cell` gives the item's id, or else is its first.
+pub data Mention { place: Place, role: Role, cell: Source }
+
 pub type Ledger {
   pub readonly places: Map<Address, List<Statement>>,
-  mentions: List<(Place, Role)> = [],  // of items, in the order that they were read
+  pub readonly mentions: List<Mention> = [],  // in the order that they were read
 }
   claim every _, statements in @places { not statements.is_empty() }
   claim every place in 0..@places.size { has_room_for(@places, @places.key_at(place), place) }
@@ -103,10 +106,10 @@ pub fn Ledger.record(edit self, address: Address, statement: Statement) -> Place
 
 // Notes that a row has an item, which decides where the item goes in its list. It has no place if
 // its only cell was refused.
-pub fn Ledger.mention(edit self, item: Address, role: Role) {
+pub fn Ledger.mention(edit self, item: Address, role: Role, cell: Source) {
   claim identical(@places, old @places)
 
-  if @places.position(item) is some(place) { @mentions.push((place, role)) }
+  if @places.position(item) is some(place) { @mentions.push(Mention { place, role, cell }) }
 }
 
 pub fn Ledger.statements(self, place: Place) -> [Statement] { @places.value_at(place) }
@@ -136,9 +139,40 @@ pub spec fn is_created(statements: [Statement]) -> Bool {
   any statement in statements { not statement.is_reference }
 }
 
-// Nothing is in conflict, and no parent is missing.
+// Returns the mentions of an id with no `#`, where its list has an item with that id and a `#`.
+pub fn Ledger.missing_keys(self) -> List<Mention> {
+  claim result == @mentions.filter(each => @lacks_key(each.place))
+
+  var lacking = Set<Place>()
+  for twin in 0..@places.size {
+    if @keyless_twin_of(twin) is some(place) { lacking.add(place) }
+  }
+
+  @mentions.filter(each => lacking.has(each.place))
+}
+
+fn Ledger.keyless_twin_of(self, place: Place) -> Place? {
+  Address { parent, link: :item(:named(id, key)) } = @places.key_at(place) else return none
+  if key.is_empty() or @statements(place).all(each => each.is_reference) { return none }
+
+  @places.position(Address { parent, link: :item(:named(id, "")) })
+}
+
+pub spec fn Ledger.lacks_key(self, place: Place) -> Bool {
+  0 <= place < @places.size
+    and @places.key_at(place).link is :item(:named(id, ""))
+    and any twin in 0..@places.size {
+      @places.key_at(twin).parent == @places.key_at(place).parent
+        and @places.key_at(twin).link is :item(:named(twin_id, key))
+        and twin_id == id
+        and not key.is_empty()
+        and is_created(@places.value_at(twin))
+    }
+}
+
+// Nothing is in conflict, and no parent or `#` is missing.
 pub spec fn Ledger.is_sound(self) -> Bool {
-  every place in 0..@places.size {
+  (every each in @mentions { not @lacks_key(each.place) }) and every place in 0..@places.size {
     all_agree(@places.value_at(place)) and is_created(@places.value_at(place))
   }
 }
@@ -155,7 +189,10 @@ fn Ledger.places_where(self, is_wanted: fn([Statement]) -> Bool) -> List<Place> 
 // Returns each item's first mention in its best role. Fields have none.
 fn Ledger.ranks(self) -> List<(Int, Int)> {
   var ranks = List.filled(@places.size, (Int.max_value(), 0))
-  for turn, (place, role) in @mentions { ranks[place] = min(ranks[place], (Int(role), turn)) }
+  for turn, each in @mentions {
+    ranks[each.place] = min(ranks[each.place], (Int(each.role), turn))
+  }
+
   ranks
 }
 

@@ -377,6 +377,7 @@ fn lines_of(problem: Problem) -> List<Text> {
     :no_main_sheet => ["no main sheet"]
     :bad_cell(cell, _) => ["bad {position(cell)}"]
     :no_id(cell) => ["nameless {position(cell)}"]
+    :no_key(cell) => ["keyless {position(cell)}"]
     :no_parent(cell, parent) => ["orphan {position(cell)} {parent}"]
     :blank_parent(cell, list) => ["blank {position(cell)} {list}"]
     :conflict(place, versions) =>
@@ -449,7 +450,7 @@ test "the model is matched on many folders, which have every kind of outcome" {
     for kind in Set.of(compare(draw_folder(edit rng))) { folders_with.increment(kind) }
   }
 
-  for kind in ["joined", "bad", "nameless", "orphan", "blank", "version"] {
+  for kind in ["joined", "bad", "nameless", "keyless", "orphan", "blank", "version"] {
     expect folders_with[kind] >= 200
   }
 }

@@ -12,6 +12,7 @@ pub type Problem =
   | no_main_sheet
   | bad_cell(CellName, message: Text)
   | no_id(CellName)
+  | no_key(CellName)
   | no_parent(CellName, parent: Text)
   | blank_parent(CellName, list: Text)
   | conflict(place: Text, versions: List<Version>)
@@ -29,6 +30,7 @@ pub fn Problem.text(self) -> Text {
 
   claim if self is :bad_cell(cell, _)
       | :no_id(cell)
+      | :no_key(cell)
       | :no_parent(cell, _)
       | :blank_parent(cell, _) {
     result.starts_with("{cell.text()}: ")
@@ -38,6 +40,7 @@ pub fn Problem.text(self) -> Text {
     :no_main_sheet => "the folder has no {sheet.main_name}"
     :bad_cell(cell, message) => "{cell.text()}: {message}"
     :no_id(cell) => "{cell.text()}: this row has no id"
+    :no_key(cell) => "{cell.text()}: this id needs its #"
     :no_parent(cell, parent) => "{cell.text()}: this row has no parent: there is no {parent}"
     :blank_parent(cell, list) => "{cell.text()}: this row has no parent: its id in {list} is blank"
     :conflict(place, versions) => {

@@ -41,7 +41,8 @@ pub fn from_sheets(sheets: [Sheet]) -> Value {
   // It only succeeds by way of `assemble`, which can't be given a conflict or a missing parent.
   claim if succeeds { Ledger.assemble returned _ }
 
-  // Success means that no cell or row was refused, no cells disagree, and no parent is missing.
+  // Success means that no cell or row was refused, no cells disagree, and no parent or `#` is
+  // missing.
   claim if succeeds { read_all(sheets) returns found and found.is_sound() }
 
   // The JSON then has every value that was read.
@@ -219,10 +220,11 @@ fn Line.first_filled(self, branch: Branch) -> Source? {
   @source(try branch.positions.first_where(column => @is_filled(column)))
 }
 
-// Returns what this row's cells call an item. If two of them give different identifiers, the first
-// is used, and the ledger then has them as a conflict.
-fn Line.identity(self, item: Branch, first_cell: Source) -> Identity {
-  var id = "", key = ""
+// Returns what this row's cells call an item, and the cell that gives its id, or else `first_cell`.
+// If two of them give different identifiers, the first is used, and the ledger then has them as a
+// conflict.
+fn Line.identity(self, item: Branch, first_cell: Source) -> (Identity, Source) {
+  var id = "", key = "", id_cell = first_cell
   for child in item.children {
     for column in child.columns {
       if not @is_filled(column.position) { continue }
@@ -230,14 +232,16 @@ fn Line.identity(self, item: Branch, first_cell: Source) -> Identity {
       text = @cells[column.position]
       match child.step {
         :key => key = text
-        :field(name) if name == standard.identifier and id.is_empty() =>
-          id = cell.identifier(column.kind, text) else ""
+        :field(name) if name == standard.identifier and id.is_empty() => {
+          id = cell.identifier(column.kind, text) else continue
+          id_cell = @source(column.position)
+        }
         else => {}
       }
     }
   }
 
-  if id.is_empty() and key.is_empty() { :unnamed(first_cell) } else { :named(id, key) }
+  (if id.is_empty() and key.is_empty() { :unnamed(first_cell) } else { :named(id, key) }, id_cell)
 }
 
 fn Reader.read_table(edit self, index: Int, table: Table) {
@@ -255,7 +259,7 @@ fn Reader.read_table(edit self, index: Int, table: Table) {
 // A row that doesn't say which grant it's about is likely to be a total or a note.
 fn Reader.check_id(edit self, line: Line, grant: Branch) {
   leftmost = line.source(line.cells.find_where(text => not text.is_empty()) else return)
-  if line.identity(grant, leftmost) is :unnamed(_) { @rows_without_id.push(leftmost) }
+  if line.identity(grant, leftmost) is (:unnamed(_), _) { @rows_without_id.push(leftmost) }
 }
 
 fn Reader.read_row(edit self, line: Line, headings: [Text], branches: [Branch]) {
@@ -294,10 +298,14 @@ fn Reader.read_branch(edit self, line: Line, branch: Branch, parent: Place?) {
   claim @keeps(old self)
   claim @has_read_branch(line, branch)
 
-  first_cell = line.first_filled(branch) else return
+  var own_cell = line.first_filled(branch) else return
   link: Link = match branch.step {
     :field(name) => :field(name)
-    :index(_) => :item(line.identity(branch, first_cell))
+    :index(_) => {
+      (identity, id_cell) = line.identity(branch, own_cell)
+      own_cell = id_cell
+      :item(identity)
+    }
     :key => return
   }
 
@@ -331,7 +339,7 @@ fn Reader.read_branch(edit self, line: Line, branch: Branch, parent: Place?) {
     @read_branch(line, child, place)
   }
 
-  if branch.step is :index(_) { @ledger.mention(address, branch.role) }
+  if branch.step is :index(_) { @ledger.mention(address, branch.role, own_cell) }
 }
 
 fn shape_around(branch: Branch) -> Content {
@@ -404,7 +412,13 @@ fn Reader.report(self) -> List<Problem> {
     }
   }
 
-  // So is every row that has no id or names a missing parent, and every disagreement.
+  // So is every row that lacks a `#`, an id or a parent, and every disagreement.
+  claim every each in @ledger.mentions {
+    if @ledger.lacks_key(each.place) {
+      any problem in result { @reports_row(problem, each.cell) }
+    }
+  }
+
   claim every source in @rows_without_id {
     any problem in result { @reports_row(problem, source) }
   }
@@ -440,7 +454,7 @@ spec fn Reader.is_name_of(self, cell: CellName, source: Source) -> Bool {
 }
 
 spec fn Reader.reports_row(self, problem: Problem, source: Source) -> Bool {
-  problem is :no_id(cell) | :no_parent(cell, _) | :blank_parent(cell, _)
+  problem is :no_id(cell) | :no_key(cell) | :no_parent(cell, _) | :blank_parent(cell, _)
     and @is_in_row_of(cell, source)
 }
 
@@ -458,11 +472,14 @@ fn Reader.name_of(self, source: Source) -> CellName {
   CellName { sheet: @sheet_names[source.sheet], row: source.row, column: source.column }
 }
 
-// Reports each row that has no id, or names a missing parent. It's reported once, for its outermost
-// item.
+// Reports each row that lacks an id, a `#` or a parent. It's reported once, for its outermost item.
 fn Reader.stray_rows(self) -> List<Problem> {
   claim every source in @rows_without_id {
     any problem in result { @reports_row(problem, source) }
+  }
+
+  claim every each in @ledger.missing_keys() {
+    any problem in result { @reports_row(problem, each.cell) }
   }
 
   claim every place in @ledger.missing_parents() {
@@ -474,17 +491,20 @@ fn Reader.stray_rows(self) -> List<Problem> {
   claim if @rows_without_id.is_empty() and @ledger.is_sound() { result.is_empty() }
 
   nameless = @rows_without_id.map(source => Stray { source, slip: :no_id })
+  keyless =
+    @ledger.missing_keys().map(each => Stray { source: each.cell, slip: :no_key(each.place) })
   orphans = @ledger.missing_parents().flat_map(place => {
     @ledger.statements(place).map(each => Stray { source: each.source, slip: :no_parent(place) })
   })
 
-  one_for_each_row(nameless + orphans).map(stray => @problem_for(stray))
+  // If an item isn't found because its `#` is missing, that's what its row is told.
+  one_for_each_row(nameless + keyless + orphans).map(stray => @problem_for(stray))
 }
 
 // A cell that shows why its row has no place in the JSON.
 type Stray { source: Source, slip: Slip }
 
-type Slip = no_id | no_parent(Place)
+type Slip = no_id | no_key(Place) | no_parent(Place)
 
 fn Stray.row(self) -> (Int, Int) { (@source.sheet, @source.row) }
 
@@ -492,7 +512,7 @@ fn Stray.row(self) -> (Int, Int) { (@source.sheet, @source.row) }
 fn Slip.rank(self) -> Int {
   match self {
     :no_id => -1
-    :no_parent(place) => place
+    :no_key(place) | :no_parent(place) => place
   }
 }
 
@@ -512,6 +532,7 @@ fn Reader.problem_for(self, stray: Stray) -> Problem {
   cell = @name_of(stray.source)
   match stray.slip {
     :no_id => :no_id(cell)
+    :no_key(_) => :no_key(cell)
     :no_parent(place) => match @ledger.places.key_at(place) {
       Address { parent: some(list), link: :item(:unnamed(_)) } =>
         :blank_parent(cell, @describe(list))

@@ -70,7 +70,7 @@ test "each row with no parent is reported once" {
   ]) == """
     a.csv, row 3, column A: this row has no parent: there is no grants[id "G9"]
     a.csv, row 4, column B: this row has no parent: its id in grants is blank
-    a.csv, row 5, column A: this row has no parent: there is no grants[id "G3"]
+    a.csv, row 5, column A: this id needs its #
     a.b.csv, row 3, column B: this row has no parent: there is no grants[id "G2"]/a[id "A"]
     a.b.csv, row 4, column A: this row has no parent: there is no grants[id "G9"]
     a.b.csv, row 5, column C: this row has no parent: its id in grants[id "G1"]/a is blank
@@ -129,6 +129,28 @@ test "a forgotten # doesn't make a third twin" {
     == "grants.csv, row 4, column A: this id needs its #"
   expect outcome(["grants.csv|id,#|G1,1|G1,2", "a.csv|a/0/x,id|x,G1"])
     == "a.csv, row 2, column B: this id needs its #"
+}
+
+test "an id only needs a # that's created in the same list of the same parent" {
+  grants: List<Text> = ["grants.csv|id,a/0/id,a/0/#,b/0/id|G1,A,1,A|G2,A"]
+  expect outcome(grants)
+    == `{"grants":[{"id":"G1","a":[{"id":"A"}],"b":[{"id":"A"}]},{"id":"G2","a":[{"id":"A"}]}]}`
+  expect outcome(grants + ["more.csv|id,#|G1,1"])
+    == `more.csv, row 2, column A: this row has no parent: there is no grants[id "G1", # "1"]`
+}
+
+test "a row with several slips is reported once, for its outermost item" {
+  expect outcome([
+    "grants.csv|id,#,a/0/id,a/0/#,a/1/id|G1,1|G1,,A,1,A|,,A,1,A",
+    "a.csv|id,#,a/0/id,a/0/#,a/1/id|G9,,A,1,A|G1,1,A,1,A",
+    "more.csv|a/0/id,id|Z,G1",
+  ]) == """
+    grants.csv, row 3, column A: this id needs its #
+    grants.csv, row 4, column C: this row has no id
+    a.csv, row 2, column A: this row has no parent: there is no grants[id "G9"]
+    a.csv, row 3, column E: this id needs its #
+    more.csv, row 2, column B: this id needs its #
+    """
 }
 
 test "a conflict gives each version with its sheet, row and column" {
