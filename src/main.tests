@@ -95,6 +95,16 @@ test "to-json saves the JSON or prints it, and ignores files that aren't sheets"
   })
 }
 
+test "to-json says that edits saved as .xlsx weren't read" with scenarios {
+  with_sheets(() => {
+    write_file("out/recipientOrganization.XLSX", "PK")
+    expect run_command("to-json out") == CommandResult {
+      stdout: sample_indented,
+      stderr: "recipientOrganization.XLSX was not read: only .csv files are sheets\n",
+    }
+  })
+}
+
 // This and the sheets below have every part of their formats, for `--thorough` to damage.
 const full_package = """
   \{"title": "Ours", "grants": [
