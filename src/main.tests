@@ -105,6 +105,36 @@ test "to-json says that edits saved as .xlsx weren't read" with scenarios {
   })
 }
 
+test "just the spreadsheets' files are mentioned, first, and nothing else changes" with scenarios {
+  with_sheets(() => {
+    // The folder is sound, has a problem, or has a sheet that can't be opened.
+    write_file(each("out/notes", "out/a.csv", "out/a.csv/x"), "id\nG2")
+    usual = run_command("to-json out")
+
+    spreadsheets: List<Text> = [
+      ".xlsx", ".xlsm", ".xls", ".ods", ".numbers", ".tsv", ".XLS", ".tSv",
+    ]
+    var mentioned = List<Text>()
+    for start in ["b", "Z", "é", "a b", "~b", "$b", "b~$", "grants.csv", ".b", "~$b", ""] {
+      for ending in spreadsheets + ["xls", ".xlsb", ".xlsx.bak"] {
+        write_file("out/{start}{ending}", "PK")
+        if spreadsheets.has(ending) and start is not ".b" | "~$b" | "" {
+          mentioned.push("{start}{ending}")
+        }
+      }
+    }
+
+    write_file("out/\n\u{1b}[8m.ods", "PK")
+    names: List<Text> = [`"\n\u001b[8m.ods"`]
+    lines = (names + mentioned.sorted_by(name => name.bytes)).map(name => {
+      "{name} was not read: only .csv files are sheets\n"
+    })
+
+    expect run_command("to-json out")
+      == CommandResult { ..usual, stderr: lines.join("") + usual.stderr }
+  })
+}
+
 // This and the sheets below have every part of their formats, for `--thorough` to damage.
 const full_package = """
   \{"title": "Ours", "grants": [
