@@ -44,9 +44,12 @@
 - If a sheet's CSV or headings can't be read, its first mistake is reported, and no rows are joined.
 - Every sheet but package.csv needs an `id` or `#` column for the grant. Blank rows and wholly blank
   further sheets are skipped, and a short row counts as ending in blank cells.
-- Files that don't end in .csv, or that start with `.` or `~$`, are ignored. Case doesn't matter in
+- Files that don't end in .csv, or that start with `.` or `~$`, aren't read. Case doesn't matter in
   a sheet's name.
-- The report gives a sheet's name as a JSON string if it has control characters.
+- Unless it starts in one of those ways, a name that ends in .xlsx, .xlsm, .xls, .ods, .numbers or
+  .tsv, in any case, is mentioned, even if it's a folder's. Those lines come before any other, in
+  byte order of name, and don't change the JSON, the count of problems or the exit code.
+- Those lines and the report give a file's name as a JSON string if it has control characters.
 - A sheet that can't be opened, or is a link that leads out of the folder, stops the conversion.
 - The folder for new sheets can't be given as `.` or be a link, and the one around it has to exist.
 - In a new sheet's name, anything but an ASCII letter or digit in a field's name becomes `_`. A name

@@ -20,6 +20,9 @@ listed on standard error, and no JSON is written:
 It exits with 1 for a problem in the data, 2 for a wrong command or input that can't be read, and 3
 if the output can't be written.
 
+Save your edits as CSV. For a spreadsheet's own file in the folder, to-json prints a line such as
+`grants.xlsx was not read: only .csv files are sheets` on standard error, and carries on.
+
 **In a spreadsheet, import the sheets as UTF-8 with every column as text.** If you just open one,
 the spreadsheet may drop leading zeros, rewrite dates, and run a cell that starts with `=`.
 

@@ -113,8 +113,18 @@ fn read_sheets(folder: Path) -> List<Sheet> {
     }
   }
 
-  names = io.list_names(folder).filter(name => sheet.is_sheet_name(name))
+  file_names = io.list_names(folder)
+  mention_spreadsheets(file_names)
+  names = file_names.filter(name => sheet.is_sheet_name(name))
   names.map(name => Sheet { name, contents: io.read("{folder}/{name}") })
+}
+
+fn mention_spreadsheets(sorted_names: [Text]) {
+  for name in sorted_names {
+    if sheet.is_spreadsheet_name(name) {
+      io.print_error("{sheet.shown_name(name)} was not read: only .csv files are sheets")
+    }
+  }
 }
 
 fn write_json(file: Path?, text: Str) {

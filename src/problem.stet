@@ -1,6 +1,5 @@
 // What can be wrong with a folder of sheets, and how that's put to the user.
 import ./csv
-import ./json
 import ./sheet
 
 // Rows and columns count from 0 here, and are shown as a spreadsheet shows them.
@@ -18,8 +17,7 @@ pub type Problem =
   | conflict(place: Text, versions: List<Version>)
 
 pub fn CellName.text(self) -> Text {
-  name = if @sheet.has_controls() { json.quote(@sheet) } else { @sheet }
-  "{name}, row {@row + 1}, column {csv.column_letters(@column)}"
+  "{sheet.shown_name(@sheet)}, row {@row + 1}, column {csv.column_letters(@column)}"
 }
 
 pub fn Problem.text(self) -> Text {

@@ -1,5 +1,6 @@
 // A CSV file in the folder, and how those are named.
 import ./heading { Step }
+import ./json
 import ./standard
 
 pub data Sheet { name: Text, contents: List<u8> }
@@ -10,13 +11,25 @@ pub const main_name = "grants.csv"
 pub const package_name = "package.csv"
 
 const extension = ".csv"
+const spreadsheet_extensions: List<Text> = [".xlsx", ".xlsm", ".xls", ".ods", ".numbers", ".tsv"]
 const max_stem_size = 200  // File systems allow 255 bytes, and a name may still need a number.
 
 // Returns whether a file is a sheet, and not a note or a spreadsheet's lock file.
 pub fn is_sheet_name(name: Str) -> Bool {
-  name.lower_ascii().ends_with(extension)
-    and not name.starts_with(".")
-    and not name.starts_with("~$")
+  name.lower_ascii().ends_with(extension) and not is_hidden_or_lock(name)
+}
+
+// Returns whether a file isn't a sheet, but may have edits that were meant for one.
+pub fn is_spreadsheet_name(name: Str) -> Bool {
+  spreadsheet_extensions.any(ending => name.lower_ascii().ends_with(ending))
+    and not is_hidden_or_lock(name)
+}
+
+fn is_hidden_or_lock(name: Str) -> Bool { name.starts_with(".") or name.starts_with("~$") }
+
+// Returns a file's name for a message, where it mustn't add a line or hide one.
+pub fn shown_name(name: Str) -> Text {
+  if name.has_controls() { json.quote(name) } else { name }
 }
 
 pub fn is_main_name(name: Str) -> Bool { name.lower_ascii() == main_name }
