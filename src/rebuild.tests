@@ -166,6 +166,11 @@ test "a conflict gives each version with its sheet, row and column" {
     """
 }
 
+test ":json cells that differ only in the order of their fields agree, and the first is written" {
+  expect outcome([`grants.csv|id,x:json|G1,"[1,{""b"":2,""a"":1}]"|G1,"[1,{""a"":1,""b"":2}]"`])
+    == `{"grants":[{"id":"G1","x":[1,{"b":2,"a":1}]}]}`
+}
+
 test "cells may disagree about a value's shape" {
   expect outcome(["grants.csv|id,a:json,a/0/x,a/y|G1,[],1,2"]) == """
     cells disagree about grants[id "G1"]/a:
