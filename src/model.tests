@@ -156,6 +156,8 @@ table json_for(kind: Str, text: Str) -> Text? {
   "boolean" | "false"                       => "false"
   "json"    | "1" or "2" or "1.0" or "true" => "{text}"
   "json"    | "false" or "null" or "[]"     => "{text}"
+  "json"    | `{"p":1,"q":2}`               => "{text}"
+  "json"    | `{"q":2,"p":1}`               => "{text}"
   "json"    | "[1]"                         => "{text}"
   "json"    | `"1"` or `"2"` or `""`        => "{text}"
   _         | _                             => none
@@ -226,6 +228,11 @@ fn describe(place: [Part]) -> Text {
   parts.join("").trim_prefix("/")
 }
 
+// Two of the cells that are drawn have the same value.
+fn Fact.means(self) -> Str {
+  if @says == `{"q":2,"p":1}` { `{"p":1,"q":2}` } else { @says }
+}
+
 fn Fact.ways(self, kind: Str, detail: Str) -> Finding {
   @columns.map(column => "{kind} {@sheet} {@row} {column} {detail}")
 }
@@ -250,7 +257,7 @@ fn Model.findings(self) -> List<Finding> {
   var versions = List<Finding>(), orphans = Map<(Text, Int), Finding>()
   for fact in @facts {
     place = fact.place
-    if @facts.any(other => other.place == place and other.says != fact.says) {
+    if @facts.any(other => other.place == place and other.means() != fact.means()) {
       versions.push(fact.ways("version", "{describe(place)} {fact.says}"))
     }
 
@@ -336,7 +343,9 @@ fn draw_cell(edit rng: Rng, heading: Str, untidiness: F64) -> Text {
 
   if rng.chance(0.4) { return "" }
   if heading.ends_with(":boolean") { return pick(edit rng, ["true", "TRUE", "false"]) }
-  if heading.ends_with(":json") { return pick(edit rng, ["null", "[]", "[1]", "1"]) }
+  if heading.ends_with(":json") {
+    return pick(edit rng, ["null", "[]", "[1]", "1", `{"p":1,"q":2}`, `{"q":2,"p":1}`])
+  }
 
   pick(edit rng, ["1", "1", "1", "2", "1.0"])
 }

@@ -132,6 +132,52 @@ test "a twin's row that's copied without its # is refused, in any sheet" (seed: 
   }
 }
 
+// Returns the value with each object's fields in another order. Now and then it also changes a
+// number's spelling, or reorders a list.
+fn rewritten(edit rng: Rng, value: Value) -> Value {
+  match value {
+    :number("1") if rng.chance(0.2) => :number("1.0")
+    :list(items) => {
+      var inner = items.map(item => rewritten(edit rng, item))
+      if rng.chance(0.1) { rng.shuffle(edit inner) }
+      :list(inner)
+    }
+    :object(fields) => {
+      var order = fields.keys()
+      rng.shuffle(edit order)
+      :object(Map.of(order, name => (name, rewritten(edit rng, fields[name]))))
+    }
+    else => value
+  }
+}
+
+fn with_sorted_fields(value: Value) -> Value {
+  match value {
+    :list(items) => :list(items.map(with_sorted_fields))
+    :object(fields) =>
+      :object(Map.of(fields.keys().sorted(), name => (name, with_sorted_fields(fields[name]))))
+    else => value
+  }
+}
+
+test "two :json cells agree just when all but the order of their fields is the same" (seed: u64) {
+  var rng = random.new(seed)
+  first = any_objects(edit rng, 2)
+  second = rewritten(edit rng, first)
+  cells: Row = [first.compact(), second.compact()]
+  are_same = with_sorted_fields(first).compact() == with_sorted_fields(second).compact()
+
+  sheet = sheet_of("grants.csv", [["#", "x:json"], ["1", cells[0]], ["1", cells[1]]])
+  package = rebuild.from_sheets([sheet]) catch e {
+    expect not are_same
+    expect e.problems is [:conflict(_, versions)] and versions.map(version => version.says) == cells
+    return
+  }
+
+  expect are_same
+  expect package.compact() == "\{\"grants\":[\{\"x\":{cells[0]}}]}"
+}
+
 fn count_items(value: Value) -> Int {
   match value {
     :list(items) => items.size + items.sum(count_items)
