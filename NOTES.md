@@ -17,6 +17,8 @@
 - No JSON is written while there's a problem.
 - Sorting a sheet may reorder its list.
 - `1000` and `1000.00` disagree, inside `:json` cells too.
+- `:json` cells agree whatever the order of an object's fields, at any depth, and the first one read
+  is written. Order in a list matters, and a conflict shows each cell's own order.
 - Cells get no marks for a spreadsheet's sake.
 - The JSON has to be an object whose `grants` is a list of objects, nested at most 200 deep.
 - JSON that has the same field twice in one object is refused, as is half of a surrogate pair.

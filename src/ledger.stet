@@ -21,8 +21,20 @@ pub type Place = Int
 pub data Address { parent: Place?, link: Link }
 
 // A cell either gives a place its value, or is inside it and so says what shape it has. A value is
-// kept as compact JSON, so two are equal only if their types and all of their digits are.
+// kept as compact JSON, with its type, all of its digits and its own order of fields.
 pub type Content = value(Text) | object | list
+
+// The order of an object's fields doesn't count, as it doesn't for `==` on a Value.
+fn Content.agrees_with(self, other: Content) -> Bool {
+  self == other
+    or (self is :value(text)
+      and other is :value(other_text)
+      and value_of(text) == value_of(other_text))
+}
+
+fn value_of(text: Str) -> Value {
+  json.parse(text) catch _ { panic("a recorded value is valid JSON") }
+}
 
 pub data Statement {
   source: Source,
@@ -118,13 +130,25 @@ pub fn Ledger.statements(self, place: Place) -> [Statement] { @places.value_at(p
 pub fn Ledger.conflicts(self) -> List<Place> {
   claim every place in 0..@places.size { result.has(place) == not all_agree(@statements(place)) }
 
-  @places_where(statements => statements.any(each => each.content != statements[0].content))
+  @places_where(
+    statements => statements.any(each => not each.content.agrees_with(statements[0].content))
+  )
 }
 
 pub spec fn all_agree(statements: [Statement]) -> Bool {
   every one in statements {
-    every other in statements { one.content == other.content }
+    every other in statements {
+      one.content == other.content or are_equal_values(one.content, other.content)
+    }
   }
+}
+
+spec fn are_equal_values(one: Content, other: Content) -> Bool {
+  one is :value(text) and json.parse(text) returns value and gives(other, value)
+}
+
+spec fn gives(content: Content, value: Value) -> Bool {
+  content is :value(text) and json.parse(text) returns parsed and parsed == value
 }
 
 // Returns the places that rows name as their parent, but that no row creates. One that's inside
@@ -236,12 +260,16 @@ pub fn Ledger.assemble(self) -> Map<Text, Value> {
   fields
 }
 
-// Says that the JSON with these fields at its `top` has each statement's value at its place.
+// Says that the JSON with these fields at its `top` has each statement's value at its place, with
+// the first one's order of fields.
 pub spec fn Ledger.is_all_in(self, top: Map<Text, Value>) -> Bool {
   every place in 0..@places.size {
     every statement in @places.value_at(place) {
-      if statement.content is :value(text) {
-        @look_up(top, place) is some(found) and is_spelled(found, text)
+      if statement.content is :value(_) {
+        @look_up(top, place) is some(found)
+          and gives(statement.content, found)
+          and @places.value_at(place)[0].content is :value(first)
+          and is_spelled(found, first)
       }
     }
   }
@@ -307,7 +335,7 @@ fn Ledger.value_at(self, place: Place, children: [List<Place>]) -> Value {
   claim @shows(result, place)
 
   match @statements(place)[0].content {
-    :value(text) => json.parse(text) catch _ { panic("a recorded value is valid JSON") }
+    :value(text) => value_of(text)
     :object => :object(@fields_at(children[place], children))
     :list => :list(@items_at(children[place], children))
   }
