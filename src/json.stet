@@ -44,6 +44,10 @@ pub fn parse(text: Str) -> Value {
   value
 }
 
+// The order of an object's fields doesn't count, but a list's order and a number's spelling do.
+// This has a name so that the prover can match a claim's comparison with the code's.
+pub fn Value.equals(self, other: Value) -> Bool { self == other }
+
 // Returns whether all of `text` is a number as JSON spells them.
 pub fn is_number(text: Str) -> Bool {
   claim if result {

@@ -24,16 +24,15 @@ pub data Address { parent: Place?, link: Link }
 // kept as compact JSON, with its type, all of its digits and its own order of fields.
 pub type Content = value(Text) | object | list
 
-// The order of an object's fields doesn't count, as it doesn't for `==` on a Value.
 fn Content.agrees_with(self, other: Content) -> Bool {
-  self == other
-    or (self is :value(text)
-      and other is :value(other_text)
-      and value_of(text) == value_of(other_text))
-}
+  claim result == (self == other or are_equal_values(self, other))
 
-fn value_of(text: Str) -> Value {
-  json.parse(text) catch _ { panic("a recorded value is valid JSON") }
+  if self == other { return true }
+
+  (:value(text), :value(other_text)) = (self, other) else return false
+  json.parse(text).equals(json.parse(other_text)) catch _ {
+    panic("a recorded value is valid JSON")
+  }
 }
 
 pub data Statement {
@@ -136,19 +135,17 @@ pub fn Ledger.conflicts(self) -> List<Place> {
 }
 
 pub spec fn all_agree(statements: [Statement]) -> Bool {
-  every one in statements {
-    every other in statements {
-      one.content == other.content or are_equal_values(one.content, other.content)
-    }
+  every each in statements {
+    each.content == statements[0].content or are_equal_values(each.content, statements[0].content)
   }
 }
 
 spec fn are_equal_values(one: Content, other: Content) -> Bool {
-  one is :value(text) and json.parse(text) returns value and gives(other, value)
+  other is :value(text) and json.parse(text) returns value and gives(one, value)
 }
 
 spec fn gives(content: Content, value: Value) -> Bool {
-  content is :value(text) and json.parse(text) returns parsed and parsed == value
+  content is :value(text) and json.parse(text) returns parsed and parsed.equals(value)
 }
 
 // Returns the places that rows name as their parent, but that no row creates. One that's inside
@@ -165,10 +162,16 @@ pub spec fn is_created(statements: [Statement]) -> Bool {
 
 // Returns the mentions of an id with no `#`, where its list has an item with that id and a `#`.
 pub fn Ledger.missing_keys(self) -> List<Mention> {
-  claim result == @mentions.filter(each => @lacks_key(each.place))
+  claim every each: Mention {
+    result.has(each) == (@mentions.has(each) and @lacks_key(each.place))
+  }
 
   var lacking = Set<Place>()
   for twin in 0..@places.size {
+    invariant every place: Place {
+      lacking.has(place) == any done in 0..twin { @is_keyed_twin(done, place) }
+    }
+
     if @keyless_twin_of(twin) is some(place) { lacking.add(place) }
   }
 
@@ -176,6 +179,8 @@ pub fn Ledger.missing_keys(self) -> List<Mention> {
 }
 
 fn Ledger.keyless_twin_of(self, place: Place) -> Place? {
+  claim every other: Place { (result == other) == @is_keyed_twin(place, other) }
+
   Address { parent, link: :item(:named(id, key)) } = @places.key_at(place) else return none
   if key.is_empty() or @statements(place).all(each => each.is_reference) { return none }
 
@@ -183,15 +188,18 @@ fn Ledger.keyless_twin_of(self, place: Place) -> Place? {
 }
 
 pub spec fn Ledger.lacks_key(self, place: Place) -> Bool {
-  0 <= place < @places.size
-    and @places.key_at(place).link is :item(:named(id, ""))
-    and any twin in 0..@places.size {
-      @places.key_at(twin).parent == @places.key_at(place).parent
-        and @places.key_at(twin).link is :item(:named(twin_id, key))
-        and twin_id == id
-        and not key.is_empty()
-        and is_created(@places.value_at(twin))
-    }
+  any twin in 0..@places.size { @is_keyed_twin(twin, place) }
+}
+
+// Says that `twin` is created with a `#`, and that `place` is its id alone, in the same list.
+spec fn Ledger.is_keyed_twin(self, twin: Place, place: Place) -> Bool {
+  0 <= twin < @places.size
+    and 0 <= place < @places.size
+    and @places.key_at(twin).parent == @places.key_at(place).parent
+    and @places.key_at(twin).link is :item(:named(id, key))
+    and @places.key_at(place).link == :item(:named(id, ""))
+    and not key.is_empty()
+    and is_created(@places.value_at(twin))
 }
 
 // Nothing is in conflict, and no parent or `#` is missing.
@@ -265,9 +273,9 @@ pub fn Ledger.assemble(self) -> Map<Text, Value> {
 pub spec fn Ledger.is_all_in(self, top: Map<Text, Value>) -> Bool {
   every place in 0..@places.size {
     every statement in @places.value_at(place) {
-      if statement.content is :value(_) {
+      if statement.content is :value(text) {
         @look_up(top, place) is some(found)
-          and gives(statement.content, found)
+          and (is_spelled(found, text) or gives(statement.content, found))
           and @places.value_at(place)[0].content is :value(first)
           and is_spelled(found, first)
       }
@@ -335,7 +343,7 @@ fn Ledger.value_at(self, place: Place, children: [List<Place>]) -> Value {
   claim @shows(result, place)
 
   match @statements(place)[0].content {
-    :value(text) => value_of(text)
+    :value(text) => json.parse(text) catch _ { panic("a recorded value is valid JSON") }
     :object => :object(@fields_at(children[place], children))
     :list => :list(@items_at(children[place], children))
   }

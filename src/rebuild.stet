@@ -493,12 +493,24 @@ fn Reader.stray_rows(self) -> List<Problem> {
   nameless = @rows_without_id.map(source => Stray { source, slip: :no_id })
   keyless =
     @ledger.missing_keys().map(each => Stray { source: each.cell, slip: :no_key(each.place) })
-  orphans = @ledger.missing_parents().flat_map(place => {
-    @ledger.statements(place).map(each => Stray { source: each.source, slip: :no_parent(place) })
-  })
+  orphans = @orphans(@ledger.missing_parents())
 
   // If an item isn't found because its `#` is missing, that's what its row is told.
   one_for_each_row(nameless + keyless + orphans).map(stray => @problem_for(stray))
+}
+
+fn Reader.orphans(self, missing_parents: [Place]) -> List<Stray> {
+  claim every place in missing_parents {
+    every statement in @ledger.statements(place) {
+      any stray in result { stray.source == statement.source }
+    }
+  }
+
+  claim if missing_parents.is_empty() { result.is_empty() }
+
+  missing_parents.flat_map(place => {
+    @ledger.statements(place).map(each => Stray { source: each.source, slip: :no_parent(place) })
+  })
 }
 
 // A cell that shows why its row has no place in the JSON.
