@@ -82,9 +82,9 @@ round trip as a whole is only tested**.
 **To JSON.** Each cell is read into a statement about a place in the JSON. Given what the parsers of
 CSV and of headings return, it's proved that:
 
-- Of the files that count as sheets, no file, row or filled cell is passed over. A cell is refused
-  if it has no heading or isn't of its heading's type. Any other becomes a statement with its value,
-  unless it's a `#`.
+- Every file that ends in .csv, in any case, is a sheet, unless it starts with `.` or `~$`.
+- No sheet, row or filled cell is passed over. A cell is refused if it has no heading or isn't of
+  its heading's type. Any other becomes a statement with its value, unless it's a `#`.
 - Statements with the same address (parent, and field or identifier) reach the same place, in
   whatever order they come, and none overwrites another.
 - If there's a grants.csv, and every sheet's CSV and headings are accepted, the JSON is made exactly
@@ -100,8 +100,7 @@ creates an item or names it as a parent. So are:
 
 - how JSON, CSV and headings are read if this program didn't write them, which spellings count as
   numbers, and the report of a sheet that can't be read;
-- which files count as sheets, which sets of headings are accepted, and that a good cell is never
-  refused;
+- which sets of headings are accepted, and that a good cell is never refused;
 - the order of a list's items, and that the JSON has nothing extra;
 - that the report has nothing extra, and its wording, row numbers and column letters;
 - writing the JSON with indentation, and passing each sheet's bytes to and from its file.

@@ -95,6 +95,21 @@ test "to-json saves the JSON or prints it, and ignores files that aren't sheets"
   })
 }
 
+test "a sheet is read whatever its name, unless that starts with . or ~$" with scenarios {
+  with_tool(() => {
+    r = "recipientOrganization"
+    name = each("~changes", "~", "$~a", "_a", "#a", " a", "a~$", "a.xlsx", "a (copy)", "é")
+    write_file("s/grants.csv", "id\nG1\n")
+    write_file("s/recipients.csv", "id,{r}/0/id,{r}/0/name\nG1,R1,Hall\n")
+    write_file("s/{name}.{each("csv", "cSV")}", "id,{r}/0/id,{r}/0/url\nG1,R1,hall.example\n")
+    expect run_command("to-json s back.json") == CommandResult {}
+    expect json.parse(read_file("back.json") else "") == json.parse(
+      `{"grants":[{"id":"G1","recipientOrganization":`
+        + `[{"id":"R1","name":"Hall","url":"hall.example"}]}]}`
+    )
+  })
+}
+
 test "to-json says that edits saved as .xlsx weren't read" with scenarios {
   with_sheets(() => {
     write_file("out/recipientOrganization.XLSX", "PK")

@@ -16,7 +16,14 @@ const max_stem_size = 200  // File systems allow 255 bytes, and a name may still
 
 // Returns whether a file is a sheet, and not a note or a spreadsheet's lock file.
 pub fn is_sheet_name(name: Str) -> Bool {
+  // A sheet that's wrongly ignored is lost in silence, so this spells out every reason for it.
+  claim result == (has_csv_ending(name.bytes) and name.bytes is not ['.', ..] | ['~', '$', ..])
+
   name.lower_ascii().ends_with(extension) and not is_hidden_or_lock(name)
+}
+
+spec fn has_csv_ending(name: [u8]) -> Bool {
+  name.size >= 4 and name[name.size - 4..] is ['.', 'c' | 'C', 's' | 'S', 'v' | 'V']
 }
 
 // Returns whether a file isn't a sheet, but may have edits that were meant for one.
