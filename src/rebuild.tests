@@ -29,6 +29,14 @@ test "a sheet that adds to an item doesn't move it, whatever the sheet is called
     == `{"grants":[{"id":"G1","r":[{"id":"lead"},{"id":"partner","url":"p"}]}]}`
 }
 
+test "items in an outer list's sheet come first, even if that sheet names other parents" {
+  expect outcome([
+    "a.b.csv|id,a/0/id,a/0/b/0/id|G1,A,own",
+    "a.csv|id,a/0/id,a/0/b/0/id,c/0/id,c/0/d/0/x|G1,A,outer",
+    "grants.csv|id|G1",
+  ]) == `{"grants":[{"id":"G1","a":[{"id":"A","b":[{"id":"outer"},{"id":"own"}]}]}]}`
+}
+
 test "lists may be in the main sheet, and rows with the same identifiers merge" {
   expect outcome(["grants.csv|id,title,a/0/id,a/1/id,b/0|G1,T,01,1,x|G1,T,1,2,|,,,,|G1,,,,y"])
     == `{"grants":[{"id":"G1","title":"T","a":[{"id":"01"},{"id":"1"},{"id":"2"}],"b":["x","y"]}]}`
