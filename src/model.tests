@@ -142,10 +142,12 @@ fn Drawn.count_parents(self) -> Int {
   parents.size
 }
 
-// A list's own sheets come first, then others that create its items, and then those that name them.
+// A list's homes come first, from the outermost. Then come sheets that create its items, and then
+// those that name them.
 fn Drawn.turn(self, position: Int, row: Int, steps: [Text]) -> List<Int> {
   standing = if @is_named_after(steps) { 0 } else if @creates(steps) { 1 } else { 2 }
-  [standing, position, row, steps[steps.size - 1].to_int() else 0]
+  depth = List.filled_by(steps.size, end => end).count(end => not @is_named_after(steps[..end]))
+  [standing, depth, position, row, steps[steps.size - 1].to_int() else 0]
 }
 
 // Returns the JSON for one of the cells that are drawn, or none if it's of the wrong type.

@@ -178,6 +178,31 @@ test "two :json cells agree just when all but the order of their fields is the s
   expect package.compact() == "\{\"grants\":[\{\"x\":{cells[0]}}]}"
 }
 
+test "a list has its homes' rows in order, from the outermost home" (seed: u64) {
+  var rng = random.new(seed)
+  var ids = List.filled_by(6, n => "{n}")
+  rng.shuffle(edit ids)
+
+  parts: List<(Text, List<Text>)> = [
+    ("grants.csv", ids[..2]),
+    ("r.csv", ids[2..4]),
+    ("r.l.csv", ids[4..] + rng.sample(ids, 2)),
+    ("changes.csv", rng.sample(ids, 3)),
+  ]
+
+  var sheets = parts.map(((name, own_ids)) => {
+    unrelated = List.filled_by(rng.below(4), n => "a{n}/0/b/0/x")
+    var rows: List<Row> = [["id", "r/0/id", "r/0/l/0/id"] + unrelated]
+    for id in own_ids { rows.push(["G", "R", id]) }
+    sheet_of(name, rows)
+  })
+
+  rng.shuffle(edit sheets)
+  items = ids.map(id => "\{\"id\":\"{id}\"}").join(",")
+  expect rebuild.from_sheets(sheets).compact()
+    == `{"grants":[{"id":"G","r":[{"id":"R","l":[` + items + "]}]}]}"
+}
+
 fn count_items(value: Value) -> Int {
   match value {
     :list(items) => items.size + items.sum(count_items)
