@@ -84,7 +84,7 @@ pub fn of(sheet_name: Str, headings: [Text]) -> List<Branch> {
     fail BadHeading { position: 0, message: "the sheet needs an id column, for the grant's id" }
   }
 
-  branches(sheet_name, placed, depth: 0, is_held: is_package)
+  branches(sheet_name, placed, depth: 0, held_from: if is_package { 0 } else { none })
 }
 
 // Returns the grant's branch, from those that `of` gave for any sheet but the package's.
@@ -113,11 +113,11 @@ fn names_grant(column: Heading) -> Bool {
 
 // Groups columns by their step at `depth`.
 //
-// A sheet creates the items of the list that it's named after, with everything in them, which is
-// when `is_held` is true. Whatever its name, it also creates the items of its innermost lists, but
-// never grants. Any other item is a parent, which has to be created by some other sheet. That's
-// as far as its own headings tell, and `defer_to_homes` then allows for the other sheets'.
-fn branches(sheet_name: Str, columns: [Placed], depth: Int, is_held: Bool) -> List<Branch> {
+// A sheet creates the items of the list that it's named after, with everything in them, and
+// `held_from` is that list's depth once it's reached. Whatever its name, it also creates the items
+// of its innermost lists, but never grants. Any other item has to be created by some other sheet.
+// That's as far as its own headings tell, and `defer_to_homes` then allows for the other sheets'.
+fn branches(sheet_name: Str, columns: [Placed], depth: Int, held_from: Int?) -> List<Branch> {
   require depth >= 0, every column in columns { depth < column.heading.path.size }
   claim every column in columns { column.has_key() or reaches(result, column.column()) }
 
@@ -135,14 +135,14 @@ fn branches(sheet_name: Str, columns: [Placed], depth: Int, is_held: Bool) -> Li
       column.heading.path.get(depth) == groups.key_at(at)
     }
 
-    found.push(branch_for(sheet_name, groups.value_at(at), depth, is_held))
+    found.push(branch_for(sheet_name, groups.value_at(at), depth, held_from))
   }
 
   found.sorted_by(branch => rank(branch.step))
 }
 
 // Returns the branch for columns that have the same steps as far as `depth`.
-fn branch_for(sheet_name: Str, group: [Placed], depth: Int, is_held: Bool) -> Branch {
+fn branch_for(sheet_name: Str, group: [Placed], depth: Int, held_from: Int?) -> Branch {
   claim every column in group {
     if column.heading.path.get(depth) == result.step and not column.has_key() {
       result.reaches(column.column())
@@ -157,16 +157,24 @@ fn branch_for(sheet_name: Str, group: [Placed], depth: Int, is_held: Bool) -> Br
   inner = group.filter(column => column.heading.path.size > path.size)
 
   is_item = step is :index(_)
-  holds_this = is_held or (is_item and sheet.is_named_after(sheet_name, path[path_to_grant.size..]))
+  is_own_list =
+    held_from is none and is_item and sheet.is_named_after(sheet_name, path[path_to_grant.size..])
+  home_depth: Int? = if is_own_list { depth } else { held_from }
   has_inner_list = inner.any(column => column.heading.path[path.size..].any(s => s is :index(_)))
   is_parent = is_item and (has_inner_list or path == path_to_grant)
-  children = branches(sheet_name, inner, depth + 1, holds_this)
+  children = branches(sheet_name, inner, depth + 1, home_depth)
   Branch {
     step,
     columns: ending.map(column => column.column()),
     positions: ending.map(column => column.position) + children.flat_map(child => child.positions),
     children,
-    role: if holds_this { :holds } else if is_parent { :names } else { :adds },
+    role: if home_depth is some(outer) {
+      :holds(depth - outer)
+    } else if is_parent {
+      :names
+    } else {
+      :adds
+    },
   }
 }
 
@@ -195,7 +203,7 @@ pub fn homes_in(among: [Branch], around: [Step] = []) -> List<List<Step>> {
   among.flat_map(branch => {
     path = branch.path_from(around)
     var found = homes_in(branch.children, path)
-    if branch.step is :index(_) and branch.role is :holds { found.push(path) }
+    if branch.step is :index(_) and branch.role is :holds(_) { found.push(path) }
     found
   })
 }

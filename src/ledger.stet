@@ -41,11 +41,20 @@ pub data Statement {
   is_reference: Bool = false,  // the row only names this place as its parent, and doesn't create it
 }
 
-// What a sheet does for the items in its rows. The earlier cases have more say in a list's order.
+// What a sheet does for the items in its rows.
 pub type Role =
-  | holds  // it's named after their list, or after one that they're inside
-  | adds   // it isn't, but it creates them, since their list has no home
-  | names  // it only names them, and another sheet has to create them
+  | holds(steps_out: Size)  // it's named after their list, or after one this far outside it
+  | adds                    // it isn't, but it creates them, since their list has no home
+  | names                   // it only names them, and another sheet has to create them
+
+// The lower this is, the more say a sheet has in a list's order.
+fn Role.standing(self) -> Int {
+  match self {
+    :holds(steps_out) => -steps_out
+    :adds => 1
+    :names => 2
+  }
+}
 
 // Says that a row has an item. `cell` gives the item's id, or else is its first.
 pub data Mention { place: Place, role: Role, cell: Source }
@@ -222,7 +231,7 @@ fn Ledger.places_where(self, is_wanted: fn([Statement]) -> Bool) -> List<Place> 
 fn Ledger.ranks(self) -> List<(Int, Int)> {
   var ranks = List.filled(@places.size, (Int.max_value(), 0))
   for turn, each in @mentions {
-    ranks[each.place] = min(ranks[each.place], (Int(each.role), turn))
+    ranks[each.place] = min(ranks[each.place], (each.role.standing(), turn))
   }
 
   ranks
