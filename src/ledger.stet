@@ -229,8 +229,12 @@ fn Ledger.places_where(self, is_wanted: fn([Statement]) -> Bool) -> List<Place> 
 
 // Returns each item's first mention in its best role. Fields have none.
 fn Ledger.ranks(self) -> List<(Int, Int)> {
+  claim @are_ranks(result, @mentions.size)
+
   var ranks = List.filled(@places.size, (Int.max_value(), 0))
   for turn, each in @mentions {
+    invariant @are_ranks(ranks, turn)
+
     ranks[each.place] = min(ranks[each.place], (each.role.standing(), turn))
   }
 
@@ -240,6 +244,7 @@ fn Ledger.ranks(self) -> List<(Int, Int)> {
 // Returns the places inside each place. Items are in order of rank, and fields as they were read.
 fn Ledger.children(self) -> List<List<Place>> {
   claim @are_all_children(result)
+  claim every places in result { @are_in_order(places) }
 
   var children = List.filled(@places.size, List<Place>())
   for place in 0..@places.size {
@@ -257,8 +262,8 @@ pub fn Ledger.assemble(self) -> Map<Text, Value> {
   // No version is ever chosen over another, and no parent is made up.
   proved require @is_sound()
 
-  // Every cell's value is in the JSON, at its own place.
-  claim @is_all_in(result)
+  // Every cell's value is in the JSON, at its own place, and a list's places are in order.
+  claim @is_all_in(result) and @has_lists_in_order()
 
   var top = List<Place>()
   for place in 0..@places.size {
@@ -324,9 +329,44 @@ spec fn Ledger.count_children(self, parent: Place?, end: Int) -> Int {
   @count_children(parent, end - 1) + if @places.key_at(end - 1).parent == parent { 1 } else { 0 }
 }
 
-// An item is looked for wherever `children` puts it, so the claims don't say what that order is.
 spec fn Ledger.position_in(self, list: Place, item: Place) -> Int? {
   (try @children().get(list)).find(item)
+}
+
+// Says that the positions where `look_up` finds each list's items are in the right order.
+pub spec fn Ledger.has_lists_in_order(self) -> Bool {
+  every list in 0..@places.size {
+    every one: Place {
+      every other: Place {
+        if @position_in(list, one) is some(at)
+            and @position_in(list, other) is some(later)
+            and at < later {
+          @goes_before(one, other)
+        }
+      }
+    }
+  }
+}
+
+// Says that no mention of the `other` item has as much say as the best of this `one`'s.
+spec fn Ledger.goes_before(self, one: Place, other: Place) -> Bool {
+  every its_turn, rival in @mentions {
+    if rival.place == other {
+      any turn, own in @mentions {
+        own.place == one
+          and (has_more_say(own.role, rival.role) or (own.role == rival.role and turn < its_turn))
+      }
+    }
+  }
+}
+
+// A list's homes decide its order, from the outermost. With none, the sheets that create items do.
+spec fn has_more_say(role: Role, other: Role) -> Bool {
+  match (role, other) {
+    (:holds(steps_out), :holds(other_steps_out)) => steps_out > other_steps_out
+    (:holds(_), _) | (:adds, :names) => true
+    else => false
+  }
 }
 
 fn Ledger.fields_at(self, places: [Place], children: [List<Place>]) -> Map<Text, Value> {

@@ -50,6 +50,11 @@ pub fn from_sheets(sheets: [Sheet]) -> Value {
     read_all(sheets) returns found and result is :object(top) and found.ledger.is_all_in(top)
   }
 
+  // Its lists are in the order of their rows.
+  claim if succeeds {
+    read_all(sheets) returns found and found.ledger.has_lists_in_order()
+  }
+
   // It succeeds just when there's nothing to report, and otherwise gives the whole report.
   claim if read_all(sheets) returns found {
     if found.report().is_empty() {
@@ -489,6 +494,10 @@ fn Reader.stray_rows(self) -> List<Problem> {
   }
 
   claim if @rows_without_id.is_empty() and @ledger.is_sound() { result.is_empty() }
+
+  prove if @ledger.missing_keys().first() is some(each) {
+    @ledger.mentions.has(each) and @ledger.lacks_key(each.place)
+  }
 
   nameless = @rows_without_id.map(source => Stray { source, slip: :no_id })
   keyless =

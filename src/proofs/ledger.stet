@@ -1,4 +1,4 @@
-// Why the JSON that a ledger assembles has all of its values.
+// Why the JSON that a ledger assembles has all of its values, in order.
 part of ledger
 
 // Says that `listed` is the places before `end` that have this parent, once each.
@@ -14,6 +14,28 @@ spec fn Ledger.are_children(self, listed: [Place], parent: Place?, end: Int) -> 
 spec fn Ledger.are_all_children(self, children: [List<Place>]) -> Bool {
   children.size == @places.size
     and every parent in 0..@places.size { @are_children(children[parent], parent, @places.size) }
+}
+
+// Says that each place has the best rank of its mentions before `end`, if it has any.
+spec fn Ledger.are_ranks(self, ranks: [(Int, Int)], end: Int) -> Bool {
+  ranks.size == @places.size
+    and (every turn, each in @mentions {
+      if turn < end {
+        0 <= each.place < ranks.size and ranks[each.place] <= (each.role.standing(), turn)
+      }
+    })
+    and every place, rank in ranks {
+      rank.0 == Int.max_value()
+        or (@mentions.get(rank.1) is some(best)
+          and best.place == place
+          and best.role.standing() == rank.0)
+    }
+}
+
+spec fn Ledger.are_in_order(self, places: [Place]) -> Bool {
+  every later, other in places {
+    every at in 0..later { places[at] == other or @goes_before(places[at], other) }
+  }
 }
 
 // Says that `value` is what the ledger has at a place, with all that's inside it.
