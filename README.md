@@ -91,17 +91,20 @@ CSV and of headings return, it's proved that:
   when no cell is refused, no statements about one place differ, and each parent that's named is
   also created.
 - That JSON has each statement's value at its place, and none is saved or printed otherwise.
+- Each list takes the order of its rows. An item goes by its first row in the outermost home that
+  has it, or with no home, in the sheets that create it. A row that only names it doesn't move it.
 - Otherwise the report has each refused cell, each row that names a missing parent, and each
   statement in a conflict, with its own value, sheet, row and column. All of it is sent to standard
   error, however long it is.
 
-**Which place a cell is about is only tested:** finding a row's identifiers, and whether its sheet
-creates an item or names it as a parent. So are:
+**Which place a cell is about is only tested:** finding a row's identifiers, which sheets are a
+list's homes and which is the outermost, and so whether a sheet creates an item or names it. So are:
 
 - how JSON, CSV and headings are read if this program didn't write them, which spellings count as
   numbers, and the report of a sheet that can't be read;
 - which sets of headings are accepted, and that a good cell is never refused;
-- the order of a list's items, and that the JSON has nothing extra;
+- the order of items within one row, and which of two sheets that have the same say comes first;
+- that the JSON has nothing extra;
 - that the report has nothing extra, and its wording, row numbers and column letters;
 - writing the JSON with indentation, and passing each sheet's bytes to and from its file.
 

@@ -7,6 +7,8 @@ part proofs/ledger
 // A cell's position. Each part counts from 0, and the headings are row 0.
 pub data Source { sheet: Int, row: Int, column: Int }
 
+pub fn Source.line(self) -> (Int, Int) { (@sheet, @row) }
+
 // What tells an item from the others in its list.
 pub type Identity =
   | named(id: Text, key: Text)  // at least one of these isn't blank
@@ -114,6 +116,7 @@ pub fn Ledger.record(edit self, address: Address, statement: Statement) -> Place
   claim every other: Statement { @has(other) == ((old self).has(other) or other == statement) }
 
   claim has_shape(@places, result, statement.content) and @keeps_shapes(old self)
+  claim @mentions == old @mentions and @keeps_mentioned(old self, address, statement.source.line())
 
   if @places.position(address) is some(place) {
     @places.value_at(place).push(statement)
@@ -128,8 +131,38 @@ pub fn Ledger.record(edit self, address: Address, statement: Statement) -> Place
 // its only cell was refused.
 pub fn Ledger.mention(edit self, item: Address, role: Role, cell: Source) {
   claim identical(@places, old @places)
+  claim if (old self).is_read_up_to(cell.line()) { @is_read_up_to(cell.line()) }
+  claim every address: Address {
+    every line: (Int, Int) {
+      if @is_unmentioned(address, line) {
+        (old self).is_unmentioned(address, line) and not (address == item and line == cell.line())
+      }
+    }
+  }
 
   if @places.position(item) is some(place) { @mentions.push(Mention { place, role, cell }) }
+}
+
+// Says that the mentions are in the order of their sheets and rows, and none is past this line.
+pub spec fn Ledger.is_read_up_to(self, line: (Int, Int)) -> Bool {
+  every turn, each in @mentions {
+    each.cell.line() <= line
+      and every earlier in 0..turn { @mentions[earlier].cell.line() <= each.cell.line() }
+  }
+}
+
+// Says that every row that has a statement about an item also has a mention of it.
+pub spec fn Ledger.has_all_mentions(self) -> Bool {
+  every address: Address {
+    every line: (Int, Int) { not @is_unmentioned(address, line) }
+  }
+}
+
+pub spec fn Ledger.is_unmentioned(self, item: Address, line: (Int, Int)) -> Bool {
+  item.link is :item(_)
+    and @places.position(item) is some(place)
+    and (any statement in @places.value_at(place) { statement.source.line() == line })
+    and not any each in @mentions { each.place == place and each.cell.line() == line }
 }
 
 pub fn Ledger.statements(self, place: Place) -> [Statement] { @places.value_at(place) }

@@ -86,6 +86,11 @@ fn read_all(sheets: [Sheet]) -> Reader {
     }
   }
 
+  // Each row mentions all of its items, and does so before the rows below it.
+  claim if succeeds {
+    result.ledger.has_all_mentions() and result.ledger.is_read_up_to((result.sheet_names.size, 0))
+  }
+
   // Only a missing main sheet, or a sheet's CSV or headings, can keep the rows from being read.
   claim if can_be_read(sheets) { succeeds }
 
@@ -99,6 +104,7 @@ fn read_all(sheets: [Sheet]) -> Reader {
 
   spec parsed = tables
   for index, table in take tables {
+    invariant reader.ledger.has_all_mentions() and reader.ledger.is_read_up_to((index, 0))
     invariant every done in 0..index {
       reader.has_read_rows(done, parsed[done].rows, parsed[done].rows.size)
     }
@@ -229,6 +235,8 @@ fn Line.first_filled(self, branch: Branch) -> Source? {
 // If two of them give different identifiers, the first is used, and the ledger then has them as a
 // conflict.
 fn Line.identity(self, item: Branch, first_cell: Source) -> (Identity, Source) {
+  claim result.1 == first_cell or result.1.line() == (@sheet, @row)
+
   var id = "", key = "", id_cell = first_cell
   for child in item.children {
     for column in child.columns {
@@ -252,9 +260,16 @@ fn Line.identity(self, item: Branch, first_cell: Source) -> (Identity, Source) {
 fn Reader.read_table(edit self, index: Int, table: Table) {
   claim @keeps(old self)
   claim @has_read_rows(index, table.rows, table.rows.size)
+  claim if (old @ledger).has_all_mentions() { @ledger.has_all_mentions() }
+  claim if (old @ledger).is_read_up_to((index, 0)) {
+    @ledger.is_read_up_to((index, table.rows.size))
+  }
 
   is_main = sheet.is_main_name(table.name)
   for row in 1..table.rows.size {
+    invariant if (old @ledger).has_all_mentions() { @ledger.has_all_mentions() }
+    invariant if (old @ledger).is_read_up_to((index, 0)) { @ledger.is_read_up_to((index, row - 1)) }
+
     line = Line { sheet: index, row, cells: table.rows[row] }
     @read_row(line, table.rows[0], table.branches)
     if is_main { @check_id(line, layout.grant_in(table.branches)) }
@@ -273,6 +288,7 @@ fn Reader.read_row(edit self, line: Line, headings: [Text], branches: [Branch]) 
   }
 
   claim @keeps(old self)
+  claim @has_mentioned(old self, line, none)
   claim every column, text in line.cells {
     text.is_empty() or @has_read_cell(line.source(column), headings.get(column) else "", text)
   }
@@ -291,6 +307,7 @@ fn Reader.read_row(edit self, line: Line, headings: [Text], branches: [Branch]) 
   }
 
   for at, branch in branches {
+    invariant @has_mentioned(old self, line, none)
     invariant every done in 0..at { @has_read_branch(line, branches[done]) }
 
     @read_branch(line, branch, parent: none)
@@ -302,6 +319,7 @@ fn Reader.read_branch(edit self, line: Line, branch: Branch, parent: Place?) {
   proved require if parent is some(place) { has_shape(@ledger.places, place, shape_around(branch)) }
   claim @keeps(old self)
   claim @has_read_branch(line, branch)
+  claim @has_mentioned(old self, line, none)
 
   var own_cell = line.first_filled(branch) else return
   link: Link = match branch.step {
@@ -316,6 +334,7 @@ fn Reader.read_branch(edit self, line: Line, branch: Branch, parent: Place?) {
 
   address = Address { parent, link }
   for at, column in branch.columns {
+    invariant @has_mentioned(old self, line, address)
     invariant every done in 0..at { @has_read_column(line, branch.columns[done]) }
 
     @read_cell(line, column, address, branch.kept_elsewhere)
@@ -326,6 +345,7 @@ fn Reader.read_branch(edit self, line: Line, branch: Branch, parent: Place?) {
   spec before = self
   for at, child in branch.children {
     invariant @keeps(before)
+    invariant @has_mentioned(old self, line, address)
     invariant every done in 0..at { @has_read_branch(line, branch.children[done]) }
     invariant if stated is some((content, known)) { has_shape(@ledger.places, known, content) }
 
@@ -361,6 +381,7 @@ fn Reader.read_cell(
   proved require has_room_for(@ledger.places, address, @ledger.places.size)
   claim @keeps(old self)
   claim @has_read_column(line, column)
+  claim @has_mentioned(old self, line, address)
 
   if not line.is_filled(column.position) { return }
 
@@ -527,8 +548,6 @@ type Stray { source: Source, slip: Slip }
 
 type Slip = no_id | no_key(Place) | no_parent(Place)
 
-fn Stray.row(self) -> (Int, Int) { (@source.sheet, @source.row) }
-
 // A grant is outside all else in its row, and a place comes before those inside it.
 fn Slip.rank(self) -> Int {
   match self {
@@ -539,11 +558,14 @@ fn Slip.rank(self) -> Int {
 
 // Returns each row's outermost slip, in the order of the rows.
 fn one_for_each_row(take strays: List<Stray>) -> List<Stray> {
-  claim every given in old strays { result.any(kept => kept.row() == given.row()) }
+  claim every given in old strays {
+    result.any(kept => kept.source.line() == given.source.line())
+  }
+
   claim result.size <= (old strays).size
 
-  strays.sort_by(stray => (stray.row(), stray.slip.rank()))
-  strays.dedup_by(stray => stray.row())
+  strays.sort_by(stray => (stray.source.line(), stray.slip.rank()))
+  strays.dedup_by(stray => stray.source.line())
   strays
 }
 

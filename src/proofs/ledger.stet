@@ -38,6 +38,22 @@ spec fn Ledger.are_in_order(self, places: [Place]) -> Bool {
   }
 }
 
+// Says that no mention has gone missing, unless it's of the item that's still being read.
+pub spec fn Ledger.keeps_mentioned(
+  self,
+  earlier: Ledger,
+  open: Address?,
+  open_line: (Int, Int),
+) -> Bool {
+  every address: Address {
+    every line: (Int, Int) {
+      if @is_unmentioned(address, line) {
+        earlier.is_unmentioned(address, line) or (open == address and open_line == line)
+      }
+    }
+  }
+}
+
 // Says that `value` is what the ledger has at a place, with all that's inside it.
 spec fn Ledger.shows(self, value: Value, place: Int) -> Bool {
   decreases max(@places.size - place, 0)

@@ -28,3 +28,10 @@ spec fn Reader.has_read_branch(self, line: Line, branch: Branch) -> Bool {
     if branch.reaches(column) { @has_read_column(line, column) }
   }
 }
+
+// Says that what's been read of this row has been mentioned in its turn, but for the `open` item.
+spec fn Reader.has_mentioned(self, earlier: Reader, line: Line, open: Address?) -> Bool {
+  here = (line.sheet, line.row)
+  @ledger.keeps_mentioned(earlier.ledger, open, here)
+    and if earlier.ledger.is_read_up_to(here) { @ledger.is_read_up_to(here) } else { true }
+}
