@@ -191,57 +191,76 @@ pub fn count_references(among: [Branch]) -> Int {
   among.sum(branch => count_references(branch.children) + if branch.role is :names { 1 } else { 0 })
 }
 
-// Lists that have a home, each by the path to its items, with 0 for every index.
-pub type Homes = Set<List<Step>>
+// A path from the top of the JSON, with 0 for every index.
+type Route = List<Step>
 
-fn Branch.path_from(self, around: [Step]) -> List<Step> {
+// For each place, the routes from it to the items of lists that have a home. Such an item itself
+// has the empty route.
+pub type Homes = Map<Route, Set<Route>>
+
+fn Branch.route_from(self, around: [Step]) -> Route {
   around + [if @step is :index(_) { Step.index(0) } else { @step }]
 }
 
-// Returns the lists that the sheet with these branches is a home of.
-pub fn homes_in(among: [Branch], around: [Step] = []) -> List<List<Step>> {
+// Returns the routes to the items that the sheet with these branches is a home of.
+fn held_items(among: [Branch], around: [Step] = []) -> List<Route> {
   among.flat_map(branch => {
-    path = branch.path_from(around)
-    var found = homes_in(branch.children, path)
-    if branch.step is :index(_) and branch.role is :holds(_) { found.push(path) }
+    route = branch.route_from(around)
+    var found = held_items(branch.children, route)
+    if branch.step is :index(_) and branch.role is :holds(_) { found.push(route) }
     found
   })
 }
 
+pub fn add_homes(edit homes: Homes, top: [Branch]) {
+  for route in held_items(top) {
+    for end in 1..=route.size { homes.get_or_insert(route[..end], Set()).add(route[end..]) }
+  }
+}
+
 // Returns a sheet's branches, changed so that it only names the items whose home is another sheet.
-pub fn defer_to_homes(top: [Branch], all: Homes) -> List<Branch> {
+pub fn defer_to_homes(top: [Branch], homes: Homes) -> List<Branch> {
   claim every column: Column {
     if reaches(top, column) { reaches(result, column) }
   }
 
-  own = Set.of(homes_in(top))
-  top.map(branch => branch.deferring(all, own, around: [], is_in_named: false))
+  own = Set.of(held_items(top))
+  top.map(branch => branch.deferring(homes, own, around: [], is_in_named: false))
 }
 
-fn Branch.deferring(self, all: Homes, own: Homes, around: [Step], is_in_named: Bool) -> Branch {
+fn Branch.deferring(
+  self,
+  homes: Homes,
+  own: Set<Route>,
+  around: [Step],
+  is_in_named: Bool,
+) -> Branch {
   claim every column: Column {
     if @reaches(column) { result.reaches(column) }
   }
 
-  path = @path_from(around)
-  role = if all.has(path) and not own.has(path) { Role.names } else { @role }
+  route = @route_from(around)
+  has_home = homes.get(route) is some(routes) and routes.has([])
+  role = if has_home and not own.has(route) { Role.names } else { @role }
 
-  // A sheet that creates an item may give it whole lists, as to-csv does in a sheet such as
-  // a-2.csv.
+  // A sheet that creates an item may give it whole lists, as to-csv does where names clash.
   is_named = if @step is :index(_) { role is :names } else { is_in_named }
-  can_hold_items = @step is :index(_) or @columns.any(column => column.kind is :json)
   Branch {
     step: @step,
     columns: @columns,
     positions: @positions,
-    children: @children.map(child => child.deferring(all, own, path, is_named)),
+    children: @children.map(child => child.deferring(homes, own, route, is_named)),
     role,
-    kept_elsewhere: if is_named and can_hold_items { homes_below(path, all, own) } else { [] },
+    kept_elsewhere: if is_named and not @columns.is_empty() {
+      held_by_others(route, homes, own)
+    } else {
+      []
+    },
   }
 }
 
-fn homes_below(path: [Step], all: Homes, own: Homes) -> List<List<Step>> {
-  all.filter_map(home => {
-    if home.starts_with(path) and not own.has(home) { copy home[path.size..] } else { none }
-  })
+// Returns the routes from a place to the items whose homes are all other sheets.
+fn held_by_others(from: [Step], homes: Homes, own: Set<Route>) -> List<Route> {
+  routes = homes.get(from) else return []
+  routes.keys().filter(rest => not own.has(from + rest))
 }

@@ -191,7 +191,8 @@ fn parse_tables(sheets: [Sheet]) -> List<Table> {
     (layout.count_references(table.branches), not sheet.is_package_name(table.name))
   })
 
-  homes = Set.of(tables.flat_map(table => layout.homes_in(table.branches)))
+  var homes = layout.Homes()
+  for table in tables { layout.add_homes(edit homes, table.branches) }
   for edit table in tables {
     table.branches = layout.defer_to_homes(table.branches, homes)
   }

@@ -88,3 +88,10 @@ pathlib.Path("sheets/more.csv").write_text("\n".join(lines))
 refused = subprocess.run([os.environ["PROGRAM"], "to-json", "sheets"], capture_output=True)
 assert (refused.returncode, refused.stdout) == (1, b""), "sheets with problems weren't refused"
 assert sorted(refused.stderr.decode().splitlines()) == sorted(expected), "the report is wrong"
+
+# Thousands of lists, each with a home of its own.
+lists = {f"list{n}": [{"id": "1", "note": None, "inner": [{"x": 1}]}] for n in range(2_000)}
+pathlib.Path("wide.json").write_text(json.dumps({"grants": [{"id": "G1", **lists}]}))
+run("to-csv", "wide.json", "wide")
+run("to-json", "wide", "wide-back.json")
+assert load("wide-back.json") == load("wide.json"), "the wide round trip changed something"
