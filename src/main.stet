@@ -5,6 +5,7 @@ import io
 import system
 import ./flatten
 import ./json
+import ./problem { Problem }
 import ./rebuild
 import ./sheet { Sheet }
 
@@ -94,13 +95,19 @@ fn to_json(folder: Path, file: Path?) {
 
   sheets = read_sheets(folder) catch e { fail Failure.read_failed("{e}") }
   package = rebuild.from_sheets(sheets) catch e {
-    for problem in e.problems { io.print_error(problem.text()) }
+    print_report(e.problems)
     fail Failure.bad_data(
       "{e.problems.size.with_noun("problem", "problems")}, so no JSON was written"
     )
   }
 
   write_json(file, package.indented()) catch e { fail Failure.write_failed("{e}") }
+}
+
+fn print_report(problems: [Problem]) {
+  claim every each in problems { io.print_error(each.text()) called }
+
+  for each in problems { io.print_error(each.text()) }
 }
 
 fn read_sheets(folder: Path) -> List<Sheet> {
