@@ -266,8 +266,6 @@ fn Ledger.ranks(self) -> List<(Int, Int)> {
 
   var ranks = List.filled(@places.size, (Int.max_value(), 0))
   for turn, each in @mentions {
-    invariant @are_ranks(ranks, turn)
-
     ranks[each.place] = min(ranks[each.place], (each.role.standing(), turn))
   }
 

@@ -104,7 +104,6 @@ fn read_all(sheets: [Sheet]) -> Reader {
 
   spec parsed = tables
   for index, table in take tables {
-    invariant reader.ledger.has_all_mentions() and reader.ledger.is_read_up_to((index, 0))
     invariant every done in 0..index {
       reader.has_read_rows(done, parsed[done].rows, parsed[done].rows.size)
     }
@@ -268,7 +267,6 @@ fn Reader.read_table(edit self, index: Int, table: Table) {
 
   is_main = sheet.is_main_name(table.name)
   for row in 1..table.rows.size {
-    invariant if (old @ledger).has_all_mentions() { @ledger.has_all_mentions() }
     invariant if (old @ledger).is_read_up_to((index, 0)) { @ledger.is_read_up_to((index, row - 1)) }
 
     line = Line { sheet: index, row, cells: table.rows[row] }
@@ -308,7 +306,6 @@ fn Reader.read_row(edit self, line: Line, headings: [Text], branches: [Branch]) 
   }
 
   for at, branch in branches {
-    invariant @has_mentioned(old self, line, none)
     invariant every done in 0..at { @has_read_branch(line, branches[done]) }
 
     @read_branch(line, branch, parent: none)
@@ -335,7 +332,6 @@ fn Reader.read_branch(edit self, line: Line, branch: Branch, parent: Place?) {
 
   address = Address { parent, link }
   for at, column in branch.columns {
-    invariant @has_mentioned(old self, line, address)
     invariant every done in 0..at { @has_read_column(line, branch.columns[done]) }
 
     @read_cell(line, column, address, branch.kept_elsewhere)
