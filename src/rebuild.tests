@@ -29,6 +29,17 @@ test "a sheet that adds to an item doesn't move it, whatever the sheet is called
     == `{"grants":[{"id":"G1","r":[{"id":"lead"},{"id":"partner","url":"p"}]}]}`
 }
 
+test "items in the main sheet come before those in the list's own" {
+  r = "recipientOrganization"
+  expect outcome([
+    "changes.csv|id,{r}/0/id,{r}/0/url|G1,R2,hall.example",
+    "grants.csv|id,{r}/0/id|G1,R3",
+    "{r}.csv|id,{r}/0/id|G1,R1|G1,R2",
+  ])
+    == `{"grants":[{"id":"G1","recipientOrganization":`
+      + `[{"id":"R3"},{"id":"R1"},{"id":"R2","url":"hall.example"}]}]}`
+}
+
 test "items in an outer list's sheet come first, even if that sheet names other parents" {
   expect outcome([
     "a.b.csv|id,a/0/id,a/0/b/0/id|G1,A,own",
