@@ -52,10 +52,10 @@ Every other list of objects gets a sheet in the same way, whether or not it's in
   that has several types gets a column for each. A blank cell means that there's no such field.
 - **You can add sheets and columns.** For example, grants.csv can have `beneficiaryLocation/0/name`
   and `beneficiaryLocation/1/name`.
-- **Add an item in its list's home.** That's grants.csv, the sheet named after the list, or one named
-  after a list around it, if it has a column for the list's items. So add a grant in grants.csv, and
-  a recipient in recipientOrganization.csv. Any other sheet, such as changes.csv, can only add fields
-  to those items, and a row there with an unknown or blank `id` is reported.
+- **Add an item in its list's home.** That's grants.csv, the sheet named after the list, or one
+  named after a list around it, if it has a column for the list's items. So add a grant in
+  grants.csv, and a recipient in recipientOrganization.csv. Any other sheet, such as changes.csv,
+  can only add fields to those items, and a row there with an unknown or blank `id` is reported.
 - **In a list with no home, a mistyped or blank `id` isn't caught.** Any sheet that has it as an
   innermost list creates its items, so the slip makes one more. That's so if you rename
   recipientOrganization.csv to recipients.csv, or if to-csv had to number a sheet, as in a-2.csv.
@@ -88,14 +88,14 @@ CSV and of headings return, it's proved that:
 - Statements with the same address (parent, and field or identifier) reach the same place, in
   whatever order they come, and none overwrites another.
 - If there's a grants.csv, and every sheet's CSV and headings are accepted, the JSON is made exactly
-  when no cell is refused, no statements about one place differ, and each parent that's named is
-  also created.
+  when no cell is refused, no statements about one place differ, each parent that's named is also
+  created, no `id` lacks its `#`, and no row of grants.csv was found to have neither.
 - That JSON has each statement's value at its place, and none is saved or printed otherwise.
 - Each list takes the order of its rows. An item goes by its first row in the outermost home that
   has it, or with no home, in the sheets that create it. A row that only names it doesn't move it.
-- Otherwise the report has each refused cell, each row that names a missing parent, and each
-  statement in a conflict, with its own value, sheet, row and column. All of it is sent to standard
-  error, however long it is.
+- If there's no JSON, the report has each refused cell, a line for each row that lacks a parent or a
+  `#` or was found to have no id, and each statement in a conflict, with its own value, sheet, row
+  and column. All of it is sent to standard error, however long it is.
 
 **Which place a cell is about is only tested:** finding a row's identifiers, which sheets are a
 list's homes and which is the outermost, and so whether a sheet creates an item or names it. So are:
@@ -104,7 +104,9 @@ list's homes and which is the outermost, and so whether a sheet creates an item 
   numbers, and the report of a sheet that can't be read;
 - which sets of headings are accepted, and that a good cell is never refused;
 - the order of items within one row, and which of two sheets that have the same say comes first;
-- that the JSON has nothing extra;
+- finding the rows of grants.csv that have no id, and which of a row's slips is the one reported;
+- which `:json` cells are equal, and that the JSON has nothing extra;
+- the lines about spreadsheets that weren't read;
 - that the report has nothing extra, and its wording, row numbers and column letters;
 - writing the JSON with indentation, and passing each sheet's bytes to and from its file.
 
