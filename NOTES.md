@@ -1,5 +1,11 @@
 # Notes
 
+## Open questions
+- Should `compare` ignore the order of a list of objects that's inside some other kind of list, as
+  in `[1,[{"a":1},{"a":2}]]`? The ticket ignores the order of lists of objects, but also has that
+  outer list compared whole. For now its order counts, so that no change is hidden. Sorting the
+  sheets that to-csv wrote can't reorder it.
+
 ## Rules that must always hold
 1. What I convert to sheets and back has every value that it had: unfamiliar fields, exact amounts,
    leading zeros and types. That's so even with missing or repeated ids, or lists whose sheet names
@@ -12,6 +18,11 @@
 6. A conversion never replaces a file of mine, and never leaves half of its output.
 7. A row of another sheet never adds an item to a list that has a home, however the sheets are
    sorted.
+8. I'm told "no differences" exactly when the sides have the same values, apart from the order of
+   fields and of lists of objects. So JSON never differs from its own sheets, however I sort them.
+9. A comparison misses nothing and makes nothing up: making the listed changes to OLD gives NEW,
+   apart from that order, and each cell that's named is about its value.
+10. Comparing never writes or changes a file.
 
 ## Other rules
 - No JSON is written while there's a problem.
@@ -58,3 +69,22 @@
   that's taken gets `-2`, `-3` and so on.
 - Sheets are written with CR LF and no byte-order mark. Any line ending is read, and a mark at the
   start of a sheet or of the JSON is skipped.
+
+### Comparing
+- OLD is read and then NEW, as to-json would read a folder and to-csv anything else. The first that
+  fails stops the run, with no standard output. For bad data, the closing message starts with that
+  side as it was typed.
+- Items with no difference pair off earliest first, so of two copies it's the later that's added or
+  removed. The ids `7` and `"7"` match, and that `id` is then listed as changed.
+- Lines are in byte order, and so are the fields of a value, by name. Its lists keep their order.
+- A value's cell is the first filled one that gives it or a part of it, or holds it in `:json`.
+  grants.csv is first, then other sheets in byte order of name, and then it goes by row and column.
+  A `#` is part of its item. For an item, only rows that create it count. For anything else, such as
+  an `id` or a whole list, a row that only names an item counts too.
+- A change from text or a number to text or a number gets the first of these marks that fits:
+  - `[zeros lost]`: both are digits, with an optional `-` before and an optional `.` and digits
+    after. They're exactly equal as numbers, as `-0` and `0` are, and the new one is shorter.
+  - `[digits lost]`: the old is 12 or more digits alone, and the new has `E+`, with a capital.
+  - `[date rewritten]`: the old starts with digits in the shape of `2026-03-01`, and the new with
+    digits, `/`, digits, `/`, digits.
+- The counts in the last line have no commas between their thousands.
