@@ -50,8 +50,13 @@ pub fn decode(kind: Kind, text: Str) -> Value? {
 pub fn identifier(kind: Kind, text: Str) -> Text? {
   if kind.can_identify() { return "{text}" }
 
-  (own_kind, own_text) = encode(try decode(kind, text))
-  if own_kind.can_identify() { own_text } else { none }
+  as_identifier(try decode(kind, text))
+}
+
+// Returns what an item is called if its `id` has this value.
+pub fn as_identifier(id: Value) -> Text? {
+  (kind, text) = encode(id)
+  if kind.can_identify() { text } else { none }
 }
 
 // Any value reads back from its cell just as it was. Deeper ones are refused when JSON is read.

@@ -13,6 +13,9 @@ pub type Value =
   | list(List<Value>)
   | object(Map<Text, Value>)
 
+// A step from a value to one that's inside it.
+pub type Hop = field(Text) | item(position: Int)
+
 // Deeper input is refused. It could overflow the stack, and since a sheet has a column for each
 // list around it, the headings grow with the cube of the depth.
 pub const max_nesting = 200
@@ -47,6 +50,28 @@ pub fn parse(text: Str) -> Value {
 // The order of an object's fields doesn't count, but a list's order and a number's spelling do.
 // This has a name so that the prover can match a claim's comparison with the code's.
 pub fn Value.equals(self, other: Value) -> Bool { self == other }
+
+// Returns the part of a value that a path leads to.
+pub fn Value.at(self, path: [Hop]) -> read Value? {
+  from self
+
+  hop = path.last() else return self
+  outer = try @at(path[..path.size - 1])
+  match hop {
+    :field(name) => if outer is :object(fields) { fields.get(name) } else { none }
+    :item(position) => if outer is :list(items) { items.get(position) } else { none }
+  }
+}
+
+// Returns the value with each object's fields in byte order of name.
+pub fn Value.with_sorted_fields(self) -> Value {
+  match self {
+    :list(items) => :list(items.map(item => item.with_sorted_fields()))
+    :object(fields) =>
+      :object(Map.of(fields.keys().sorted(), name => (name, fields[name].with_sorted_fields())))
+    else => self
+  }
+}
 
 // Returns whether all of `text` is a number as JSON spells them.
 pub fn is_number(text: Str) -> Bool {

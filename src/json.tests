@@ -56,3 +56,16 @@ test "damaged JSON is refused, or else reads back" (position: u8, replacement: T
   expect parse(value.compact()) == value
   expect parse(value.indented()) == value
 }
+
+test "a path leads to a part of a value, or to nothing" {
+  value = parse(`{"a":[1,{"b":2}]}`)
+  expect value.at([:field("a"), :item(1), :field("b")])?.compact() == "2"
+  expect value.at([:field("a"), each(Hop.item(2), Hop.field("b"))]) is none
+  expect value.at([each(Hop.item(0), Hop.field("b")), :item(0)]) is none
+}
+
+test "fields are sorted by the bytes of their names, and not as they're written" {
+  value = parse(`{"é":0,"a b":0,"a":[2,1,{"#":0,"\"":0,"\n":0}],"Z":0}`)
+  expect value.with_sorted_fields().compact()
+    == `{"Z":0,"a":[2,1,{"\n":0,"\"":0,"#":0}],"a b":0,"é":0}`
+}
