@@ -31,12 +31,20 @@ type Table { columns: Map<Heading, ()> = Map(), rows: List<List<(Int, Text)>> = 
 // Each list's table, by the path from a grant to the list's items.
 type Tables = Map<List<Step>, Table>
 
-pub fn to_sheets(package: Value) -> List<Sheet> {
+// Returns a package's fields, and fails unless they have a list of grants.
+pub fn package_fields(package: Value) -> read Map<Text, Value> {
   :object(fields) = package else fail NotGrants.no_list
   some(:list(grants)) = fields.get(standard.grants) else fail NotGrants.no_list
   if grants.find_where(grant => grant is not :object(_)) is some(index) {
     fail NotGrants.not_an_object(index + 1)
   }
+
+  fields
+}
+
+pub fn to_sheets(package: Value) -> List<Sheet> {
+  fields = package_fields(package)
+  :list(grants) = fields[standard.grants] else panic("a package has a list of grants")
 
   var tables = Tables()
   tables[[]] = empty_main_table()

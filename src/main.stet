@@ -3,8 +3,9 @@ import cli
 import file_trees
 import io
 import system
+import ./comparison { Side }
 import ./flatten
-import ./json
+import ./json { Value }
 import ./problem { Problem }
 import ./rebuild
 import ./sheet { Sheet }
@@ -15,6 +16,7 @@ data Options { command: Command }
 type Command =
   | to_csv(json: cli.File, folder: cli.File)    // write the grants to a new folder of sheets
   | to_json(folder: cli.File, json: cli.File?)  // join the sheets into a new JSON file, or print it
+  | compare(old: cli.File, new: cli.File)       // list what differs between JSON files or folders
 
 Options is cli.Cli { command as "COMMAND" }
 
@@ -30,10 +32,12 @@ claim before file_trees.save_tree_with(_, options, _) { not options.replace_targ
 
 // JSON has one way out, so nothing gets around the claims of `to_json`. `cli` only prints help.
 claim never uses io.save_new except [write_json]
-claim never uses Stdout except [write_json, cli.read, cli.report]
+claim never uses Stdout except [write_json, print_comparison, cli.read, cli.report]
 claim never uses write_json except [to_json]
+claim never uses print_comparison except [compare]
 
 const program = "grantsheets"
+const sides_differ: u8 = 4  // an exit code
 
 // The ways that a run can fail. Each one holds the message for the user.
 type Failure = bad_data(Text) | read_failed(Text) | write_failed(Text)
@@ -43,15 +47,18 @@ fn to_csv(file: Path, folder: Path) {
   claim before save_sheets(_, saved) { last flatten.to_sheets returned made and saved == made }
   claim if succeeds { save_sheets returned _ }
 
-  contents = io.read(file) catch e { fail Failure.read_failed("{e}") }
-  text = contents.utf8() else fail Failure.bad_data("the JSON isn't UTF-8")
-  package = json.parse(text.trim_prefix("\u{feff}")) catch e {
-    fail Failure.bad_data("line {e.line}, column {e.column} of the JSON: {e.message}")
-  }
-
+  package = read_json(file)
   sheets = flatten.to_sheets(package) catch e { fail Failure.bad_data("{e}") }
   save_sheets(folder, sheets) catch e {
     fail Failure.write_failed("can't create the folder \"{folder}\": {e}")
+  }
+}
+
+fn read_json(file: Path) -> Value {
+  contents = io.read(file) catch e { fail Failure.read_failed("{e}") }
+  text = contents.utf8() else fail Failure.bad_data("the JSON isn't UTF-8")
+  json.parse(text.trim_prefix("\u{feff}")) catch e {
+    fail Failure.bad_data("line {e.line}, column {e.column} of the JSON: {e.message}")
   }
 }
 
@@ -151,11 +158,43 @@ fn write_json(file: Path?, text: Str) {
   if file is some(path) { io.save_new(path, text) } else { io.write_stdout(text) }
 }
 
-fn run(command: Command) {
+// Returns the exit code.
+fn compare(old_name: cli.File, new_name: cli.File) -> u8 {
+  // Comparing never writes or changes a file.
+  claim never uses files except [files.read]
+
+  old_side = read_side(old_name)
+  new_side = read_side(new_name)
+  outcome = comparison.of(old_side, new_side)
+  print_comparison(outcome.text)
+  if outcome.differs { sides_differ } else { 0 }
+}
+
+fn read_side(name: cli.File) -> Side {
+  side_at(name.path()) catch Failure.bad_data(message) {
+    fail Failure.bad_data("{name.text()}: {message}")
+  }
+}
+
+fn side_at(path: Path) -> Side {
+  package = read_json(path)
+  _ = flatten.package_fields(package) catch e { fail Failure.bad_data("{e}") }
+  Side { package }
+}
+
+fn print_comparison(text: Str) {
+  io.write_stdout(text) catch e { fail Failure.write_failed("{e}") }
+}
+
+// Returns the exit code.
+fn run(command: Command) -> u8 {
   match command {
     :to_csv(file, folder) => to_csv(file.path(), folder.path())
     :to_json(folder, file) => to_json(folder.path(), file?.path())
+    :compare(old_name, new_name) => return compare(old_name, new_name)
   }
+
+  0
 }
 
 // Prints the message on standard error, and returns the code.
@@ -167,12 +206,10 @@ fn report_error(exit_code: u8, message: Str) -> u8 {
 fn main() -> u8 {
   options = cli.read<Options>(program) catch e { return cli.report(e) }
   run(options.command) catch failure {
-    return match failure {
+    match failure {
       :bad_data(message) => report_error(1, message)
       :read_failed(message) => report_error(2, message)
       :write_failed(message) => report_error(3, message)
     }
   }
-
-  0
 }

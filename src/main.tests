@@ -275,3 +275,62 @@ test "hundreds of fields, sheets and items make the round trip" with scenarios {
     expect json.parse(read_file("back.json") else "") == json.parse(wide_package())
   })
 }
+
+// ## Comparing
+
+fn no_differences() -> CommandResult { CommandResult { stdout: "no differences\n" } }
+
+fn differences(lines: [Text]) -> CommandResult {
+  CommandResult { exit_code: 4, stdout: lines.join("\n") + "\n" }
+}
+
+test "compare finds no differences in JSON that's only written another way" with scenarios {
+  with_tool(() => {
+    write_file("new.json", each("", "\u{feff}") + sample_indented)
+    expect run_command("compare in.json new.json") == no_differences()
+  })
+}
+
+test "compare pairs the items that it can, and lists the rest whole" with scenarios {
+  with_tool(() => {
+    write_file(
+      "a.json",
+      `{"grants":[{"id":"G1","title":"A"},{"id":"G1","title":"B"},`
+        + `{"id":"G2","place":[{"name":"Ashby"},{"name":"Bury"}]},`
+        + `{"id":"G3","place":[{"name":"Crewe"},{"name":"Derby"}]}]}`,
+    )
+
+    write_file(
+      "b.json",
+      `{"grants":[{"id":"G3","place":[{"name":"Ely"}]},{"id":"G1","title":"B"},`
+        + `{"id":"G1","title":"C"},{"id":"G2","place":[{"name":"Bury"},{"name":"Ashbourne"}]}]}`,
+    )
+
+    expect run_command("compare a.json b.json") == differences([
+      `grants[id "G1"]/title: changed "A" to "C"`,
+      `grants[id "G2"]/place[no id]/name: changed "Ashby" to "Ashbourne"`,
+      `grants[id "G3"]/place[no id]: added {"name":"Ely"}`,
+      `grants[id "G3"]/place[no id]: removed {"name":"Crewe"}`,
+      `grants[id "G3"]/place[no id]: removed {"name":"Derby"}`,
+      "5 differences; grants: 0 added, 0 removed, 3 changed, 1 unchanged",
+    ])
+  })
+}
+
+test "compare refuses the JSON that to-csv does, and says which side it is" with scenarios {
+  with_tool(() => {
+    write_file("x", each(concat([`{"grants":[1]}`]), concat(["[]"]), concat(["["]), [u8(0xff)]))
+    message = run_command("to-csv x out").stderr.trim_prefix("grantsheets: ").trim()
+    name = each("x", "./x")
+    sides = each("{name} in.json", "in.json {name}", "{name} missing")
+    expect run_command("compare {sides}") == failure(1, "{name}: {message}")
+  })
+}
+
+test "compare stops at the first side that it can't read" with scenarios {
+  with_tool(() => {
+    write_file("bad.json", "[]")
+    expect run_command("compare {each("x bad.json", "x y", "in.json x")}")
+      == failure(2, `"x": no such file or folder`)
+  })
+}

@@ -1,5 +1,6 @@
 // What can be wrong with a folder of sheets, and how that's put to the user.
 import ./csv
+import ./json
 import ./sheet
 
 // Rows and columns count from 0 here, and are shown as a spreadsheet shows them.
@@ -18,6 +19,16 @@ pub type Problem =
 
 pub fn CellName.text(self) -> Text {
   "{sheet.shown_name(@sheet)}, row {@row + 1}, column {csv.column_letters(@column)}"
+}
+
+// Returns what an item is called in a message. Its id or its `#` is blank if it has none.
+pub fn item_name(id: Str, key: Str = "") -> Text {
+  match (id, key) {
+    ("", "") => "no id"
+    (_, "") => "id {json.quote(id)}"
+    ("", _) => "# {json.quote(key)}"
+    else => "id {json.quote(id)}, # {json.quote(key)}"
+  }
 }
 
 pub fn Problem.text(self) -> Text {

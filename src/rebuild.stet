@@ -608,9 +608,7 @@ fn Reader.describe(self, place: Place) -> Text {
 
 fn describe_item(identity: Identity) -> Text {
   match identity {
-    :unnamed(_) => "no id"
-    :named(id, "") => "id {json.quote(id)}"
-    :named("", key) => "# {json.quote(key)}"
-    :named(id, key) => "id {json.quote(id)}, # {json.quote(key)}"
+    :unnamed(_) => problem.item_name("")
+    :named(id, key) => problem.item_name(id, key)
   }
 }

@@ -1,0 +1,79 @@
+// Puts what differs between two packages into words.
+import ./difference { Difference }
+import ./heading { Step }
+import ./json { Hop, Value }
+import ./problem
+import ./standard
+
+pub data Side { package: Value }
+
+pub data Outcome { differs: Bool, text: Text }
+
+pub fn of(old_side: Side, new_side: Side) -> Outcome {
+  found = difference.between(old_side.package, new_side.package)
+  if found.is_empty() { return Outcome { differs: false, text: "no differences\n" } }
+
+  var lines = found.map(each => line_for(each, old_side, new_side))
+  lines.sort()
+  lines.push(summary(found, old_side.count_grants()))
+  Outcome { differs: true, text: lines.join("\n") + "\n" }
+}
+
+fn line_for(found: Difference, old_side: Side, new_side: Side) -> Text {
+  in_old = found.paths.in_old
+  in_new = found.paths.in_new
+  match found.change {
+    :added => "{new_side.describe(in_new)}: added {new_side.show(in_new)}"
+    :removed => "{old_side.describe(in_old)}: removed {old_side.show(in_old)}"
+    :changed =>
+      "{old_side.describe(in_old)}: changed {old_side.show(in_old)} to {new_side.show(in_new)}"
+  }
+}
+
+fn Side.value_at(self, path: [Hop]) -> read Value {
+  from self
+
+  @package.at(path) else panic("the path was found in this package")
+}
+
+// Returns a place as it's given in a conflict.
+fn Side.describe(self, path: [Hop]) -> Text {
+  var place = ""
+  for depth, hop in path {
+    place.add(match hop {
+      :field(name) => "{if depth == 0 { "" } else { "/" }}{Step.field(name).text()}"
+      :item(_) => "[{problem.item_name(difference.id_of(@value_at(path[..=depth])) else "")}]"
+    })
+  }
+
+  place
+}
+
+fn Side.show(self, path: [Hop]) -> Text { @value_at(path).with_sorted_fields().compact() }
+
+fn Side.count_grants(self) -> Int {
+  :list(grants) = @value_at([:field(standard.grants)]) else panic("a package has a list of grants")
+  grants.size
+}
+
+fn summary(found: [Difference], old_grants: Int) -> Text {
+  var added = 0, removed = 0, changed = Set<Int>()
+  for each in found {
+    match (grant_on(each.paths.in_old), grant_on(each.paths.in_new)) {
+      (none, some(_)) => added += 1
+      (some(_), none) => removed += 1
+      (some(position), some(_)) => changed.add(position)
+      (none, none) => {}
+    }
+  }
+
+  noun = if found.size == 1 { "difference" } else { "differences" }
+  "{found.size} {noun}; grants: {added} added, {removed} removed, {changed.size} changed, "
+    + "{old_grants - removed - changed.size} unchanged"
+}
+
+// Returns the position of the grant that a path leads to or through.
+fn grant_on(path: [Hop]) -> Int? {
+  [:field(name), :item(position), ..] = path else return none
+  if name == standard.grants { position } else { none }
+}
