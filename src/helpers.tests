@@ -12,6 +12,12 @@ pub fn sheet_of(name: Str, rows: [Row]) -> Sheet {
   Sheet { name, contents: contents.into_bytes() }
 }
 
+// `text` is the sheet's name and then its rows, with | between them.
+pub fn sheet_from(text: Text) -> Sheet {
+  (name, rows) = text.cut('|')
+  Sheet { name, contents: (rows else "").replace("|", "\n").into_bytes() }
+}
+
 // Returns text that's the same for values that differ only in the order of fields or items.
 pub fn without_order(value: Value) -> Text {
   match value {

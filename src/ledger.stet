@@ -273,7 +273,7 @@ fn Ledger.ranks(self) -> List<(Int, Int)> {
 }
 
 // Returns the places inside each place. Items are in order of rank, and fields as they were read.
-fn Ledger.children(self) -> List<List<Place>> {
+pub fn Ledger.children(self) -> List<List<Place>> {
   claim @are_all_children(result)
   claim every places in result { @are_in_order(places) }
 

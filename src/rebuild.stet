@@ -8,6 +8,7 @@ import ./ledger {
   Address, Content, Identity, Ledger, Link, Place, Source, Statement, all_agree, has_room_for,
   has_shape, is_created,
 }
+import ./origins { Origins }
 import ./problem { CellName, Problem, Version }
 import ./sheet { Sheet }
 import ./standard
@@ -35,6 +36,7 @@ type Reader {
   ledger: Ledger,
   bad_cells: List<BadCell>,
   rows_without_id: List<Source>,  // of the main sheet, each by its leftmost filled cell
+  key_cells: Map<Place, List<Source>> = Map(),  // each item's `#` cells, which state no value
 }
 
 pub fn from_sheets(sheets: [Sheet]) -> Value {
@@ -64,14 +66,24 @@ pub fn from_sheets(sheets: [Sheet]) -> Value {
     }
   }
 
+  read_all(sheets).package()
+}
+
+// Does what `from_sheets` does, and keeps track of where each value came from.
+pub fn with_origins(sheets: [Sheet]) -> (Value, Origins) {
   reader = read_all(sheets)
-  problems = reader.report()
+  package = reader.package()
+  (package, Origins(take reader.sheet_names, take reader.ledger, take reader.key_cells))
+}
+
+fn Reader.package(self) -> Value {
+  problems = @report()
   if not problems.is_empty() { fail Refused { problems } }
 
-  var package = reader.ledger.assemble()
+  var package = @ledger.assemble()
   spec assembled = package
   if not package.has(standard.grants) { package[standard.grants] = :list([]) }
-  proof ledger.stays_in(reader.ledger, assembled, package)
+  proof ledger.stays_in(@ledger, assembled, package)
 
   :object(package)
 }
@@ -327,7 +339,10 @@ fn Reader.read_branch(edit self, line: Line, branch: Branch, parent: Place?) {
       own_cell = id_cell
       :item(identity)
     }
-    :key => return
+    :key => {
+      @key_cells.get_or_insert(parent else panic("a # is in an item"), []).push(own_cell)
+      return
+    }
   }
 
   address = Address { parent, link }

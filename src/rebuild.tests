@@ -1,12 +1,8 @@
-import ./helpers { sheet_of }
+import ./helpers { sheet_from, sheet_of }
 
-// Each sheet is its name and then its rows, with | between them. Returns the JSON or the report.
+// Returns the JSON or the report.
 fn outcome(sheets: [Text]) -> Text {
-  files = sheets.map(text => {
-    (name, rows) = text.cut('|')
-    Sheet { name, contents: (rows else "").replace("|", "\n").into_bytes() }
-  })
-
+  files = sheets.map(text => sheet_from(text))
   from_sheets(files).compact() catch e { e.problems.map(problem => problem.text()).join("\n") }
 }
 
