@@ -2,10 +2,12 @@
 import ./difference { Difference }
 import ./heading { Step }
 import ./json { Hop, Value }
+import ./origins { Origins }
 import ./problem
 import ./standard
 
-pub data Side { package: Value }
+// Only a folder of sheets has origins.
+pub data Side { package: Value, origins: Origins? = none }
 
 pub data Outcome { differs: Bool, text: Text }
 
@@ -49,7 +51,10 @@ fn Side.describe(self, path: [Hop]) -> Text {
   place
 }
 
-fn Side.show(self, path: [Hop]) -> Text { @value_at(path).with_sorted_fields().compact() }
+fn Side.show(self, path: [Hop]) -> Text {
+  value = @value_at(path).with_sorted_fields().compact()
+  if @origins is some(cells) { "{value} ({cells.first_cell(path).text()})" } else { value }
+}
 
 fn Side.count_grants(self) -> Int {
   :list(grants) = @value_at([:field(standard.grants)]) else panic("a package has a list of grants")

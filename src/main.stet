@@ -177,9 +177,26 @@ fn read_side(name: cli.File) -> Side {
 }
 
 fn side_at(path: Path) -> Side {
-  package = read_json(path)
+  found = io.stat(path) catch e { fail Failure.read_failed("{e}") }
+  if found?.kind is some(:folder) { folder_side(path) } else { json_side(path) }
+}
+
+fn json_side(file: Path) -> Side {
+  package = read_json(file)
   _ = flatten.package_fields(package) catch e { fail Failure.bad_data("{e}") }
   Side { package }
+}
+
+fn folder_side(folder: Path) -> Side {
+  sheets = read_sheets(folder) catch e { fail Failure.read_failed("{e}") }
+  (package, origins) = rebuild.with_origins(sheets) catch e {
+    print_report(e.problems)
+    fail Failure.bad_data(
+      "{e.problems.size.with_noun("problem", "problems")}, so nothing was compared"
+    )
+  }
+
+  Side { package, origins }
 }
 
 fn print_comparison(text: Str) {

@@ -334,3 +334,113 @@ test "compare stops at the first side that it can't read" with scenarios {
       == failure(2, `"x": no such file or folder`)
   })
 }
+
+test "compare finds no differences between JSON and its sheets in another order" with scenarios {
+  with_tool(() => {
+    write_file(
+      "old.json",
+      `{"title":"Ours","grants":[{"id":"G1","amountAwarded":10.50,`
+        + `"beneficiaryLocation":[{"name":"Ashby"},{"name":"Bury"}]},`
+        + `{"id":"G2","title":"Choir"},{"id":"G2","title":"Band"}]}`,
+    )
+
+    write_file("s/package.csv", "title\nOurs\n")
+    write_file("s/grants.csv", "title,id,#,amountAwarded\nBand,G2,7,\nChoir,G2,8,\n,G1,,10.50\n")
+    write_file("s/beneficiaryLocation.csv", "id,beneficiaryLocation/0/name\nG1,Bury\nG1,Ashby\n")
+    write_file("s/grants.xlsx", "x")
+    expect run_command("compare {each("old.json s", "s old.json")}") == CommandResult {
+      ..no_differences(),
+      stderr: "grants.xlsx was not read: only .csv files are sheets\n",
+    }
+  })
+}
+
+test "compare gives the cell of each value that's new in a folder" with scenarios {
+  with_tool(() => {
+    write_file(
+      "old.json",
+      `{"title":"2025","grants":[{"id":"G1","title":"Roof","recipientOrganization":[{"id":"R1"}]},`
+        + `{"title":"Choir","id":"G2","amountAwarded":3000}]}`,
+    )
+
+    r = "recipientOrganization"
+    write_file("s/package.csv", "title\n2026\n")
+    write_file("s/grants.csv", "title,id\n,G1\nHall,G3\n")
+    write_file("s/{r}.csv", "id,{r}/0/id\nG1,R1\nG1,R2\n")
+    write_file("s/changes.csv", "id,{r}/0/id,{r}/0/name\nG1,R2,Two\nG1,R1,One\n")
+    recipient = `grants[id "G1"]/recipientOrganization`
+    expect run_command("compare old.json s") == differences([
+      recipient + `[id "R1"]/name: added "One" (changes.csv, row 3, column C)`,
+      recipient + `[id "R2"]: added {"id":"R2","name":"Two"}` + " ({r}.csv, row 3, column B)",
+      `grants[id "G1"]/title: removed "Roof"`,
+      `grants[id "G2"]: removed {"amountAwarded":3000,"id":"G2","title":"Choir"}`,
+      `grants[id "G3"]: added {"id":"G3","title":"Hall"} (grants.csv, row 3, column A)`,
+      `title: changed "2025" to "2026" (package.csv, row 2, column A)`,
+      "6 differences; grants: 1 added, 1 removed, 1 changed, 0 unchanged",
+    ])
+  })
+}
+
+test "compare looks inside an old folder's :json cells, and minds types" with scenarios {
+  with_tool(() => {
+    write_file(
+      "s/grants.csv",
+      "id,review:json,tags:json,amountAwarded,place:json\n"
+        + `7,"{""by"":""AB"",""score"":4}","[""a"",""b""]",1000,[]`
+        + "\n",
+    )
+
+    write_file(
+      "new.json",
+      `{"grants":[{"id":7,"review":{"score":"4","by":"AB"},"tags":["b","a"],`
+        + `"amountAwarded":1000.00,"place":[{"name":"Ely"}],"2026":null}]}`,
+    )
+
+    expect run_command("compare s new.json") == differences([
+      `grants[id "7"]/"2026": added null`,
+      `grants[id "7"]/amountAwarded: changed 1000 (grants.csv, row 2, column D) to 1000.00`,
+      `grants[id "7"]/id: changed "7" (grants.csv, row 2, column A) to 7`,
+      `grants[id "7"]/place[no id]: added {"name":"Ely"}`,
+      `grants[id "7"]/review/score: changed 4 (grants.csv, row 2, column B) to "4"`,
+      `grants[id "7"]/tags: changed ["a","b"] (grants.csv, row 2, column C) to ["b","a"]`,
+      "6 differences; grants: 0 added, 0 removed, 1 changed, 0 unchanged",
+    ])
+  })
+}
+
+test "of two folders' copies of an item, the later is the one that's added" with scenarios {
+  with_tool(() => {
+    write_file("a/grants.csv", "id,place/0/name,place/1/name\nG1,Ashby,Bury\n")
+    write_file("b/grants.csv", "id\nG1\n")
+    write_file("b/place.csv", "id,place/0/name\nG1,Bury\nG1,Ashby\nG1,Bury\n")
+    expect run_command("compare a b") == differences([
+      `grants[id "G1"]/place[no id]: added {"name":"Bury"} (place.csv, row 4, column B)`,
+      "1 difference; grants: 0 added, 0 removed, 1 changed, 0 unchanged",
+    ])
+  })
+}
+
+test "compare reports the first folder that has problems, and reads no further" with scenarios {
+  with_tool(() => {
+    write_file("s/grants.csv", "id,title\nG1,Roof\nG1,Hall\n")
+    write_file("later/grants.xlsx", "x")
+    name = each("s", "./s/")
+    sides = each("other.json {name}", "{name} other.json", "{name} later")
+    report = """
+      cells disagree about grants[id "G1"]/title:
+        grants.csv, row 2, column B: "Roof"
+        grants.csv, row 3, column B: "Hall"
+      grantsheets: {name}: 1 problem, so nothing was compared
+
+      """
+    expect run_command("compare {sides}") == CommandResult { exit_code: 1, stderr: report }
+  })
+}
+
+test "compare stops at a sheet that can't be opened, as to-json does" with scenarios {
+  with_sheets(() => {
+    write_file("out/a.csv/x", "")
+    refused = run_command("to-json out")
+    expect refused.exit_code == 2 and run_command("compare in.json out") == refused
+  })
+}
