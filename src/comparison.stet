@@ -1,4 +1,5 @@
 // Puts what differs between two packages into words.
+import ./damage
 import ./difference { Difference }
 import ./heading { Step }
 import ./json { Hop, Value }
@@ -27,8 +28,11 @@ fn line_for(found: Difference, old_side: Side, new_side: Side) -> Text {
   match found.change {
     :added => "{new_side.describe(in_new)}: added {new_side.show(in_new)}"
     :removed => "{old_side.describe(in_old)}: removed {old_side.show(in_old)}"
-    :changed =>
+    :changed => {
+      harm = damage.in_change(old_side.value_at(in_old), new_side.value_at(in_new))
       "{old_side.describe(in_old)}: changed {old_side.show(in_old)} to {new_side.show(in_new)}"
+        + (harm.map(kind => " [{kind.mark}]") else "")
+    }
   }
 }
 

@@ -444,3 +444,34 @@ test "compare stops at a sheet that can't be opened, as to-json does" with scena
     expect refused.exit_code == 2 and run_command("compare in.json out") == refused
   })
 }
+
+test "compare marks what looks like a spreadsheet's damage" with scenarios {
+  with_tool(() => {
+    write_file(
+      "old.json",
+      `{"grants":[{"id":"G1","amountAwarded":12500.50,"awardDate":"2026-03-01",`
+        + `"ref":"123456789012","recipientOrganization":[{"id":"R1","companyNumber":"00123456"}]},`
+        + `{"id":"G2","amountAwarded":3000},{"id":"G3","amountAwarded":5}]}`,
+    )
+
+    write_file(
+      "s/grants.csv",
+      "id,amountAwarded,awardDate,ref\nG3,5,,\nG2,300,,\nG1,12500.5,01/03/2026,1.23457E+11\n",
+    )
+
+    r = "recipientOrganization"
+    write_file("s/{r}.csv", "id,{r}/0/id,{r}/0/companyNumber\nG1,R1,123456\n")
+    expect run_command("compare old.json s") == differences([
+      `grants[id "G1"]/amountAwarded: changed 12500.50 to 12500.5 `
+        + "(grants.csv, row 4, column B) [zeros lost]",
+      `grants[id "G1"]/awardDate: changed "2026-03-01" to "01/03/2026" `
+        + "(grants.csv, row 4, column C) [date rewritten]",
+      `grants[id "G1"]/recipientOrganization[id "R1"]/companyNumber: changed "00123456" to `
+        + `"123456" (recipientOrganization.csv, row 2, column C) [zeros lost]`,
+      `grants[id "G1"]/ref: changed "123456789012" to "1.23457E+11" `
+        + "(grants.csv, row 4, column D) [digits lost]",
+      `grants[id "G2"]/amountAwarded: changed 3000 to 300 (grants.csv, row 3, column B)`,
+      "5 differences; grants: 0 added, 0 removed, 2 changed, 1 unchanged",
+    ])
+  })
+}
