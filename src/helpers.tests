@@ -1,6 +1,7 @@
 // What the tests on generated data share.
 import random { Rng }
 import ./csv { Row }
+import ./flatten
 import ./json { Value }
 import ./sheet { Sheet }
 
@@ -26,4 +27,70 @@ pub fn without_order(value: Value) -> Text {
       "({fields.map((name, inner) => json.quote(name) + without_order(inner)).sorted().join(",")})"
     else => value.compact()
   }
+}
+
+// There are few of each, so that names clash and identifiers repeat.
+const names: List<Text> = [
+  "id", "id", "id", "a", "a", "A", "b", "amountAwarded", "grants", "package", "", "0", "#", "a/0",
+  "a:json",
+]
+
+const plain_values: List<Text> = [
+  `"1"`,
+  `"01"`,
+  `"G"`,
+  "1",
+  "1.0",
+  "-0.10e400",
+  `""`,
+  `" "`,
+  `"null"`,
+  `"\ufeffé,\"\r\n\u0000"`,
+  "true",
+  "null",
+  "[]",
+  "\{}",
+]
+
+pub fn any_fields(edit rng: Rng, depth: Int) -> Map<Text, Value> {
+  var fields = Map<Text, Value>()
+  for _ in 0..rng.below(5) {
+    name = pick(edit rng, names)
+    fields[name] = any_value(edit rng, if name == "id" and rng.chance(0.8) { 0 } else { depth })
+  }
+
+  fields
+}
+
+pub fn any_objects(edit rng: Rng, depth: Int) -> Value {
+  :list(List.filled_by(rng.below(5), _ => Value.object(any_fields(edit rng, depth))))
+}
+
+pub fn any_value(edit rng: Rng, depth: Int) -> Value {
+  match if depth == 0 { 0 } else { rng.below(6) } {
+    0..=1 => json.parse(pick(edit rng, plain_values))
+    2 => :object(any_fields(edit rng, depth - 1))
+    3 => :list(List.filled_by(rng.below(3), _ => any_value(edit rng, depth - 1)))
+    else => any_objects(edit rng, depth - 1)
+  }
+}
+
+pub fn any_package(edit rng: Rng) -> Value {
+  var fields = any_fields(edit rng, 2)
+  fields["grants"] = any_objects(edit rng, 3)
+  :object(fields)
+}
+
+// Returns a package's sheets, with their rows and columns, in any order.
+pub fn shuffled_sheets(edit rng: Rng, package: Value) -> List<Sheet> {
+  var sheets = flatten.to_sheets(package).map(each => {
+    var rows = csv.parse(each.contents)
+    rng.shuffle(edit rows[1..])
+    var order = List.filled_by(rows[0].size, column => column)
+    rng.shuffle(edit order)
+    sheet_of(each.name, rows.map(row => order.map(column => row[column])))
+  })
+
+  rng.shuffle(edit sheets)
+  sheets
 }

@@ -2,62 +2,12 @@
 import random { Rng }
 import ./csv { Row }
 import ./flatten
-import ./helpers { pick, sheet_of, without_order }
+import ./helpers {
+  any_fields, any_objects, any_package, any_value, pick, sheet_of, shuffled_sheets, without_order,
+}
 import ./json { Value }
 import ./rebuild
 import ./sheet { Sheet }
-
-// There are few of each, so that names clash and identifiers repeat.
-const names: List<Text> = [
-  "id", "id", "id", "a", "a", "A", "b", "amountAwarded", "grants", "package", "", "0", "#", "a/0",
-  "a:json",
-]
-
-const plain_values: List<Text> = [
-  `"1"`,
-  `"01"`,
-  `"G"`,
-  "1",
-  "1.0",
-  "-0.10e400",
-  `""`,
-  `" "`,
-  `"null"`,
-  `"\ufeffé,\"\r\n\u0000"`,
-  "true",
-  "null",
-  "[]",
-  "\{}",
-]
-
-fn any_fields(edit rng: Rng, depth: Int) -> Map<Text, Value> {
-  var fields = Map<Text, Value>()
-  for _ in 0..rng.below(5) {
-    name = pick(edit rng, names)
-    fields[name] = any_value(edit rng, if name == "id" and rng.chance(0.8) { 0 } else { depth })
-  }
-
-  fields
-}
-
-fn any_objects(edit rng: Rng, depth: Int) -> Value {
-  :list(List.filled_by(rng.below(5), _ => Value.object(any_fields(edit rng, depth))))
-}
-
-fn any_value(edit rng: Rng, depth: Int) -> Value {
-  match if depth == 0 { 0 } else { rng.below(6) } {
-    0..=1 => json.parse(pick(edit rng, plain_values))
-    2 => :object(any_fields(edit rng, depth - 1))
-    3 => :list(List.filled_by(rng.below(3), _ => any_value(edit rng, depth - 1)))
-    else => any_objects(edit rng, depth - 1)
-  }
-}
-
-fn any_package(edit rng: Rng) -> Value {
-  var fields = any_fields(edit rng, 2)
-  fields["grants"] = any_objects(edit rng, 3)
-  :object(fields)
-}
 
 fn round_trip(package: Value) -> Value {
   sheets = flatten.to_sheets(package).sorted_by(each => each.name[..])
@@ -98,15 +48,7 @@ test "lists whose sheet names clash make the round trip" {
 test "every row keeps its parent when rows, columns and sheets are shuffled" (seed: u64) {
   var rng = random.new(seed)
   package = any_package(edit rng)
-  var sheets = flatten.to_sheets(package).map(each => {
-    var rows = csv.parse(each.contents)
-    rng.shuffle(edit rows[1..])
-    var order = List.filled_by(rows[0].size, column => column)
-    rng.shuffle(edit order)
-    sheet_of(each.name, rows.map(row => order.map(column => row[column])))
-  })
-
-  rng.shuffle(edit sheets)
+  sheets = shuffled_sheets(edit rng, package)
   expect without_order(rebuild.from_sheets(sheets)) == without_order(package)
 }
 
