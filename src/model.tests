@@ -3,7 +3,7 @@
 import random { Rng }
 import ./csv { Row }
 import ./helpers { pick, sheet_of }
-import ./json { Value }
+import ./json { Hop, Value }
 import ./problem { CellName, Problem }
 import ./rebuild
 
@@ -312,6 +312,34 @@ fn Model.package(self) -> Value {
   :object(fields)
 }
 
+// Returns the cell that `compare` should give for what's at a place, or in its `:json` cell.
+fn Model.first_cell(self, place: [Part], is_item: Bool) -> CellName {
+  counted = @facts.filter(fact => fact.place == place and (fact.is_created or not is_item))
+  cells = counted.flat_map(fact => {
+    fact.columns.map(column => CellName { sheet: fact.sheet, row: fact.row, column })
+  })
+
+  cells.sorted_by(cell => (cell.sheet != "grants.csv", cell.sheet[..], cell.row, cell.column))[0]
+}
+
+// Returns the path and the cell of every value that's inside a place.
+fn Model.cells_in(self, place: [Part], path: [Hop]) -> List<(List<Hop>, CellName)> {
+  var found = List<(List<Hop>, CellName)>()
+  for at, part in @parts_in(place) {
+    inner = path + [if part.is_item { Hop.item(at) } else { Hop.field(part.label) }]
+    found.push((inner, @first_cell(place + [part], part.is_item)))
+    found.append(@cells_in(place + [part], inner))
+  }
+
+  match @facts.first_where(fact => fact.place == place)?.means() {
+    some("[1]") => found.push((path + [:item(0)], @first_cell(place, is_item: true)))
+    some(`{"p":1,"q":2}`) => found.push((path + [:field("q")], @first_cell(place, is_item: false)))
+    else => {}
+  }
+
+  found
+}
+
 // ## Drawing sheets
 
 const sheet_names: List<Text> = ["a.csv", "a.b.csv", "b.csv", "notes.csv", "package.csv"]
@@ -429,7 +457,8 @@ fn compare(folder: [Drawn]) -> List<Text> {
   }
 
   findings = model.findings()
-  package = rebuild.from_sheets(folder.map(each => sheet_of(each.name, each.rows))) catch e {
+  sheets = folder.map(each => sheet_of(each.name, each.rows))
+  package = rebuild.from_sheets(sheets) catch e {
     reported = e.problems.flat_map(lines_of)
     expect not findings.is_empty()
     expect findings.filter(ways => reported.count(line => ways.has(line)) != 1) == []
@@ -446,6 +475,10 @@ fn compare(folder: [Drawn]) -> List<Text> {
 
   expect findings == []
   expect package == model.package()
+
+  (_, origins) = rebuild.with_origins(sheets)
+  for (path, cell) in model.cells_in([], []) { expect origins.first_cell(path) == cell }
+
   if folder.count(sheet => sheet.rows.size > 1) > 1 { ["joined"] } else { [] }
 }
 

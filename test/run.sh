@@ -29,9 +29,19 @@ expect_exit 0 "$PROGRAM" to-json sheets back.json
 expect_text back.json '"amountAwarded": 10.50'
 expect_exit 3 "$PROGRAM" to-json sheets back.json
 
+# Either side may be a link, or the folder that I'm in. One that's missing isn't created.
+ln -s sheets linked
+expect_exit 0 "$PROGRAM" compare in.json linked
+expect_text out 'no differences'
+expect_exit 0 sh -c 'cd sheets && "$PROGRAM" compare . ../in.json && "$PROGRAM" compare ../in.json .'
+expect_exit 2 "$PROGRAM" compare in.json missing/
+expect_text err 'no such file or folder'
+test ! -e missing
+
 # Output that's lost is a failure.
 if [ -w /dev/full ]; then
   expect_exit 3 sh -c '"$PROGRAM" to-json sheets > /dev/full'
+  expect_exit 3 sh -c '"$PROGRAM" compare in.json sheets > /dev/full'
 fi
 
 # A sheet that can't be read isn't skipped.
