@@ -54,12 +54,22 @@ pub fn Value.equals(self, other: Value) -> Bool { self == other }
 // Returns the part of a value that a path leads to.
 pub fn Value.at(self, path: [Hop]) -> read Value? {
   from self
+  claim identical(result, @part_at(path))
 
   hop = path.last() else return self
   outer = try @at(path[..path.size - 1])
   match hop {
     :field(name) => if outer is :object(fields) { fields.get(name) } else { none }
     :item(position) => if outer is :list(items) { items.get(position) } else { none }
+  }
+}
+
+pub spec fn Value.part_at(self, path: [Hop]) -> Value? {
+  hop = path.last() else return self
+  match (try @part_at(path[..path.size - 1]), hop) {
+    (:object(fields), :field(name)) => fields.get(name)
+    (:list(items), :item(position)) => items.get(position)
+    else => none
   }
 }
 
