@@ -13,6 +13,16 @@ pub data Side { package: Value, origins: Origins? = none }
 pub data Outcome { differs: Bool, text: Text }
 
 pub fn of(old_side: Side, new_side: Side) -> Outcome {
+  // I'm never told "no differences" if the sides have different values.
+  claim result.differs
+    or difference.are_alike_but_for([], old_side.package, new_side.package, [], [])
+  claim result.differs == (result.text != "no differences\n")
+
+  // Every difference has its line.
+  claim every each in difference.between(old_side.package, new_side.package) {
+    result.text.contains(line_for(each, old_side, new_side))
+  }
+
   found = difference.between(old_side.package, new_side.package)
   if found.is_empty() { return Outcome { differs: false, text: "no differences\n" } }
 

@@ -163,6 +163,21 @@ fn compare(old_name: cli.File, new_name: cli.File) -> u8 {
   // Comparing never writes or changes a file.
   claim never uses files except [files.read]
 
+  // All that's printed is the whole outcome for these two sides, and the exit code goes by it.
+  claim before comparison.of(was, now) {
+    (any read_side(name) returned side { name.text() == old_name.text() and identical(side, was) })
+      and any read_side(name) returned side {
+        name.text() == new_name.text() and identical(side, now)
+      }
+  }
+
+  claim before print_comparison(text) { last comparison.of returned found and text == found.text }
+  claim if succeeds {
+    print_comparison returned _
+      and last comparison.of returned found
+      and result == if found.differs { 4 } else { 0 }
+  }
+
   old_side = read_side(old_name)
   new_side = read_side(new_name)
   outcome = comparison.of(old_side, new_side)
@@ -188,6 +203,11 @@ fn json_side(file: Path) -> Side {
 }
 
 fn folder_side(folder: Path) -> Side {
+  // Every problem that was found is printed.
+  claim after rebuild.with_origins failed refused {
+    every each in refused.problems { io.print_error(each.text()) called }
+  }
+
   sheets = read_sheets(folder) catch e { fail Failure.read_failed("{e}") }
   (package, origins) = rebuild.with_origins(sheets) catch e {
     print_report(e.problems)
@@ -200,6 +220,10 @@ fn folder_side(folder: Path) -> Side {
 }
 
 fn print_comparison(text: Str) {
+  claim if succeeds { io.write_stdout(text.bytes) returned _ }
+  claim io.write_stdout.calls.size <= 1
+  claim never uses Stdout except [io.write_stdout]
+
   io.write_stdout(text) catch e { fail Failure.write_failed("{e}") }
 }
 

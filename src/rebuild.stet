@@ -71,6 +71,12 @@ pub fn from_sheets(sheets: [Sheet]) -> Value {
 
 // Does what `from_sheets` does, and keeps track of where each value came from.
 pub fn with_origins(sheets: [Sheet]) -> (Value, Origins) {
+  claim if succeeds {
+    from_sheets(sheets) returns rebuilt and identical(result.0, rebuilt)
+  }
+
+  claim if from_sheets(sheets) returns _ { succeeds }
+
   reader = read_all(sheets)
   package = reader.package()
   (package, Origins(take reader.sheet_names, take reader.ledger, take reader.key_cells))
