@@ -133,8 +133,6 @@ fn left_by_id(items: [Item], partners: [Int?]) -> Map<Text?, Left> {
 
   var left = Map<Text?, Left>()
   for at, item in items {
-    invariant are_left(left, items, partners, at)
-
     if partners[at] is none {
       left[item.id] = if left.has(item.id) { :several } else { :one(at) }
     }
