@@ -5,6 +5,7 @@ Build it with `stet release -o out/grantsheets`.
 
     out/grantsheets to-csv sample/grants.json sheets
     out/grantsheets to-json sheets back.json    # leave out back.json to print it
+    out/grantsheets compare sample/grants.json sheets
 
 The output has to be a new file, or a new or empty folder. If the sheets have problems, they're
 listed on standard error, and no JSON is written:
@@ -17,14 +18,39 @@ listed on standard error, and no JSON is written:
       changes.csv, row 2, column B: 3500
     grantsheets: 2 problems, so no JSON was written
 
-It exits with 1 for a problem in the data, 2 for a wrong command or input that can't be read, and 3
-if the output can't be written.
+It exits with 1 for a problem in the data, 2 for a wrong command or input that can't be read, 3 if
+the output can't be written, and 4 if `compare` finds differences.
 
 Save your edits as CSV. For a spreadsheet's own file in the folder, to-json prints a line such as
 `grants.xlsx was not read: only .csv files are sheets` on standard error, and carries on.
 
 **In a spreadsheet, import the sheets as UTF-8 with every column as text.** If you just open one,
 the spreadsheet may drop leading zeros, rewrite dates, and run a cell that starts with `=`.
+
+## Check before you publish
+
+`compare OLD NEW` lists what has changed since you last published. Each side is a JSON file or a
+folder of sheets, and neither is touched. Say that a spreadsheet dropped a number's zeros in the
+sample's sheets, and a recipient's row was deleted:
+
+    $ out/grantsheets compare sample/grants.json sheets
+    grants[id "360G-EX-001"]/recipientOrganization[id "GB-COH-00123456"]/companyNumber: changed "00123456" to "123456" (recipientOrganization.csv, row 2, column D) [zeros lost]
+    grants[id "360G-EX-002"]/recipientOrganization: removed [{"id":"GB-CHC-000777","name":"Sing North"}]
+    2 differences; grants: 0 added, 0 removed, 2 changed, 0 unchanged
+
+If nothing differs, it prints `no differences` and exits with 0. If a side has problems, they're
+reported as they are in a conversion, and nothing is compared.
+
+- **Sorting makes no difference.** The order of fields and of lists of objects doesn't count. Types
+  and digits do, so `1000`, `1000.00` and `"1000"` all differ. Any other list, such as `["a","b"]`,
+  is compared whole and in order, with all the lists inside it.
+- **A value from a folder comes with its cell,** or with the first if it has several.
+- **Likely damage is marked** as `[zeros lost]`, `[digits lost]` (for `1.23457E+11`) or
+  `[date rewritten]` (for `01/03/2026`).
+- **It never guesses which item is which.** Items with no difference pair off first. Then two pair
+  if each is the only one left in its list with that `id`, or with none. The rest are listed whole,
+  as removed and added, with no mark. That's what you'll see if an `id` itself changes, or if two
+  items change that share an `id` or have none. A `#` plays no part.
 
 ## The sheets
 
@@ -110,9 +136,27 @@ list's homes and which is the outermost, and so whether a sheet creates an item 
 - that the report has nothing extra, and its wording, row numbers and column letters;
 - writing the JSON with indentation, and passing each sheet's bytes to and from its file.
 
+**Comparing.** Given the two sides as they were read, it's proved that:
+
+- Nothing is missed. Apart from the differences that are found, and the order of fields and of lists
+  of objects, the sides have the same values. So you're never wrongly told `no differences`.
+- A value that's found to be changed does differ between the two places that were compared, and a
+  field that's added or removed is in just one of them.
+- No item is in two pairs. Items with the same fingerprint pair off, and two others pair just if
+  each is the only one left with that id.
+- Each difference's line is printed, and a run that gets that far exits with 0 just if there are
+  none.
+- A folder is accepted just when to-json would accept its sheets, and gives the same JSON.
+
+That a fingerprint is shared just by items with no difference is only tested, so **it's only tested
+that sorting never shows as a difference,** and that no item is needlessly added and removed. So are
+which of two copies pairs first, which ids match, each value's cell, the marks, the counts, and the
+wording and order of the lines.
+
 **Files.** It's proved that they're only written by the two library calls that make a new file or
 folder, with replacing turned off. That those never leave half of the output is only tested, by
-simulated kills, power cuts and disk failures, and by two runs at once.
+simulated kills, power cuts and disk failures, and by two runs at once. It's proved that `compare`
+only reads them.
 
 **The tests** take generated packages, every pair of some small items, and a very wide package
 through the round trip, and shuffle the sheets. A plain model of the rules above gives the JSON or
@@ -120,5 +164,11 @@ the report for 15,000 drawn folders, with `#`, blank identifiers, lists in the m
 sheets, typed columns and bad cells. A script takes 20,000 grants through the built program, checks
 them with Python's readers, and then checks a report of 60,000 problems.
 
+The same model gives each value's cell in those folders. Another gives what `compare` prints for
+2,000 drawn pairs of packages, where the changes that it finds are also made to OLD, to get NEW. A
+script compares 100,000 grants that have no ids, have one id between them, or have all changed.
+
 Everything is held in memory. 100,000 grants (70 MB of JSON) took 1 s and 0.6 GB to convert to
 sheets, and 2 s and 1.3 GB to convert back. Even a blank cell takes over 30 bytes as it's read.
+Comparing that JSON with its sheets took 3 s and 1.8 GB. With 1.2 million differences it took 7 s,
+or 10 s and 3.4 GB between two folders.
