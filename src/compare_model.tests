@@ -84,7 +84,7 @@ fn model_lines(place: Str, was: Value, now: Value) -> List<Text> {
   if written(was) == written(now) { return [] }
 
   // This is all the damage that the drawn values can show.
-  has_lost_zeros = written(was) is `"01"` | "1.0" and written(now) is `"1"` | "1"
+  has_lost_zeros = (written(was), written(now)) is (`"01"` | "1.0", `"1"` | "1") | ("1.0", `"01"`)
   mark = if has_lost_zeros { " [zeros lost]" } else { "" }
   ["{place}: changed {written(was)} to {written(now)}{mark}"]
 }

@@ -5,6 +5,7 @@ test mark {
   "12500.50", "12500.5"                 => "zeros lost"
   "-010.00", "-10"                      => "zeros lost"
   "0001", "1.0"                         => "zeros lost"
+  "1.0", "01"                           => "zeros lost"
   "-0.00", "0"                          => "zeros lost"
   "001", "1.0"                          => ""
   "1000", "1000.00"                     => ""
