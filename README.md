@@ -136,7 +136,7 @@ list's homes and which is the outermost, and so whether a sheet creates an item 
 - that the report has nothing extra, and its wording, row numbers and column letters;
 - writing the JSON with indentation, and passing each sheet's bytes to and from its file.
 
-**Comparing.** Given the two sides as they were read, it's proved that:
+**Comparing.** Given what the parsers return, it's proved that:
 
 - Nothing is missed. Apart from the differences that are found, and the order of fields and of lists
   of objects, the sides have the same values. So you're never wrongly told `no differences`.
@@ -146,7 +146,7 @@ list's homes and which is the outermost, and so whether a sheet creates an item 
   each is the only one left with that id.
 - Each difference's line is printed, and a run that gets that far exits with 0 just if there are
   none.
-- A folder is accepted just when to-json would accept its sheets, and gives the same JSON.
+- A folder that's compared has sheets that to-json would accept, and gives the same JSON.
 
 That a fingerprint is shared just by items with no difference is only tested, so **it's only tested
 that sorting never shows as a difference,** and that no item is needlessly added and removed. So are

@@ -203,6 +203,15 @@ fn json_side(file: Path) -> Side {
 }
 
 fn folder_side(folder: Path) -> Side {
+  // It's made from all the sheets that were read.
+  claim before rebuild.with_origins(given) {
+    last read_sheets(from) returned found and from == folder and given == found
+  }
+
+  claim if succeeds {
+    last rebuild.with_origins returned rebuilt and identical(result.package, rebuilt.0)
+  }
+
   // Every problem that was found is printed.
   claim after rebuild.with_origins failed refused {
     every each in refused.problems { io.print_error(each.text()) called }
