@@ -314,7 +314,9 @@ fn Model.package(self) -> Value {
 
 // Returns the cell that `compare` should give for what's at a place, or in its `:json` cell.
 fn Model.first_cell(self, place: [Part], is_item: Bool) -> CellName {
-  counted = @facts.filter(fact => fact.place == place and (fact.is_created or not is_item))
+  facts = @facts.filter(fact => fact.place == place)
+  creating_rows = facts.filter(fact => fact.is_created).map(fact => (fact.sheet, fact.row))
+  counted = facts.filter(fact => not is_item or creating_rows.has((fact.sheet, fact.row)))
   cells = counted.flat_map(fact => {
     fact.columns.map(column => CellName { sheet: fact.sheet, row: fact.row, column })
   })

@@ -38,6 +38,11 @@ test "a row that only names an item counts for its id and its list, but not for 
   expect cell_for(each("grants/0/r", "grants/0/r/1/id"), sheets) == "changes.csv B2"
 }
 
+test "a row that both names an item and creates it counts with all of the item's cells" {
+  sheets: List<Text> = ["grants.csv|id|G1", "notes.csv|a/0/id,a/0/b/0/id,id,a/1/id|1,1,G1,1"]
+  expect cell_for("grants/0/a/0", sheets) == "notes.csv A2"
+}
+
 test "a :json cell is the cell of all that it holds" {
   sheets: List<Text> = ["grants.csv|id", `package.csv|title,a:json|T,"[{},{""title"":1}]"`]
   expect cell_for(each("a", "a/1", "a/1/title"), sheets) == "package.csv B2"
