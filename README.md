@@ -170,5 +170,5 @@ script compares 100,000 grants that have no ids, have one id between them, or ha
 
 Everything is held in memory. 100,000 grants (70 MB of JSON) took 1 s and 0.6 GB to convert to
 sheets, and 2 s and 1.3 GB to convert back. Even a blank cell takes over 30 bytes as it's read.
-Comparing that JSON with its sheets took 3 s and 1.8 GB. With 1.2 million differences it took 7 s,
-or 10 s and 3.4 GB between two folders.
+Comparing that JSON with its sheets took 3 to 5 s and 1.8 GB. With 1.2 million differences it took
+7 to 9 s, or 10 to 14 s and 3.4 GB between two folders.
