@@ -1,10 +1,10 @@
 # Notes
 
 ## Open questions
-- Should `compare` ignore the order of a list of objects that's inside some other kind of list, as
-  in `[1,[{"a":1},{"a":2}]]`? The ticket ignores the order of lists of objects, but also has that
-  outer list compared whole. For now its order counts, so that no change is hidden. Sorting the
-  sheets that to-csv wrote can't reorder it.
+- How should to-csv write text that itself starts with an apostrophe and a risky character, such as
+  `'=1+1`? The ticket gives it no mark, but a text cell would then lose its apostrophe, against
+  rule 1. For now it goes in a `:json` column. A second apostrophe would keep it in its usual column,
+  but would change what a cell such as `''=1+1` means in the sheets that you already have.
 
 ## Rules that must always hold
 1. What I convert to sheets and back has every value that it had: unfamiliar fields, exact amounts,
@@ -19,10 +19,14 @@
 7. A row of another sheet never adds an item to a list that has a home, however the sheets are
    sorted.
 8. I'm told "no differences" exactly when the sides have the same values, apart from the order of
-   fields and of lists of objects. So JSON never differs from its own sheets, however I sort them.
+   fields and of lists of objects. Order does count in a list of objects that's inside another kind
+   of list, at any depth, though the order of fields never does. So JSON never differs from its own
+   sheets, however I sort them.
 9. A comparison misses nothing and makes nothing up: making the listed changes to OLD gives NEW,
    apart from that order, and each cell that's named is about its value.
 10. Comparing never writes or changes a file.
+11. No cell or heading that to-csv writes starts with a risky character (`=`, `+`, `-`, `@`, a tab or
+    a carriage return), unless it's a number in a column of numbers.
 
 ## Other rules
 - No JSON is written while there's a problem.
@@ -30,7 +34,10 @@
 - `1000` and `1000.00` disagree, inside `:json` cells too.
 - `:json` cells agree whatever the order of an object's fields, at any depth, and the first one read
   is written. Order in a list matters, and a conflict shows each cell's own order.
-- Cells get no marks for a spreadsheet's sake.
+- An apostrophe comes off only if it starts a cell in a column of text, `#` included, and a risky
+  character is next. So `''=1` is read as it stands, and so is a heading such as `'@context`.
+- A cell that's refused for its type is shown as it stands, with any apostrophe.
+- If a grant's `id` goes in `id:json`, its rows in other sheets have a blank `id` beside it.
 - The JSON has to be an object whose `grants` is a list of objects, nested at most 200 deep.
 - JSON that has the same field twice in one object is refused, as is half of a surrogate pair.
 - The order of an object's fields isn't kept.
