@@ -45,6 +45,22 @@ test "anything else is compared whole" {
   expect found(other, one) == ["changed / /"]
 }
 
+test "inside another kind of list, the order of objects counts, but never that of fields" {
+  (open, close) = each(("[1,", "]"), ("[", "]"), (`[null,{"y":`, "}]"), (`[[{"y":`, "}]]"))
+  items = [`[{"a":1,"b":2},{}]`, `[{"b":2,"a":1},{}]`, `[{},{"a":1,"b":2}]`].map(list => {
+    "\{\"x\":{open}{list}{close}}"
+  })
+
+  (item, fields_swapped, objects_swapped) = (items[0], items[1], items[2])
+  expect found(item, fields_swapped) == []
+  expect found(item, objects_swapped) == ["changed /x /x"]
+
+  // Twins pair off only if they have no difference.
+  twins = "[{item},{item}]"
+  expect found(twins, "[{fields_swapped},{fields_swapped}]") == []
+  expect found(twins, "[{objects_swapped},{item}]") == ["changed /1/x /0/x"]
+}
+
 test "ids match as when rows join" {
   expect found(`[{},{"id":7}]`, `[{"id":"7"},{}]`) == ["changed /1/id /0/id"]
   expect found(`[{"id":7}]`, each(`[{"id":7.0}]`, `[{"id":"07"}]`, `[{"id":"7 "}]`))

@@ -317,6 +317,27 @@ test "compare pairs the items that it can, and lists the rest whole" with scenar
   })
 }
 
+test "compare minds the order of objects inside another kind of list" with scenarios {
+  with_tool(() => {
+    write_file(
+      "old.json",
+      `{"grants":[{"id":"G1","x":[1,[{"a":1},{"a":2}]]},`
+        + `{"x":[1,{"a":1,"b":2}]},{"x":[2,{"a":1,"b":2}]}]}`,
+    )
+
+    write_file(
+      "new.json",
+      `{"grants":[{"x":[2,{"b":2,"a":1}]},{"x":[1,{"b":2,"a":1}]},`
+        + `{"id":"G1","x":[1,[{"a":2},{"a":1}]]}]}`,
+    )
+
+    expect run_command("compare old.json new.json") == differences([
+      `grants[id "G1"]/x: changed [1,[{"a":1},{"a":2}]] to [1,[{"a":2},{"a":1}]]`,
+      "1 difference; grants: 0 added, 0 removed, 1 changed, 2 unchanged",
+    ])
+  })
+}
+
 test "compare refuses the JSON that to-csv does, and says which side it is" with scenarios {
   with_tool(() => {
     write_file("x", each(concat([`{"grants":[1]}`]), concat(["[]"]), concat(["["]), [u8(0xff)]))
