@@ -65,8 +65,8 @@ fn with_label(items: [Value], id: Str) -> Value { items.filter(item => label(ite
 fn model_lines(place: Str, was: Value, now: Value) -> List<Text> {
   if was is :object(before) and now is :object(after) {
     return Set.of(before.keys() + after.keys()).keys().flat_map(name => {
-      inner =
-        "{place}/{if name is "" | "0" | "#" | "a/0" | "a:json" { json.quote(name) } else { name }}"
+      is_quoted = name is "" | "0" | "#" | "a/0" | "a:json" | "@a"
+      inner = "{place}/{if is_quoted { json.quote(name) } else { name }}"
       if not after.has(name) { return ["{inner}: removed {written(before[name])}"] }
       if not before.has(name) { return ["{inner}: added {written(after[name])}"] }
 

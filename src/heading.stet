@@ -1,6 +1,7 @@
 // Column headings, which are paths into the JSON, such as `beneficiaryLocation/0/latitude:number`.
 import scan
 import ./cell { Kind }
+import ./formula
 import ./json
 import ./standard
 
@@ -59,13 +60,17 @@ pub fn Step.text(self) -> Text {
   claim result.bytes == step_bytes(self)
 
   match self {
-    :field(name) => if is_plain_name(name) { name } else { json.quote(name) }
+    :field(name) => if is_plain_name(name) and not formula.is_risky(name) {
+      name
+    } else {
+      json.quote(name)
+    }
     :index(index) => "{index}"
     :key => key_mark
   }
 }
 
-// Returns whether a field's name can go in a heading without quotes.
+// Returns whether a field's name can be read from a heading without quotes.
 fn is_plain_name(name: Str) -> Bool {
   not name.bytes.all(byte => byte.is_digit())
     and name != key_mark

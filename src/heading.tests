@@ -28,6 +28,25 @@ test "a name that could be misread is quoted" {
   expect parse(heading.text()) == heading
 }
 
+test "a name that starts with a risky character is quoted, wherever it is in the path" {
+  name = each("=", "=a", "+a", "-1", "@context", "\ta", "\ra")
+  heading = Heading { path: [:field(name), :index(0), :field(name)], kind: :number }
+  expect heading.text() == "{json.quote(name)}/0/{json.quote(name)}:number"
+  expect parse(heading.text()) == heading
+}
+
+test "such a name is still read without its quotes" {
+  name = each("=", "=a", "+a", "-1", "@context")
+  expect parse("{name}/{name}") == Heading { path: [:field(name), :field(name)], kind: :text }
+}
+
+test "an apostrophe, or a risky character further on, is just part of a name" {
+  name = each("'@context", "e-mail")
+  heading = Heading { path: [:field(name)], kind: :text }
+  expect heading.text() == name
+  expect parse(name) == heading
+}
+
 test "any heading reads back" (first: Text, index: u16, last: Text, kind: Kind) {
   heading = Heading { path: [:field(first), :index(index), :field(last)], kind }
   expect parse(heading.text()) == heading

@@ -32,7 +32,7 @@ pub fn without_order(value: Value) -> Text {
 // There are few of each, so that names clash and identifiers repeat.
 const names: List<Text> = [
   "id", "id", "id", "a", "a", "A", "b", "amountAwarded", "grants", "package", "", "0", "#", "a/0",
-  "a:json",
+  "a:json", "@a", "'@a",
 ]
 
 const plain_values: List<Text> = [

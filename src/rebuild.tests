@@ -186,6 +186,14 @@ test ":json cells that differ only in the order of their fields agree, and the f
     == `{"grants":[{"id":"G1","x":[1,{"b":2,"a":1}]}]}`
 }
 
+test "a report quotes a name that starts with a risky character" {
+  expect outcome([`grants.csv|id,@type,"""@type"""|G1,Grant,Loan`]) == """
+    cells disagree about grants[id "G1"]/"@type":
+      grants.csv, row 2, column B: "Grant"
+      grants.csv, row 2, column C: "Loan"
+    """
+}
+
 test "cells may disagree about a value's shape" {
   expect outcome(["grants.csv|id,a:json,a/0/x,a/y|G1,[],1,2"]) == """
     cells disagree about grants[id "G1"]/a:

@@ -3,7 +3,11 @@ part of heading
 
 spec fn step_bytes(step: Step) -> [u8] {
   match step {
-    :field(name) => if is_plain_name(name) { name.bytes } else { json.quoted(name) }
+    :field(name) => if is_plain_name(name) and not formula.could_run(name) {
+      name.bytes
+    } else {
+      json.quoted(name)
+    }
     :index(index) => signed_decimal(index)
     :key => key_mark.bytes
   }
