@@ -1,5 +1,6 @@
 // How one JSON value is kept in one cell. A blank cell means that there's no value, and a column's
 // heading gives the type of its cells, so nothing is guessed from how a cell looks.
+import ./formula
 import ./json { Value }
 
 pub table Kind | expected: Str {
@@ -9,7 +10,7 @@ pub table Kind | expected: Str {
   json         | "valid JSON"
 }
 
-// Returns whether an `id` of this kind identifies its item. One such as null is only a value.
+// Returns whether every `id` of this kind identifies its item. One such as null is only a value.
 pub fn Kind.can_identify(self) -> Bool { self is :text | :number }
 
 // Returns the kind of column that a value goes in, and what its cell holds.
@@ -18,7 +19,9 @@ pub fn encode(value: Value) -> (Kind, Text) {
   claim not result.1.is_empty()
 
   match value {
-    :text(text) if not text.is_empty() => (:text, text)
+    // Text that seems to have a mark already would lose its own apostrophe in a text cell.
+    :text(text) if not text.is_empty() and not formula.has_mark(text) =>
+      (:text, formula.marked(text))
     :number(number) => (:number, number)
     :boolean(is_true) => (:boolean, "{is_true}")
     :text(_) | :null | :list(_) | :object(_) => (:json, value.compact())
@@ -27,12 +30,18 @@ pub fn encode(value: Value) -> (Kind, Text) {
 
 // Returns the value in a cell that isn't blank, or none if the cell isn't of that kind.
 pub fn decode(kind: Kind, text: Str) -> Value? {
-  // Text and numbers are taken exactly as they're written.
-  claim if kind == :text { result == Value.text(text) }
+  // Text and numbers are taken exactly as they're written, but for an apostrophe that starts a text
+  // cell and has a risky character next.
+  spec is_marked = text.bytes.first() == '\'' and formula.could_run(text.bytes[1..])
+  claim if kind == :text {
+    result is some(:text(found))
+      and found.bytes == if is_marked { text.bytes[1..] } else { text.bytes }
+  }
+
   claim if kind == :number and result is some(value) { value == Value.number(text) }
 
   match kind {
-    :text => Value.text(text)
+    :text => Value.text(formula.unmarked(text))
     :number => if json.is_number(text) { Value.number(text) } else { none }
 
     // Spreadsheets rewrite true and false in capitals.
@@ -45,18 +54,26 @@ pub fn decode(kind: Kind, text: Str) -> Value? {
   }
 }
 
+// Returns a cell's text without its mark. Only a text cell can have one.
+pub fn unmarked(kind: Kind, text: Str) -> Str {
+  if kind == :text { formula.unmarked(text) } else { text }
+}
+
 // Returns what a filled cell in an `id` column calls its item. A `:json` cell goes by its value, so
 // `"G1"` there is the same as `G1` in a column of text.
 pub fn identifier(kind: Kind, text: Str) -> Text? {
-  if kind.can_identify() { return "{text}" }
+  if kind.can_identify() { return "{unmarked(kind, text)}" }
 
   as_identifier(try decode(kind, text))
 }
 
 // Returns what an item is called if its `id` has this value.
 pub fn as_identifier(id: Value) -> Text? {
-  (kind, text) = encode(id)
-  if kind.can_identify() { text } else { none }
+  match id {
+    :text(text) if not text.is_empty() => text
+    :number(number) => number
+    else => none
+  }
 }
 
 // Any value reads back from its cell just as it was. Deeper ones are refused when JSON is read.

@@ -16,3 +16,25 @@ test "a cell of the wrong kind has no value" {
   expect decode(:boolean, each("yes", "1")) is none
   expect decode(:json, "[1") is none
 }
+
+test "text that starts with a risky character gets an apostrophe, and is read with or without it" {
+  text = each("=", "+", "-", "@", "\t", "\r") + each("", "250", "é")
+  expect encode(:text(text)) == (:text, "'{text}")
+  expect decode(:text, each("'{text}", text)) == Value.text(text)
+}
+
+test "any other text is written and read as it stands" {
+  text = each("'", "''", "'Tis", "'007", "'é", "''=1", " =1", "' =1", "\n=1", "a=1")
+  expect encode(:text(text)) == (:text, text)
+  expect decode(:text, text) == Value.text(text)
+}
+
+test "text whose own apostrophe would come off is kept as JSON" {
+  expect encode(:text("'=1")) == (:json, `"'=1"`)
+  expect decode(:json, `"'=1"`) == Value.text("'=1")
+}
+
+test "only a text cell has an apostrophe" {
+  expect encode(:number("-250")) == (:number, "-250")
+  expect decode(each(:number, :json), "'-250") is none
+}

@@ -25,6 +25,9 @@ type Leaf { path: List<Step>, value: read Value }
 
 type Cell { heading: Heading, text: Text }
 
+// Items are told apart by `name` and not by their cells, since `'-1` and `-1` are the same id.
+type Id { name: Text, cell: Cell }
+
 // A sheet that's being filled. A row has only the cells that aren't blank, by column.
 type Table { columns: Map<Heading, ()> = Map(), rows: List<List<(Int, Text)>> = [] }
 
@@ -86,24 +89,32 @@ fn package_table(fields: Fields) -> Table {
 fn add_rows(edit tables: Tables, path: [Step], items: [Value], parent_links: [Cell]) {
   var uses_of_id = Map<Text, Int>()
   for item in items {
-    if id_cell(path, item) is some(id) { uses_of_id.increment(id.text) }
+    if id_of(path, item) is some(id) { uses_of_id.increment(id.name) }
   }
 
   for index, item in items {
     :object(fields) = item else panic("only lists of objects have rows")
     parts = leaves(copy path, fields)
-    id = id_cell(path, item)
+    id = id_of(path, item)
 
     // Without a key, items that share an identifier would merge, inner rows couldn't name an item
     // that has none, an empty item would be a blank row, and a grant would be taken for a slip.
     needs_key = match id {
-      some(shared) => uses_of_id[shared.text] > 1
+      some(shared) => uses_of_id[shared.name] > 1
       none =>
         path.is_empty() or parts.is_empty() or parts.any(part => rows_in(part.value) is not none)
     }
 
     var links = copy parent_links
-    if id is some(link) { links.push(link) }
+    if id?.cell is some(link) {
+      // A sheet is refused if `id:json` is its only column for the grant.
+      if path.is_empty() and not link.heading.kind.can_identify() {
+        links.push(Cell { heading: Heading { ..link.heading, kind: :text }, text: "" })
+      }
+
+      links.push(link)
+    }
+
     if needs_key {
       links.push(Cell {
         heading: Heading { path: path + [:key], kind: :text },
@@ -113,7 +124,7 @@ fn add_rows(edit tables: Tables, path: [Step], items: [Value], parent_links: [Ce
 
     var row = copy links
     for part in parts {
-      if rows_in(part.value) is none and part.path != id?.heading.path {
+      if rows_in(part.value) is none and part.path != id?.cell.heading.path {
         row.push(cell_for(part.path, part.value))
       }
     }
@@ -153,11 +164,11 @@ fn cell_for(path: [Step], value: Value) -> Cell {
   Cell { heading: Heading { path, kind }, text }
 }
 
-// Returns the cell for the identifier of an item at `path`, if it has one.
-fn id_cell(path: [Step], item: Value) -> Cell? {
+// Returns the identifier of an item at `path`, if it has one.
+fn id_of(path: [Step], item: Value) -> Id? {
   :object(fields) = item else return none
-  id = cell_for(path + [:field(standard.identifier)], try fields.get(standard.identifier))
-  if id.heading.kind.can_identify() { id } else { none }
+  id = try fields.get(standard.identifier)
+  Id { name: try cell.as_identifier(id), cell: cell_for(path + [:field(standard.identifier)], id) }
 }
 
 fn Table.add_row(edit self, take cells: List<Cell>) {

@@ -44,6 +44,30 @@ test "a key tells items apart where their identifiers can't" {
   ]
 }
 
+test "text gets its apostrophe in every sheet, and so do ids" {
+  expect lines_for(
+    `{"@context":"=b","grants":[{"id":"+G1","title":"- roof, gutters","amountAwarded":-250,`
+      + `"a":[{"id":"@R","-x":"-250"}]}]}`
+  )
+    == [
+      ["grants.csv", core, `'+G1,"'- roof, gutters",,-250,,`],
+      ["a.csv", `id,a/0/id,"a/0/""-x"""`, "'+G1,'@R,'-250"],
+      ["package.csv", `"""@context"""`, "'=b"],
+    ]
+}
+
+test "ids need a key if they're alike without the apostrophe" {
+  expect sheets_for(`{"id":"-1"},{"id":-1}`)
+    == [["grants.csv", "{core},#,id:number", "'-1,,,,,,1,", ",,,,,,2,-1"]]
+}
+
+test "an id whose own apostrophe would come off goes in id:json" {
+  expect sheets_for(`{"id":"'=G","a":[{"id":"'=R"}]}`) == [
+    ["grants.csv", "{core},id:json", `,,,,,,"""'=G"""`],
+    ["a.csv", "id,id:json,a/0/id:json", `,"""'=G""","""'=R"""`],
+  ]
+}
+
 test "what's beside the grants has a sheet of its own" {
   expect lines_for(`{"publisher":{"name":"Fund"},"grants":[],"extensions":[{}]}`)
     == [["grants.csv", core], ["package.csv", "publisher/name,extensions:json", "Fund,[\{}]"]]

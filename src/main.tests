@@ -496,3 +496,27 @@ test "compare marks what looks like a spreadsheet's damage" with scenarios {
     ])
   })
 }
+
+test "compare shows values without the apostrophe, and risky names in quotes" with scenarios {
+  with_tool(() => {
+    write_file(
+      "old.json",
+      `{"@context":"=a","grants":[{"id":"+G1","title":"- roof","amountAwarded":-250,`
+        + `"budget":{"-x":"@two","+y":"gone"}}]}`,
+    )
+
+    write_file(
+      "new.json",
+      `{"@context":"=b","grants":[{"id":"+G1","title":"- new roof","amountAwarded":-250,`
+        + `"budget":{"-x":"@two"}}]}`,
+    )
+
+    expect run_command("to-csv new.json s") == CommandResult {}
+    expect run_command("compare old.json s") == differences([
+      `"@context": changed "=a" to "=b" (package.csv, row 2, column A)`,
+      `grants[id "+G1"]/budget/"+y": removed "gone"`,
+      `grants[id "+G1"]/title: changed "- roof" to "- new roof" (grants.csv, row 2, column B)`,
+      "3 differences; grants: 0 added, 0 removed, 1 changed, 0 unchanged",
+    ])
+  })
+}

@@ -262,7 +262,7 @@ fn Line.identity(self, item: Branch, first_cell: Source) -> (Identity, Source) {
 
       text = @cells[column.position]
       match child.step {
-        :key => key = text
+        :key => key = cell.unmarked(column.kind, text)
         :field(name) if name == standard.identifier and id.is_empty() => {
           id = cell.identifier(column.kind, text) else continue
           id_cell = @source(column.position)

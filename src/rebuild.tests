@@ -62,6 +62,49 @@ test "an identifier in an id:json column joins rows, as any other does" {
     """
 }
 
+test "the apostrophe comes off text that starts with a risky character" {
+  expect outcome([
+    `grants.csv|id,title,description,amountAwarded|G1,'=1+1,"'- new roof, gutters",-250`
+      + "|G2,'@Home Youth,'+44 1530 000000,10|G3,'\tindented,\"'\rlate\",",
+  ])
+    == `{"grants":[{"id":"G1","title":"=1+1","description":"- new roof, gutters",`
+      + `"amountAwarded":-250},`
+      + `{"id":"G2","title":"@Home Youth","description":"+44 1530 000000","amountAwarded":10},`
+      + `{"id":"G3","title":"\tindented","description":"\rlate"}]}`
+}
+
+test "other apostrophes, a bare formula and a bare heading are read as they stand" {
+  expect outcome(["grants.csv|id,title,code,sum,mark,@type|G1,'Tis the season,'007,=1+1,',Grant"])
+    == `{"grants":[{"id":"G1","title":"'Tis the season","code":"'007","sum":"=1+1","mark":"'",`
+      + `"@type":"Grant"}]}`
+}
+
+test "rows join and cells agree with or without the apostrophe" {
+  r = "recipientOrganization"
+  expect outcome([
+    "grants.csv|id,title|'-G1,'=A",
+    "{r}.csv|id,{r}/0/id|-G1,@R",
+    "updates.csv|id,title,{r}/0/id,{r}/0/name|'-G1,=A,'@R,Hall",
+  ]) == `{"grants":[{"id":"-G1","title":"=A","recipientOrganization":[{"id":"@R","name":"Hall"}]}]}`
+
+  expect outcome(["grants.csv|#|'-1", "a.csv|#,a/0/x|-1,A"]) == `{"grants":[{"a":[{"x":"A"}]}]}`
+}
+
+test "a report shows values without the apostrophe" {
+  expect outcome(["changes.csv|id,title,#|G1,'=B|'-G2,,'+1", "grants.csv|id,title|G1,'=A"]) == """
+    changes.csv, row 3, column A: this row has no parent: there is no grants[id "-G2", # "+1"]
+    cells disagree about grants[id "G1"]/title:
+      grants.csv, row 2, column B: "=A"
+      changes.csv, row 2, column B: "=B"
+    """
+}
+
+test "a number with an apostrophe is refused" {
+  expect outcome(["grants.csv|id,amountAwarded|G1,'-250"])
+    == "grants.csv, row 2, column B: expected a number such as 1500.50, with no symbols, commas or "
+      + `leading zeros, but found "'-250"`
+}
+
 test "items with no identifier never merge" {
   expect outcome(["grants.csv|id|G1", "a.csv|id,a/0/x|G1,same|G1,same", "spare.csv|,|"])
     == `{"grants":[{"id":"G1","a":[{"x":"same"},{"x":"same"}]}]}`
