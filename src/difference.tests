@@ -65,6 +65,8 @@ test "ids match as when rows join" {
   expect found(`[{},{"id":7}]`, `[{"id":"7"},{}]`) == ["changed /1/id /0/id"]
   expect found(`[{"id":7}]`, each(`[{"id":7.0}]`, `[{"id":"07"}]`, `[{"id":"7 "}]`))
     == ["removed /0 /", "added / /0"]
+  expect found(`[{"id":-7}]`, `[{"id":"-7"}]`) == ["changed /0/id /0/id"]
+  expect found(`[{"id":"'-7"}]`, each(`[{"id":"-7"}]`, `[{}]`)) == ["removed /0 /", "added / /0"]
   expect found(`[{"id":null}]`, each(`[{"id":""}]`, `[{"id":true}]`, `[{"id":[7]}]`))
     == ["changed /0/id /0/id"]
 }

@@ -42,6 +42,10 @@ const plain_values: List<Text> = [
   "1",
   "1.0",
   "-0.10e400",
+  `"-0.10e400"`,
+  `"'-0.10e400"`,
+  `"''=1"`,
+  `"\r@"`,
   `""`,
   `" "`,
   `"null"`,

@@ -53,10 +53,11 @@ fn Drawn.filled(self, row: Int) -> List<Int> {
 
 // Returns what one of the cells that are drawn would call an item, if it's text or a number.
 table name_in(kind: Str, text: Str) -> Text? {
-  "text" or "number" | _                   => "\"{text}\""
-  "json"             | "1" or "2" or "1.0" => "\"{text}\""
-  "json"             | `"1"` or `"2"`      => "{text}"
-  _                  | _                   => none
+  "text"             | "'-1"                       => `"-1"`
+  "text" or "number" | _                           => "\"{text}\""
+  "json"             | "1" or "2" or "1.0" or "-1" => "\"{text}\""
+  "json"             | `"1"` or `"2"`              => "{text}"
+  _                  | _                           => none
 }
 
 // Returns the column of a row's first cell that gives `item` its `id` or its `#`.
@@ -152,15 +153,16 @@ fn Drawn.turn(self, position: Int, row: Int, steps: [Text]) -> List<Int> {
 
 // Returns the JSON for one of the cells that are drawn, or none if it's of the wrong type.
 table json_for(kind: Str, text: Str) -> Text? {
+  "text"    | "'-1"                         => `"-1"`
   "text"    | _                             => "\"{text}\""
-  "number"  | "1" or "2" or "1.0"           => "{text}"
+  "number"  | "1" or "2" or "1.0" or "-1"   => "{text}"
   "boolean" | "true" or "TRUE"              => "true"
   "boolean" | "false"                       => "false"
   "json"    | "1" or "2" or "1.0" or "true" => "{text}"
   "json"    | "false" or "null" or "[]"     => "{text}"
   "json"    | `{"p":1,"q":2}`               => "{text}"
   "json"    | `{"q":2,"p":1}`               => "{text}"
-  "json"    | "[1]"                         => "{text}"
+  "json"    | "[1]" or "-1"                 => "{text}"
   "json"    | `"1"` or `"2"` or `""`        => "{text}"
   _         | _                             => none
 }
@@ -357,7 +359,9 @@ const column_groups: List<Text> = [
   "a/0/id,a/0/b:json",
 ]
 
-const any_cells: List<Text> = ["1", "2", "1.0", "01", "true", "TRUE", "null", "[]", "£1", " "]
+const any_cells: List<Text> = [
+  "1", "2", "1.0", "01", "true", "TRUE", "null", "[]", "£1", " ", "'1", "''-1",
+]
 
 // `untidiness` is the chance that a cell is drawn with no regard to its column.
 fn draw_cell(edit rng: Rng, heading: Str, untidiness: F64) -> Text {
@@ -406,7 +410,21 @@ fn draw_folder(edit rng: Rng) -> List<Drawn> {
   untidiness = if rng.chance(0.3) { 0.15 } else { 0.0 }
   var names = rng.sample(sheet_names, rng.below(4)) + ["grants.csv"]
   rng.shuffle(edit names)
-  names.map(name => draw_sheet(edit rng, name, links, untidiness))
+  var folder = names.map(name => draw_sheet(edit rng, name, links, untidiness))
+  if rng.chance(0.2) {
+    for edit sheet in folder { sheet.make_risky(edit rng) }
+  }
+
+  folder
+}
+
+// Turns each 1 into -1, with or without an apostrophe.
+fn Drawn.make_risky(edit self, edit rng: Rng) {
+  for edit row in @rows {
+    for edit text in row {
+      if text == "1" { text = pick(edit rng, ["-1", "'-1"]) }
+    }
+  }
 }
 
 // ## Comparing

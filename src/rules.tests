@@ -37,6 +37,46 @@ test "every pair of small items makes the round trip, as grants or inside one" {
   }
 }
 
+// Returns the cells that start with a risky character, other than numbers in columns of numbers.
+fn formulas_in(package: Value) -> List<Text> {
+  var found = List<Text>()
+  for file in flatten.to_sheets(package) {
+    rows = csv.parse(file.contents)
+    for at, row in rows {
+      for column, text in row {
+        title = rows[0][column]
+        has_numbers = at > 0 and (title == "amountAwarded" or title.ends_with(":number"))
+        is_risky = text.bytes is ['=' | '+' | '-' | '@' | '\t' | '\r', ..]
+        if is_risky and not (has_numbers and json.is_number(text)) { found.push(text) }
+      }
+    }
+  }
+
+  found
+}
+
+test "no cell or heading starts like a formula" (seed: u64) {
+  var rng = random.new(seed)
+  expect formulas_in(any_package(edit rng)) == []
+}
+
+test "text with apostrophes and risky characters is safe and kept, as a name, an id or a value" {
+  start = each("", "'", "''") + each("", "=", "+", "-", "@", "\t", "\r")
+  shape = `{T:T,"grants":[{"id":T,"amountAwarded":T,T:[{"id":T,T:[{T:T,"x":[T]}]}]}]}`
+  package = json.parse(shape.replace("T", json.quote(start + each("", "1"))))
+  expect formulas_in(package) == []
+  expect round_trip(package) == package
+}
+
+test "ids that differ by an apostrophe or a type each keep their own rows" {
+  ids = ["-1", `"-1"`, `"'-1"`, `"''-1"`, `"\"'-1\""`]
+  items =
+    `{"id":A,"x":[{"y":1}]},{"id":B,"x":[{"y":2}]}`.replace("A", each(ids)).replace("B", each(ids))
+  (open, close) = each(("", ""), (`{"a":[`, "]}"))
+  package = json.parse("\{\"grants\":[{open}{items}{close}]}")
+  expect round_trip(package) == package
+}
+
 test "lists whose sheet names clash make the round trip" {
   long = "x".repeat(200)
   (first, second) = each(("a", "A"), ("a-b", "a_b"), ("grants", "package"), ("{long}1", "{long}2"))

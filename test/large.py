@@ -31,6 +31,8 @@ def grant(n):
             for r in range(1 + n % 2)
         ],
         "unfamiliar": {"flag": n % 3 == 0, "mixed": [None, "", "007", 7, [], {}][n % 6]},
+        "@note": ["", "'", "''"][n % 3] + "=+-@\t\r0"[n % 7] + "1",
+        "balance": -n,
     }
 
 
@@ -51,10 +53,12 @@ run("to-csv", "in.json", "sheets")
 run("to-json", "sheets", "back.json")
 assert load("back.json") == original, "the round trip changed something"
 
-# Shuffle each sheet, and save it as a spreadsheet might.
+# Check that nothing looks like a formula. Then shuffle each sheet, and save it as a spreadsheet might.
 for path in pathlib.Path("sheets").iterdir():
     with open(path, newline="", encoding="utf-8") as file:
         headings, *rows = csv.reader(file, strict=True)
+    texts = [text for row in rows for name, text in zip(headings, row) if name != "balance:number"]
+    assert not any(text.startswith(tuple("=+-@\t\r")) for text in headings + texts), path
     random.shuffle(rows)
     with open(path, "w", newline="", encoding="utf-8-sig") as file:
         csv.writer(file, quoting=csv.QUOTE_ALL).writerows([headings, *rows])
