@@ -18,6 +18,14 @@ pub fn encode(value: Value) -> (Kind, Text) {
   // A blank cell would mean that there's no value.
   claim not result.1.is_empty()
 
+  // Text that starts with a risky character gets an apostrophe, and a number gets none.
+  claim if value is :text(text) and formula.could_run(text) {
+    result.0 == :text and result.1.bytes == ['\''] + text.bytes
+  }
+
+  claim if value is :number(number) { result.0 == :number and result.1 == number }
+  claim is_safe(result.0, result.1)
+
   match value {
     // Text that seems to have a mark already would lose its own apostrophe in a text cell.
     :text(text) if not text.is_empty() and not formula.has_mark(text) =>
@@ -26,6 +34,11 @@ pub fn encode(value: Value) -> (Kind, Text) {
     :boolean(is_true) => (:boolean, "{is_true}")
     :text(_) | :null | :list(_) | :object(_) => (:json, value.compact())
   }
+}
+
+// Says that a cell doesn't start with a risky character, unless it's a number and is typed as one.
+pub spec fn is_safe(kind: Kind, text: Str) -> Bool {
+  not formula.could_run(text) or (kind == :number and json.is_number(text))
 }
 
 // Returns the value in a cell that isn't blank, or none if the cell isn't of that kind.
@@ -62,6 +75,9 @@ pub fn unmarked(kind: Kind, text: Str) -> Str {
 // Returns what a filled cell in an `id` column calls its item. A `:json` cell goes by its value, so
 // `"G1"` there is the same as `G1` in a column of text.
 pub fn identifier(kind: Kind, text: Str) -> Text? {
+  // It goes by the cell's value, so rows join with or without an apostrophe.
+  claim if not text.is_empty() and decode(kind, text) is some(id) { result == as_identifier(id) }
+
   if kind.can_identify() { return "{unmarked(kind, text)}" }
 
   as_identifier(try decode(kind, text))

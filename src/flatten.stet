@@ -2,6 +2,7 @@
 // them. Each row starts with the identifiers of the items that it's in.
 import ./cell
 import ./csv { Row }
+import ./formula
 import ./heading { Heading, Step }
 import ./json { Value }
 import ./sheet { Sheet }
@@ -24,12 +25,20 @@ type Fields = Map<Text, Value>
 type Leaf { path: List<Step>, value: read Value }
 
 type Cell { heading: Heading, text: Text }
+  claim cell.is_safe(@heading.kind, @text)
 
 // Items are told apart by `name` and not by their cells, since `'-1` and `-1` are the same id.
 type Id { name: Text, cell: Cell }
 
 // A sheet that's being filled. A row has only the cells that aren't blank, by column.
 type Table { columns: Map<Heading, ()> = Map(), rows: List<List<(Int, Text)>> = [] }
+  claim every row in @rows { is_safe_under(@columns.keys(), row) }
+
+spec fn is_safe_under(headings: [Heading], row: [(Int, Text)]) -> Bool {
+  every (column, text) in row {
+    headings.get(column) is some(above) and cell.is_safe(above.kind, text)
+  }
+}
 
 // Each list's table, by the path from a grant to the list's items.
 type Tables = Map<List<Step>, Table>
@@ -46,6 +55,10 @@ pub fn package_fields(package: Value) -> read Map<Text, Value> {
 }
 
 pub fn to_sheets(package: Value) -> List<Sheet> {
+  claim if succeeds {
+    every each in result { has_no_formula(each.contents) }
+  }
+
   fields = package_fields(package)
   :list(grants) = fields[standard.grants] else panic("a package has a list of grants")
 
@@ -64,6 +77,27 @@ pub fn to_sheets(package: Value) -> List<Sheet> {
   }
 
   sheets
+}
+
+// Says that no cell or heading in a CSV file starts with a risky character, unless it's a number in
+// a column of numbers.
+pub spec fn has_no_formula(file: [u8]) -> Bool {
+  any lines: List<Row> { file == csv.rows_from(lines, 0) and are_safe(lines) }
+}
+
+spec fn are_safe(lines: [Row]) -> Bool {
+  every at, line in lines {
+    every column, text in line {
+      if formula.could_run(text) {
+        at > 0
+          and json.is_number(text)
+          and lines[0].get(column) is some(title)
+          and heading.is_for_numbers(title)
+      } else {
+        true
+      }
+    }
+  }
 }
 
 fn empty_main_table() -> Table {
@@ -197,13 +231,15 @@ fn Table.to_csv(self) -> List<u8> {
     csv.parse(result).size == @rows.size + 1 and @starts_as(csv.parse(result))
   }
 
+  claim has_no_formula(result)
+
   var output = ""
   headings = @columns.keys().map(column => column.text())
   csv.write_row(edit output, headings)
   spec var lines: List<Row> = [headings]
   for at, row in @rows {
     invariant lines.size == at + 1 and @starts_as(lines)
-    invariant output.bytes == csv.rows_from(lines, 0)
+    invariant output.bytes == csv.rows_from(lines, 0) and are_safe(lines)
     invariant every line in lines {
       every text in line { text.size <= Size.max_items() and is_utf8(text) }
     }
@@ -232,6 +268,7 @@ spec fn is_spread(row: [(Int, Text)], cells: [Text]) -> Bool {
 // Returns all of a row's cells, including the blank ones.
 fn spread(row: [(Int, Text)], width: Size) -> Row {
   claim result.size == width and is_spread(row, result)
+  claim every column, text in result { text.is_empty() or row.has((column, text)) }
 
   var cells: Row = List.filled(width, "")
   for (column, text) in row {

@@ -9,8 +9,10 @@ part proofs/heading
 
 pub type Step =
   | field(Text)
-  | index(Int)  // an item of a list
-  | key         // `#`, which isn't in the JSON, and tells items apart where their identifiers can't
+  | index(Index)  // an item of a list
+  | key           // `#`, which isn't in the JSON, and tells items apart where their ids can't
+
+pub type Index = Int where it >= 0
 
 pub data Heading { path: List<Step>, kind: Kind }
 
@@ -34,16 +36,17 @@ pub proof fn reads_back(heading: Heading) {
   claim parse(heading.text()) == heading
 }
 
-pub spec fn Heading.is_valid(self) -> Bool {
-  1 <= @path.size <= json.max_nesting and every step in @path { step.is_valid() }
-}
+pub spec fn Heading.is_valid(self) -> Bool { 1 <= @path.size <= json.max_nesting }
 
-spec fn Step.is_valid(self) -> Bool {
-  if self is :index(index) { index >= 0 } else { true }
+// Says that a heading is spelled as that of a column of numbers.
+pub spec fn is_for_numbers(text: Str) -> Bool {
+  text.ends_with(":number") or text is "amountAwarded" | "amountAppliedFor" | "amountDisbursed"
 }
 
 pub fn Heading.text(self) -> Text {
   claim result.bytes == steps_from(@path, 0) + suffix(self)
+  claim not formula.could_run(result)
+  claim if @kind == :number { is_for_numbers(result) }
 
   var path = ""
   for at, step in @path {
@@ -53,6 +56,7 @@ pub fn Heading.text(self) -> Text {
     path.add(step.text())
   }
 
+  proof amounts_are_plain(@path)
   if @kind == usual_kind(@path) { path } else { "{path}:{@kind.name}" }
 }
 

@@ -47,6 +47,11 @@ fn to_csv(file: Path, folder: Path) {
   claim before save_sheets(_, saved) { last flatten.to_sheets returned made and saved == made }
   claim if succeeds { save_sheets returned _ }
 
+  // None of them has text that a spreadsheet would take for a formula.
+  claim before save_sheets(_, saved) {
+    every each in saved { flatten.has_no_formula(each.contents) }
+  }
+
   package = read_json(file)
   sheets = flatten.to_sheets(package) catch e { fail Failure.bad_data("{e}") }
   save_sheets(folder, sheets) catch e {

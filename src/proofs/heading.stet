@@ -34,7 +34,16 @@ spec fn is_text_of(text: [u8], heading: Heading) -> Bool {
 }
 
 spec fn is_step_next(step: Step, input: [u8]) -> Bool {
-  step.is_valid()
-    and input.starts_with(step_bytes(step))
-    and input.get(step_bytes(step).size) is none | some('/' | ':')
+  input.starts_with(step_bytes(step)) and input.get(step_bytes(step).size) is none | some('/' | ':')
+}
+
+// A column of numbers that has no suffix is headed by just its name, with no quotes.
+proof fn amounts_are_plain(path: [Step]) {
+  claim if usual_kind(path) == :number {
+    path is [:field(name)] and steps_from(path, 0) == name.bytes
+  }
+
+  prove is_plain_name("amountAwarded")
+  prove is_plain_name("amountAppliedFor")
+  prove is_plain_name("amountDisbursed")
 }
