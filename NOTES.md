@@ -3,8 +3,8 @@
 ## Open questions
 - How should to-csv write text that itself starts with an apostrophe and a risky character, such as
   `'=1+1`? The ticket gives it no mark, but a text cell would then lose its apostrophe, against
-  rule 1. For now it goes in a `:json` column. A second apostrophe would keep it in its usual column,
-  but would change what a cell such as `''=1+1` means in the sheets that you already have.
+  rule 1. For now it goes in a `:json` column. A second apostrophe would keep it in its usual
+  column, but would change what a cell such as `''=1+1` means in the sheets that you already have.
 
 ## Rules that must always hold
 1. What I convert to sheets and back has every value that it had: unfamiliar fields, exact amounts,
@@ -25,8 +25,8 @@
 9. A comparison misses nothing and makes nothing up: making the listed changes to OLD gives NEW,
    apart from that order, and each cell that's named is about its value.
 10. Comparing never writes or changes a file.
-11. No cell or heading that to-csv writes starts with a risky character (`=`, `+`, `-`, `@`, a tab or
-    a carriage return), unless it's a number in a column of numbers.
+11. No cell or heading that to-csv writes starts with a risky character (`=`, `+`, `-`, `@`, a tab
+    or a carriage return), unless it's a number in a column of numbers.
 
 ## Other rules
 - No JSON is written while there's a problem.

@@ -25,7 +25,10 @@ Save your edits as CSV. For a spreadsheet's own file in the folder, to-json prin
 `grants.xlsx was not read: only .csv files are sheets` on standard error, and carries on.
 
 **In a spreadsheet, import the sheets as UTF-8 with every column as text.** If you just open one,
-the spreadsheet may drop leading zeros, rewrite dates, and run a cell that starts with `=`.
+the spreadsheet may drop leading zeros and rewrite dates. So that it won't take your text for a
+formula, to-csv writes `=1+1` as `'=1+1`. You may see that apostrophe in the cell. Leave it there,
+since it comes off when the sheets are read. Sheets from an older version don't have it, and a
+spreadsheet may drop it when it saves, so convert those to JSON and back before you open them.
 
 ## Check before you publish
 
@@ -43,7 +46,8 @@ reported as they are in a conversion, and nothing is compared.
 
 - **Sorting makes no difference.** The order of fields and of lists of objects doesn't count. Types
   and digits do, so `1000`, `1000.00` and `"1000"` all differ. Any other list, such as `["a","b"]`,
-  is compared whole and in order, with all the lists inside it.
+  is compared whole and in order, with all the lists inside it, even lists of objects. The order of
+  fields doesn't count there either.
 - **A value from a folder comes with its cell,** or with the first if it has several.
 - **Likely damage is marked** as `[zeros lost]`, `[digits lost]` (for `1.23457E+11`) or
   `[date rewritten]` (for `01/03/2026`).
@@ -66,6 +70,11 @@ Every other list of objects gets a sheet in the same way, whether or not it's in
 
 - **A heading is a path** from the grant, where a number stands for an item of a list. A name that
   could be misread is in double quotes, as in `budget/"2026"`.
+- **Text never starts like a formula.** The risky characters are `=`, `+`, `-`, `@`, a tab and a
+  carriage return. Text that starts with one gets an apostrophe, even in an `id`, and a number such
+  as `-250` doesn't. Rows join and cells agree with or without it, and `'Tis` and `'007` are read as
+  they stand. A name that starts with one is in double quotes, as in `"@context"`, though a heading
+  is still read without them.
 - **Rows join by `id`.** A row names the grant that it's in, and any items between. Rows with the
   same identifiers are about the same item, and have to agree. Where the JSON's identifiers are
   repeated or missing, a `#` column tells the items apart. It doesn't go into the JSON. A row that
@@ -74,8 +83,9 @@ Every other list of objects gets a sheet in the same way, whether or not it's in
   may have real grants with neither: give each a `#`.
 - **A heading gives its column's type.** Cells are text, apart from a grant's `amountAwarded`,
   `amountAppliedFor` and `amountDisbursed`. Otherwise the heading ends in `:number`, `:boolean`,
-  `:text` or `:json`. The last is for `null`, `""`, `{}`, `[]` and lists such as `["a","b"]`. A field
-  that has several types gets a column for each. A blank cell means that there's no such field.
+  `:text` or `:json`. The last is for `null`, `""`, `{}`, `[]`, lists such as `["a","b"]`, and text
+  such as `'=1+1`, whose own apostrophe would come off in a text cell. A field that has several
+  types gets a column for each. A blank cell means that there's no such field.
 - **You can add sheets and columns.** For example, grants.csv can have `beneficiaryLocation/0/name`
   and `beneficiaryLocation/1/name`.
 - **Add an item in its list's home.** That's grants.csv, the sheet named after the list, or one
@@ -102,6 +112,11 @@ The proofs are about runs that finish. They say nothing of one that panics or ru
   That no two values go in one cell is checked on every run.
 - Every sheet that's made gets a file.
 
+It's also proved that **no cell or heading in those sheets starts with a risky character,** unless
+it's a number under an amount's heading or one that ends in `:number`. When a value is made
+into a cell, text that starts with one gets an apostrophe, and a number stays as it is. What a
+spreadsheet does with those cells is neither proved nor tested.
+
 Dividing the JSON into sheets and rows, with their identifiers and `#`, is only tested, so **the
 round trip as a whole is only tested**.
 
@@ -111,6 +126,8 @@ CSV and of headings return, it's proved that:
 - Every file that ends in .csv, in any case, is a sheet, unless it starts with `.` or `~$`.
 - No sheet, row or filled cell is passed over. A cell is refused if it has no heading or isn't of
   its heading's type. Any other becomes a statement with its value, unless it's a `#`.
+- A text cell's value is just what it holds, less an apostrophe at its start if a risky character is
+  next.
 - Statements with the same address (parent, and field or identifier) reach the same place, in
   whatever order they come, and none overwrites another.
 - If there's a grants.csv, and every sheet's CSV and headings are accepted, the JSON is made exactly
@@ -123,8 +140,9 @@ CSV and of headings return, it's proved that:
   `#` or was found to have no id, and each statement in a conflict, with its own value, sheet, row
   and column. All of it is sent to standard error, however long it is.
 
-**Which place a cell is about is only tested:** finding a row's identifiers, which sheets are a
-list's homes and which is the outermost, and so whether a sheet creates an item or names it. So are:
+**Which place a cell is about is only tested:** finding a row's identifiers, with or without their
+apostrophes, which sheets are a list's homes and which is the outermost, and so whether a sheet
+creates an item or names it. So are:
 
 - how JSON, CSV and headings are read if this program didn't write them, which spellings count as
   numbers, and the report of a sheet that can't be read;
@@ -161,8 +179,9 @@ only reads them.
 **The tests** take generated packages, every pair of some small items, and a very wide package
 through the round trip, and shuffle the sheets. A plain model of the rules above gives the JSON or
 the report for 15,000 drawn folders, with `#`, blank identifiers, lists in the main sheet, added
-sheets, typed columns and bad cells. A script takes 20,000 grants through the built program, checks
-them with Python's readers, and then checks a report of 60,000 problems.
+sheets, typed columns, apostrophes and bad cells. A script takes 20,000 grants through the built
+program, checks them and their sheets with Python's readers, and then checks a report of 60,000
+problems.
 
 The same model gives each value's cell in those folders. Another gives what `compare` prints for
 2,000 drawn pairs of packages, where the changes that it finds are also made to OLD, to get NEW. A

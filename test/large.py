@@ -53,7 +53,7 @@ run("to-csv", "in.json", "sheets")
 run("to-json", "sheets", "back.json")
 assert load("back.json") == original, "the round trip changed something"
 
-# Check that nothing looks like a formula. Then shuffle each sheet, and save it as a spreadsheet might.
+# Check that no text looks like a formula, shuffle each sheet, and save it as a spreadsheet might.
 for path in pathlib.Path("sheets").iterdir():
     with open(path, newline="", encoding="utf-8") as file:
         headings, *rows = csv.reader(file, strict=True)
