@@ -101,8 +101,13 @@ There's no schema validation, and the standard's column titles and code lists ar
 ## What's proved and what's tested
 
 The proofs are about runs that finish. They say nothing of one that panics or runs out of memory.
+They cover the steps below one at a time. In all three commands, these are only tested:
 
-**To sheets.** It's proved that each layer reads back just what it wrote:
+- reading JSON, CSV and headings that this program didn't write, and which spellings are numbers;
+- whether two values count as equal, in `:json` cells and in `compare`;
+- passing the command's arguments in and its exit code out, and bytes from and to each file.
+
+**To sheets.** It's proved that:
 
 - A value's cell is never blank, and reads back as the same value, with its type and all its digits.
   That includes the JSON in a `:json` cell, nested up to 200 deep.
@@ -111,70 +116,67 @@ The proofs are about runs that finish. They say nothing of one that panics or ru
 - A sheet's CSV reads back as its headings and rows, with each filled cell under its own heading.
   That no two values go in one cell is checked on every run.
 - Every sheet that's made gets a file.
-
-It's also proved that **no cell or heading in those sheets starts with a risky character,** unless
-it's a number under an amount's heading or one that ends in `:number`. When a value is made
-into a cell, text that starts with one gets an apostrophe, and a number stays as it is. What a
-spreadsheet does with those cells is neither proved nor tested.
+- **No cell or heading starts with a risky character,** unless it's a number in a column of numbers.
+  Text that starts with one gets an apostrophe, and a number stays as it is. That's for cells as
+  they're split at commas, and not at semicolons. No real spreadsheet has been tried.
 
 Dividing the JSON into sheets and rows, with their identifiers and `#`, is only tested, so **the
 round trip as a whole is only tested**.
 
-**To JSON.** Each cell is read into a statement about a place in the JSON. Given what the parsers of
-CSV and of headings return, it's proved that:
+**To JSON.** Each cell gives a value to a place in the JSON, such as one grant's title. It's proved
+that every file that ends in .csv, in any case, is a sheet, unless it starts with `.` or `~$`. If
+there's a grants.csv, and every sheet's CSV and headings are accepted, it's also proved that:
 
-- Every file that ends in .csv, in any case, is a sheet, unless it starts with `.` or `~$`.
-- No sheet, row or filled cell is passed over. A cell is refused if it has no heading or isn't of
-  its heading's type. Any other becomes a statement with its value, unless it's a `#`.
+- No sheet, row or filled cell is passed over. A cell with no heading is refused. Any other, apart
+  from a `#`, gives its value, or is refused for not being of its heading's type.
 - A text cell's value is just what it holds, less an apostrophe at its start if a risky character is
   next.
-- Statements with the same address (parent, and field or identifier) reach the same place, in
-  whatever order they come, and none overwrites another.
-- If there's a grants.csv, and every sheet's CSV and headings are accepted, the JSON is made exactly
-  when no cell is refused, no statements about one place differ, each parent that's named is also
-  created, no `id` lacks its `#`, and no row of grants.csv was found to have neither.
-- That JSON has each statement's value at its place, and none is saved or printed otherwise.
+- Cells about the same field or item of the same parent reach the same place, in whatever order they
+  come, and none overwrites another.
+- The JSON is made exactly when no cell is refused, no cells disagree, each parent that's named is
+  also created, no `id` lacks its `#`, and no row of grants.csv was found to have neither. Otherwise
+  none is saved or printed.
+- That JSON has each cell's value at its place. Writing it out as text is only tested.
 - Each list takes the order of its rows. An item goes by its first row in the outermost home that
   has it, or with no home, in the sheets that create it. A row that only names it doesn't move it.
 - If there's no JSON, the report has each refused cell, a line for each row that lacks a parent or a
-  `#` or was found to have no id, and each statement in a conflict, with its own value, sheet, row
-  and column. All of it is sent to standard error, however long it is.
+  `#` or was found to have no id, and each cell in a conflict, with its own value, sheet, row and
+  column. All of it is sent to standard error, however long it is.
 
 **Which place a cell is about is only tested:** finding a row's identifiers, with or without their
 apostrophes, which sheets are a list's homes and which is the outermost, and so whether a sheet
 creates an item or names it. So are:
 
-- how JSON, CSV and headings are read if this program didn't write them, which spellings count as
-  numbers, and the report of a sheet that can't be read;
 - which sets of headings are accepted, and that a good cell is never refused;
 - the order of items within one row, and which of two sheets that have the same say comes first;
 - finding the rows of grants.csv that have no id, and which of a row's slips is the one reported;
-- which `:json` cells are equal, and that the JSON has nothing extra;
-- the lines about spreadsheets that weren't read;
-- that the report has nothing extra, and its wording, row numbers and column letters;
-- writing the JSON with indentation, and passing each sheet's bytes to and from its file.
+- that the JSON and the report have nothing extra;
+- the report's wording, and how it prints sheets' names, row numbers and column letters;
+- the lines about a sheet that can't be read, and about spreadsheets that weren't read.
 
-**Comparing.** Given what the parsers return, it's proved that:
+**Comparing.** Once both sides have been read, it's proved that:
 
 - Nothing is missed. Apart from the differences that are found, and the order of fields and of lists
-  of objects, the sides have the same values. So you're never wrongly told `no differences`.
-- A value that's found to be changed does differ between the two places that were compared, and a
-  field that's added or removed is in just one of them.
-- No item is in two pairs. Items with the same fingerprint pair off, and two others pair just if
-  each is the only one left with that id.
-- Each difference's line is printed, and a run that gets that far exits with 0 just if there are
-  none.
-- A folder that's compared has sheets that to-json would accept, and gives the same JSON.
+  of objects, the sides' values are equal.
+- A value that's found to be changed isn't equal to the one it was compared with, and a field that's
+  added or removed is on just one side.
+- A line is printed for each difference, and `no differences` just if there are none.
+- The step that pairs items puts none in two pairs. Items that were found to be alike pair off, and
+  two others pair just if each is the only one left with that id.
 
-That a fingerprint is shared just by items with no difference is only tested, so **it's only tested
-that sorting never shows as a difference,** and that no item is needlessly added and removed. So are
-which of two copies pairs first, which ids match, each value's cell, the marks, the counts, and the
-wording and order of the lines.
+It's also proved that a folder is read as to-json reads it. Handing over each side whole is only
+tested, as is equality, such as that `1000` isn't `1000.00`. So **that you're never wrongly told `no
+differences` rests on tests as well as proofs.** These are only tested too:
 
-**Files.** It's proved that they're only written by the two library calls that make a new file or
-folder, with replacing turned off. That those never leave half of the output is only tested, by
-simulated kills, power cuts and disk failures, and by two runs at once. It's proved that `compare`
-only reads them.
+- **that sorting never shows as a difference,** and that no item is needlessly added and removed;
+- which items are alike, which ids match, and which of two copies pairs first;
+- that a change is narrowed down to the field that changed;
+- all that a line says, including its place, values, cell and mark, and the lines' order and counts.
+
+**Files.** It's proved that `compare` only reads files, and that the conversions only write by the
+two library calls that make a new file or folder, with the replacing of files turned off. That those
+never leave half of the output is only tested, by simulated kills, power cuts and disk failures, and
+by two runs at once.
 
 **The tests** take generated packages, every pair of some small items, and a very wide package
 through the round trip, and shuffle the sheets. A plain model of the rules above gives the JSON or
