@@ -68,3 +68,75 @@ Four slips were planted together in a scratch copy, and `stet prove` still passe
 count as equal, a JSON side is replaced by an empty object, a change shows the old value as the new,
 and `compare`'s exit code is dropped. The tests weren't run on that copy. README.md called more of
 `compare` proved than that allows, so the next commit corrects it.
+
+## 2027-01-07, a second look, at 2cc108b
+This looked mainly at sheets that people make by hand, at disk errors and at the largest inputs. It
+found one small bug. The bug and the questions above are still open.
+
+### Bug
+**1. A sheet with its list's exact name isn't the list's home if that name has a hyphen, a space or
+an accent. So a mistyped id silently adds an item.** Run `to-json` on these three sheets:
+
+    grants.csv        id
+                      G1
+    site-visits.csv   id,site-visits/0/id,site-visits/0/cost
+                      G1,V-01,100
+    changes.csv       id,site-visits/0/id,site-visits/0/cost
+                      G1,V-1,150
+
+- Right answer: exit 1, with `changes.csv, row 2, column B: this row has no parent`. README.md says
+  that you can add sheets, and that "the sheet named after the list" is its home. Rule 7 in NOTES.md
+  says that another sheet never adds an item to such a list.
+- What it did: it exited with 0 and no message. G1 has two visits, `V-1` at 150 and `V-01` at 100. A
+  blank id in changes.csv adds a visit too. It's the same for `site visits` and `bénéficiaires`.
+- Good sheets can be refused as well. With just grants.csv, and a site-visits.csv that has
+  `id,site-visits/0/id,site-visits/0/tags/0` and `G1,V-01,roof`, it says that the row has no parent,
+  as `there is no grants[id "G1"]/site-visits[id "V-01"]`. That's the visit which the row adds.
+- The slip is caught if the file is called site_visits.csv, as to-csv would call it. NOTES.md gives
+  that spelling for the names of new sheets, but nothing says that a user's own sheet needs it. No
+  name of only ASCII letters, digits and `_` is affected.
+
+### For the owner to decide
+Each of these was seen, and all but the last exit with 0 and no message. They follow README.md and
+NOTES.md, or those don't say, but could hurt.
+
+1. **Should a row with more cells than headings be reported, even if the extra ones are blank?**
+   Under `id,title,amountAwarded,currency,awardDate,note`, the row `G1,Roof,12,500,GBP,2026-03-01,`
+   has `12,500` typed without quotes. It gives an award of 12, in the currency `"500"`, with the
+   date `"GBP"`. The slip is only caught if the row's last cell is filled.
+2. **Should a user's own `#` column turn the checks off?** People often number rows under that
+   heading. In a grants.csv with `#,id,amountAwarded`, the rows `1,G1,500`, `2,G1,5000` and
+   `Total,,5500` become three grants, worth 11,000. Without that column, the conflict and the row of
+   totals are both reported.
+3. **Should a leftover copy of a sheet be mentioned?** If a private description is cleared in
+   grants.csv, and an older `grants (1).csv` is still in the folder, the description is in the JSON.
+4. **Should rows for one grant repeat, or disagree about, an item with no id?** Say that grants.csv
+   has a row for each of G1's two recipients, and both have the same `plannedDates/0/startDate`. G1
+   then gets those planned dates twice. If two rows give different dates, both are kept, with no
+   conflict. NOTES.md has this rule, but README.md doesn't warn of it.
+5. **Should an id of only spaces or control characters count as blank?** A row of totals whose `id`
+   cell holds one space becomes a grant. So does a Ctrl-Z, or a run of zero bytes, after the last
+   line of grants.csv.
+6. **Should a package.csv that's saved with semicolons be refused?** `title;license` over
+   `Our grants;CC-BY` gives the one field `"title;license"`, so the JSON has no title or licence.
+7. **Should README.md qualify "Sorting makes no difference"?** A hand-made themes.csv with
+   `id,themes/0` has a row for each word. Once it's sorted, `compare` with its earlier JSON says
+   `changed ["youth","music"] to ["music","youth"]`. Order does count in such a list, but README.md
+   also says that sorting never shows as a difference. to-csv never writes such a sheet.
+
+### What else was tried
+- 30,000 drawn folders of hand-made sheets, with lists in lists, `:json` items, `#` and mixed types.
+  The 12,802 that were refused had as many problems once their rows were shuffled, and each version
+  in a conflict was in the cell that was named. The rest went to JSON, to sheets and back unchanged,
+  and `compare`'s verdicts matched a check in Python. Sorting showed as a difference only in folders
+  with a list of something other than objects, as in question 7. Nothing panicked.
+- 795 runs of the three commands, with one file call made to fail in each. The output was always
+  whole or absent, and never absent after a run that said it had worked. In nine, the exit code was
+  3 though the whole output was there.
+- Closed and full standard output, `..` after a link, 250-byte names, several umasks, a limit of 32
+  open files, odd names for sheets, and a pipe or a folder with a sheet's name.
+- A million grants took 8 s to sheets, 19 s back and 21 s to compare, in up to 8.4 GB. 2.2 GB of
+  JSON, with one sheet as large, took 7 to 11 s each way. One grant with 100,000 items, lists nested
+  97 deep, 20,000 sheets and 10,000 clashing sheet names each took under 7 s.
+
+What README.md calls proved wasn't checked again.
