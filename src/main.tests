@@ -276,6 +276,53 @@ test "hundreds of fields, sheets and items make the round trip" with scenarios {
   })
 }
 
+// ## Slips in hand-made sheets
+
+// Expects to-json and compare to refuse the folder s, for just this problem.
+fn expect_problem(line: Str) {
+  expect run_command("to-json s") == CommandResult {
+    exit_code: 1,
+    stderr: "{line}\ngrantsheets: 1 problem, so no JSON was written\n",
+  }
+
+  expect run_command("compare other.json s") == CommandResult {
+    exit_code: 1,
+    stderr: "{line}\ngrantsheets: s: 1 problem, so nothing was compared\n",
+  }
+}
+
+// Expects the folder s to give this JSON, and not to differ from it.
+fn expect_package(text: Str) {
+  expect run_command("to-json s") == CommandResult { stdout: json.parse(text).indented() }
+  write_file("old.json", text)
+  expect run_command("compare old.json s") == no_differences()
+}
+
+test "a stray comma doesn't turn an award of 12,500 into 12" with scenarios {
+  with_tool(() => {
+    write_file(
+      "s/grants.csv",
+      "id,title,amountAwarded,currency,awardDate,note\nG1,Roof,12,500,GBP,2026-03-01,\n",
+    )
+
+    expect_problem("grants.csv, row 2, column G: this row has more cells than there are headings")
+  })
+}
+
+test "a blank heading is a cell, and blank rows and short rows are still fine" with scenarios {
+  with_tool(() => {
+    write_file(
+      "s/grants.csv",
+      "id,title,amountAwarded,\nG1,\"Roof, gutters\",12500,\n,,,,,,\nG2,Van\n",
+    )
+
+    expect_package(
+      `{"grants":[{"id":"G1","title":"Roof, gutters","amountAwarded":12500},`
+        + `{"id":"G2","title":"Van"}]}`
+    )
+  })
+}
+
 // ## Comparing
 
 fn no_differences() -> CommandResult { CommandResult { stdout: "no differences\n" } }

@@ -263,6 +263,27 @@ test "a cell that can't be used is reported" {
     """
 }
 
+test "a row with blank extra cells is reported once, in any sheet, beside its other problems" {
+  expect outcome([
+    "a.csv|id,,a/0/x:boolean|G9,x,y,,",
+    `grants.csv|id,title|G1,Roof,""|G1,Van,,|G2,Hall,,x,`,
+    "package.csv|title|Ours,",
+    "spare.csv||,,",
+  ]) == """
+    package.csv, row 2, column B: this row has more cells than there are headings
+    grants.csv, row 2, column C: this row has more cells than there are headings
+    grants.csv, row 3, column C: this row has more cells than there are headings
+    grants.csv, row 4, column D: this cell's column has no heading
+    a.csv, row 2, column B: this cell's column has no heading
+    a.csv, row 2, column D: this row has more cells than there are headings
+    a.csv, row 2, column C: expected true or false, but found "y"
+    a.csv, row 2, column A: this row has no parent: there is no grants[id "G9"]
+    cells disagree about grants[id "G1"]/title:
+      grants.csv, row 2, column B: "Roof"
+      grants.csv, row 3, column B: "Van"
+    """
+}
+
 test "every sheet that can't be read is reported, and its rows aren't missed by others" {
   expect outcome(["a.csv|id|\"G1", "b.csv|id,b/|G1,x", "c.csv|id|G1"]) == """
     the folder has no grants.csv
