@@ -183,6 +183,11 @@ fn Model.read_row(edit self, folder: [Drawn], position: Int, row: Int) {
     @without_id[(sheet.name, row)] = ["nameless {sheet.name} {row} {column}"]
   }
 
+  width = sheet.rows[0].size
+  if sheet.rows[row].size > width and sheet.filled(row).last() is some(last) and last < width {
+    @bad_cells.push(["long {sheet.name} {row} {width}"])
+  }
+
   var inside = Map<(List<Text>, Text), List<Int>>()
   for column in sheet.filled(row) {
     steps = sheet.steps(column)
@@ -399,6 +404,7 @@ fn draw_sheet(edit rng: Rng, name: Str, links: Str, untidiness: F64) -> Drawn {
     var row = headings.map(heading => draw_cell(edit rng, heading, untidiness))
     if rng.chance(untidiness) { row.truncate(1 + rng.below(row.size)) }
     if rng.chance(untidiness) { row.grow_to(headings.size + 2, pick(edit rng, ["", "1"])) }
+    if rng.chance(untidiness) { row.insert(rng.below(row.size + 1), "") }  // a stray comma
     rows.push(row)
   }
 
@@ -434,6 +440,7 @@ fn position(cell: CellName) -> Text { "{cell.sheet} {cell.row} {cell.column}" }
 fn lines_of(problem: Problem) -> List<Text> {
   match problem {
     :no_main_sheet => ["no main sheet"]
+    :bad_cell(cell, "this row has more cells than there are headings") => ["long {position(cell)}"]
     :bad_cell(cell, _) => ["bad {position(cell)}"]
     :no_id(cell) => ["nameless {position(cell)}"]
     :no_key(cell) => ["keyless {position(cell)}"]
@@ -514,7 +521,7 @@ test "the model is matched on many folders, which have every kind of outcome" {
     for kind in Set.of(compare(draw_folder(edit rng))) { folders_with.increment(kind) }
   }
 
-  for kind in ["joined", "bad", "nameless", "keyless", "orphan", "blank", "version"] {
+  for kind in ["joined", "bad", "long", "nameless", "keyless", "orphan", "blank", "version"] {
     expect folders_with[kind] >= 200
   }
 }

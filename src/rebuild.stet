@@ -47,6 +47,13 @@ pub fn from_sheets(sheets: [Sheet]) -> Value {
   // missing.
   claim if succeeds { read_all(sheets) returns found and found.is_sound() }
 
+  // A row with more cells than headings never reaches the JSON.
+  claim if succeeds {
+    every file in sheets {
+      csv.parse(file.contents) returns rows and every row in rows { not overruns(row, rows[0]) }
+    }
+  }
+
   // The JSON then has every value that was read.
   claim if succeeds {
     read_all(sheets) returns found and result is :object(top) and found.ledger.is_all_in(top)
@@ -67,6 +74,11 @@ pub fn from_sheets(sheets: [Sheet]) -> Value {
   }
 
   read_all(sheets).package()
+}
+
+// Says that a row has more cells than there are headings, and isn't wholly blank.
+spec fn overruns(cells: [Text], headings: [Text]) -> Bool {
+  cells.size > headings.size and any text in cells { not text.is_empty() }
 }
 
 // Does what `from_sheets` does, and keeps track of where each value came from.
