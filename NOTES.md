@@ -27,6 +27,7 @@
 10. Comparing never writes or changes a file.
 11. No cell or heading that to-csv writes starts with a risky character (`=`, `+`, `-`, `@`, a tab
     or a carriage return), unless it's a number in a column of numbers.
+12. A row with more cells than headings never reaches the JSON.
 
 ## Other rules
 - No JSON is written while there's a problem.
@@ -61,6 +62,9 @@
 - A value, even in a `:json` cell, is never merged with cells inside it. So `[]` conflicts with rows
   that are added to that list, until you clear its cell.
 - A cell of the wrong type, such as an amount of `£1,000`, is reported, as is one with no heading.
+- A row with more cells than the heading row, blank headings included, is one problem, at its first
+  extra cell. If any extra cell is filled, each of those is reported as having no heading instead.
+  The row's other problems are still reported, and a wholly blank row of any length is skipped.
 - If a sheet's CSV or headings can't be read, its first mistake is reported, and no rows are joined.
 - Every sheet but package.csv needs an `id` or `#` column for the grant. Blank rows and wholly blank
   further sheets are skipped, and a short row counts as ending in blank cells.

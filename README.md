@@ -81,6 +81,8 @@ Every other list of objects gets a sheet in the same way, whether or not it's in
   gives such an item's `id` has to give its `#` too.
 - **A grant needs an `id` or a `#`,** so a row of totals in grants.csv is reported. An older folder
   may have real grants with neither: give each a `#`.
+- **A row can't have more cells than there are headings,** even blank ones. That catches a stray
+  comma, as in `12,500`. Text with a comma goes in double quotes.
 - **A heading gives its column's type.** Cells are text, apart from a grant's `amountAwarded`,
   `amountAppliedFor` and `amountDisbursed`. Otherwise the heading ends in `:number`, `:boolean`,
   `:text` or `:json`. The last is for `null`, `""`, `{}`, `[]`, lists such as `["a","b"]`, and text
@@ -129,6 +131,8 @@ there's a grants.csv, and every sheet's CSV and headings are accepted, it's also
 
 - No sheet, row or filled cell is passed over. A cell with no heading is refused. Any other, apart
   from a `#`, gives its value, or is refused for not being of its heading's type.
+- A row with more cells than headings is refused, unless it's wholly blank, so it never reaches the
+  JSON.
 - A text cell's value is just what it holds, less an apostrophe at its start if a risky character is
   next.
 - Cells about the same field or item of the same parent reach the same place, in whatever order they

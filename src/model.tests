@@ -54,7 +54,7 @@ fn Drawn.filled(self, row: Int) -> List<Int> {
 // Returns what one of the cells that are drawn would call an item, if it's text or a number.
 table name_in(kind: Str, text: Str) -> Text? {
   "text"             | "'-1"                       => `"-1"`
-  "text" or "number" | _                           => "\"{text}\""
+  "text" or "number" | _                           => json.quote(text)
   "json"             | "1" or "2" or "1.0" or "-1" => "\"{text}\""
   "json"             | `"1"` or `"2"`              => "{text}"
   _                  | _                           => none
@@ -154,7 +154,7 @@ fn Drawn.turn(self, position: Int, row: Int, steps: [Text]) -> List<Int> {
 // Returns the JSON for one of the cells that are drawn, or none if it's of the wrong type.
 table json_for(kind: Str, text: Str) -> Text? {
   "text"    | "'-1"                         => `"-1"`
-  "text"    | _                             => "\"{text}\""
+  "text"    | _                             => json.quote(text)
   "number"  | "1" or "2" or "1.0" or "-1"   => "{text}"
   "boolean" | "true" or "TRUE"              => "true"
   "boolean" | "false"                       => "false"

@@ -28,7 +28,7 @@ type Table { name: Text, branches: List<Branch>, rows: List<Row> }
 // The row that's being read.
 type Line { sheet: Int, row: Int, cells: [Text] }
 
-// A cell that's filled in, but can't go in the ledger.
+// A cell that's filled in but can't go in the ledger, or that makes its row too long.
 type BadCell { source: Source, message: Text }
 
 type Reader {
@@ -153,13 +153,26 @@ spec fn is_usable(file: Sheet) -> Bool {
   csv.parse(file.contents) returns rows and layout.of(file.name, rows.first() else []) returns _
 }
 
-// Says that each filled cell below the headings, in the rows before `end`, has been dealt with.
+// Says that each row below the headings and before `end` has been dealt with, in every filled cell.
 spec fn Reader.has_read_rows(self, index: Int, rows: [Row], end: Int) -> Bool {
   every row in 1..min(end, rows.size) {
-    every column, text in rows[row] {
+    @has_checked_width(index, row, rows[row], rows[0]) and every column, text in rows[row] {
       text.is_empty()
         or @has_read_cell(Source { sheet: index, row, column }, rows[0].get(column) else "", text)
     }
+  }
+}
+
+// A row that's too long is refused at one of its extra cells.
+spec fn Reader.has_checked_width(
+  self,
+  index: Int,
+  row: Int,
+  cells: [Text],
+  headings: [Text],
+) -> Bool {
+  not overruns(cells, headings) or any column in headings.size..cells.size {
+    @has_refused(Source { sheet: index, row, column })
   }
 }
 
@@ -318,6 +331,7 @@ fn Reader.read_row(edit self, line: Line, headings: [Text], branches: [Branch]) 
 
   claim @keeps(old self)
   claim @has_mentioned(old self, line, none)
+  claim @has_checked_width(line.sheet, line.row, line.cells, headings)
   claim every column, text in line.cells {
     text.is_empty() or @has_read_cell(line.source(column), headings.get(column) else "", text)
   }
@@ -333,6 +347,13 @@ fn Reader.read_row(edit self, line: Line, headings: [Text], branches: [Branch]) 
     if line.is_filled(column) and not has_heading {
       @refuse(line.source(column), "this cell's column has no heading")
     }
+  }
+
+  // A stray comma moves the cells after it under the wrong headings, and may push out only a blank.
+  if line.cells.size > headings.size
+      and line.cells.find_last_where(text => not text.is_empty()) is some(last_filled)
+      and last_filled < headings.size {
+    @refuse(line.source(headings.size), "this row has more cells than there are headings")
   }
 
   for at, branch in branches {
