@@ -323,6 +323,48 @@ test "a blank heading is a cell, and blank rows and short rows are still fine" w
   })
 }
 
+test "a mistyped id doesn't add a site visit" with scenarios {
+  with_tool(() => {
+    write_file("s/grants.csv", "id\nG1\n")
+    write_file("s/site-visits.csv", "id,site-visits/0/id,site-visits/0/cost\nG1,V-01,100\n")
+    write_file("s/changes.csv", "id,site-visits/0/id,site-visits/0/cost\nG1,V-1,150\n")
+    expect_problem(
+      "changes.csv, row 2, column B: this row has no parent: "
+        + `there is no grants[id "G1"]/site-visits[id "V-1"]`
+    )
+  })
+}
+
+test "a sheet with spaces or accents in its name creates its list's items" with scenarios {
+  with_tool(() => {
+    write_file("s/grants.csv", "id\nG1\n")
+    write_file("s/Site Visits.csv", "id,site visits/0/id,site visits/0/tags/0\nG1,V-01,roof\n")
+    write_file(
+      "s/bénéficiaires.csv",
+      "id,bénéficiaires/0/id,bénéficiaires/0/lieu/0/nom\nG1,B1,Ely\n",
+    )
+
+    expect_package(
+      `{"grants":[{"id":"G1","site visits":[{"id":"V-01","tags":["roof"]}],`
+        + `"bénéficiaires":[{"id":"B1","lieu":[{"nom":"Ely"}]}]}]}`
+    )
+  })
+}
+
+test "sheets in one folder may spell their lists in either way" with scenarios {
+  with_tool(() => {
+    (visit, follow_up) = ("site-visits/0", "site-visits/0/follow-ups/0")
+    write_file("s/grants.csv", "id\nG1\n")
+    write_file("s/site_visits.csv", "id,{visit}/id\nG1,V1\n")
+    write_file("s/site-visits.follow-ups.csv", "id,{visit}/id,{follow_up}/id\nG1,V1,F1\n")
+    write_file("s/changes.csv", "id,{visit}/id,{follow_up}/id,{follow_up}/note\nG1,V1,F01,late\n")
+    expect_problem(
+      "changes.csv, row 2, column C: this row has no parent: "
+        + `there is no grants[id "G1"]/site-visits[id "V1"]/follow-ups[id "F01"]`
+    )
+  })
+}
+
 // ## Comparing
 
 fn no_differences() -> CommandResult { CommandResult { stdout: "no differences\n" } }
