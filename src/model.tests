@@ -89,8 +89,24 @@ fn Drawn.place(self, row: Int, steps: [Text]) -> List<Part> {
 fn Drawn.is_named_after(self, steps: [Text]) -> Bool {
   @name is "grants.csv" | "package.csv" or any end in 3..=steps.size {
     is_index(steps[end - 1])
-      and steps[2..end].filter(step => not is_index(step)).join(".") + ".csv" == @name
+      and names_for(steps[2..end].filter(step => not is_index(step))).has(@name.lower_ascii())
   }
+}
+
+// Returns the names that a list's sheet may have, in lower case: as spelled, and as to-csv has it.
+fn names_for(fields: [Text]) -> List<Text> {
+  [fields.join("."), fields.map(field => underscored(field)).join(".")].map(stem => {
+    "{stem.lower_ascii()}.csv"
+  })
+}
+
+fn underscored(field: Str) -> Text {
+  var name = ""
+  for c in field.chars {
+    name.push_char(if c.lower_ascii() is 'a'..='z' | '0'..='9' { c } else { '_' })
+  }
+
+  name
 }
 
 // Returns whether this sheet has the name and a column to be a home of the items at `steps`.
@@ -421,7 +437,30 @@ fn draw_folder(edit rng: Rng) -> List<Drawn> {
     for edit sheet in folder { sheet.make_risky(edit rng) }
   }
 
+  if rng.chance(0.3) {
+    spellings: Map<Text, Text> =
+      Map.of_pairs([("a", pick(edit rng, odd_fields)), ("b", "b" + pick(edit rng, odd_fields))])
+    for edit sheet in folder { sheet.respell(edit rng, spellings) }
+  }
+
   folder
+}
+
+const odd_fields: List<Text> = ["a-z", "a z", "Aé", "É", "a.z", "a_z", "a-2", "a&(z)", "名"]
+
+// Gives fields other names. The sheet's own name follows, in a right way or a nearly right one.
+fn Drawn.respell(edit self, edit rng: Rng, spellings: Map<Text, Text>) {
+  for edit heading in @rows[0] {
+    (path, suffix) = heading.cut(':')
+    steps = path.split('/').map(step => spellings.get(step) else "{step}")
+    heading = steps.join("/") + (suffix.map(kind => ":{kind}") else "")
+  }
+
+  if @name is "grants.csv" | "package.csv" { return }
+
+  fields = @name.trim_suffix(".csv").split('.').map(field => spellings.get(field) else "{field}")
+  stem = fields.map(field => if rng.chance(0.3) { underscored(field) } else { field }).join(".")
+  @name = pick(edit rng, [stem, stem, stem.upper_ascii(), stem.replace("É", "é")]) + ".csv"
 }
 
 // Turns each 1 into -1, with or without an apostrophe.
