@@ -51,6 +51,9 @@
 - A list takes the order of the rows in its own sheet. Any of its items in grants.csv, or in the
   sheet of a list around it, come before those. A list with no home takes the order of the rows
   that create its items, a sheet at a time.
+- A sheet's name has all of its list's fields as they're spelled, or all as to-csv spells them. One
+  exact name doesn't count, for rule 1's sake: 200 characters and a number such as `-2`, on a sheet
+  with columns for a list inside that one. That's how to-csv names the inner list's sheet.
 - A column makes a sheet a list's home even if it has no filled cell, and whatever the items are.
 - A `:json` cell that holds items of a list with a home in another sheet is reported as having no
   parent, unless its own sheet creates the item that the cell is in. Rule 1 needs that exception.
@@ -68,8 +71,8 @@
 - If a sheet's CSV or headings can't be read, its first mistake is reported, and no rows are joined.
 - Every sheet but package.csv needs an `id` or `#` column for the grant. Blank rows and wholly blank
   further sheets are skipped, and a short row counts as ending in blank cells.
-- Files that don't end in .csv, or that start with `.` or `~$`, aren't read. Case doesn't matter in
-  a sheet's name.
+- Files that don't end in .csv, or that start with `.` or `~$`, aren't read. The case of A to Z
+  doesn't matter in a sheet's name.
 - Unless it starts in one of those ways, a name that ends in .xlsx, .xlsm, .xls, .ods, .numbers or
   .tsv, in any case, is mentioned, even if it's a folder's. Those lines come before any other, in
   byte order of name, and don't change the JSON, the count of problems or the exit code.

@@ -94,6 +94,9 @@ Every other list of objects gets a sheet in the same way, whether or not it's in
   named after a list around it, if it has a column for the list's items. So add a grant in
   grants.csv, and a recipient in recipientOrganization.csv. Any other sheet, such as changes.csv,
   can only add fields to those items, and a row there with an unknown or blank `id` is reported.
+- **A sheet is named after a list** if its name has the list's fields, joined by dots, exactly as
+  they're spelled or as to-csv spells them. So site-visits.csv and site_visits.csv both do for
+  `site-visits`. The case of A to Z doesn't matter.
 - **In a list with no home, a mistyped or blank `id` isn't caught.** Any sheet that has it as an
   innermost list creates its items, so the slip makes one more. That's so if you rename
   recipientOrganization.csv to recipients.csv, or if to-csv had to number a sheet, as in a-2.csv.

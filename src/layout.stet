@@ -157,10 +157,14 @@ fn branch_for(sheet_name: Str, group: [Placed], depth: Int, held_from: Int?) -> 
   inner = group.filter(column => column.heading.path.size > path.size)
 
   is_item = step is :index(_)
-  is_own_list =
-    held_from is none and is_item and sheet.is_named_after(sheet_name, path[path_to_grant.size..])
-  home_depth: Int? = if is_own_list { depth } else { held_from }
   has_inner_list = inner.any(column => column.heading.path[path.size..].any(s => s is :index(_)))
+
+  // to-csv cuts long names short and numbers them, so an inner list's sheet may spell this list.
+  is_own_list = held_from is none
+    and is_item
+    and sheet.is_named_after(sheet_name, path[path_to_grant.size..])
+    and not (has_inner_list and sheet.is_numbered(sheet_name, path[path_to_grant.size..]))
+  home_depth: Int? = if is_own_list { depth } else { held_from }
   is_parent = is_item and (has_inner_list or path == path_to_grant)
   children = branches(sheet_name, inner, depth + 1, home_depth)
   Branch {

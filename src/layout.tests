@@ -28,6 +28,15 @@ test "a sheet creates its innermost items, and whatever is in the list that it's
   expect tree_for("notes.csv", "id,note") == "grants(0?(id=0 note=1))"
 }
 
+test "a list's exact name counts at any length, unless to-csv could give it to an inner list" {
+  (length, ending) = (each(199, 200, 201), each("-1", "-2", "-02", "-z"))
+  list = "x".repeat(length) + ending
+  has_inner_list = each(true, false)
+  top = of("{list}.csv", ["id", "{list}/0/{if has_inner_list { "b/0" } else { "b" }}"])
+  is_home = grant_in(top).children[1].children[0].role is :holds(_)
+  expect is_home == not (has_inner_list and length == 200 and ending == "-2")
+}
+
 test "the package's paths start at the top" {
   expect tree_for("package.csv", "a/0/b/0/c") == "a(0(b(0(c=0))))"
 }

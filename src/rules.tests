@@ -85,6 +85,14 @@ test "lists whose sheet names clash make the round trip" {
   expect round_trip(package) == package
 }
 
+test "a list makes the round trip even if its exact name is one that to-csv gives another sheet" {
+  stem = each("a", "x".repeat(200))
+  items = `[{"id":"1"},{"id":"2","b":[{"id":"1"}]}]`
+  before = each("", "\"{stem.upper_ascii()}\":{items},", "\"{stem.upper_ascii()}\":[\{}],")
+  package = json.parse("\{\"grants\":[\{{before}\"{stem}-{each(2..=4)}\":{items}}]}")
+  expect round_trip(package) == package
+}
+
 test "every row keeps its parent when rows, columns and sheets are shuffled" (seed: u64) {
   var rng = random.new(seed)
   package = any_package(edit rng)

@@ -42,10 +42,19 @@ pub fn shown_name(name: Str) -> Text {
 pub fn is_main_name(name: Str) -> Bool { name.lower_ascii() == main_name }
 pub fn is_package_name(name: Str) -> Bool { name.lower_ascii() == package_name }
 
-// Returns whether a sheet is named after the list whose items are at `path` in a grant. The empty
-// path is the grant itself.
+// Returns whether a sheet is named after the list whose items are at `path` in a grant, with its
+// fields as they're spelled or as to-csv spells them. The empty path is the grant itself.
 pub fn is_named_after(name: Str, path: [Step]) -> Bool {
-  name.bytes.equals_no_case_ascii(stem_for(path) + extension)
+  name.bytes.equals_no_case_ascii(fields_in(path).join(".") + extension)
+    or name.bytes.equals_no_case_ascii(stem_for(path) + extension)
+}
+
+// Returns whether a name is that of the list at `path` with a number, as `claim_name` might give.
+pub fn is_numbered(name: Str, path: [Step]) -> Bool {
+  name.lower_ascii().strip_prefix("{stem_for(path).lower_ascii()}-") is some(rest)
+    and rest.trim_suffix(extension).parse_digits(10) is some(number)
+    and number >= 2
+    and rest == "{number}{extension}"
 }
 
 // Returns a name for the sheet of the items at `path`, and adds it to `taken`. That holds names in
@@ -66,10 +75,13 @@ pub fn claim_name(edit taken: Set<Text>, path: [Step]) -> Text {
 }
 
 fn stem_for(path: [Step]) -> Text {
-  if path.is_empty() { return standard.grants }
+  fields_in(path).map(name => safe_name(name)).join(".").first_bytes(max_stem_size)
+}
 
-  names = path.filter_map(step => if step is :field(name) { safe_name(name) } else { none })
-  names.join(".").first_bytes(max_stem_size)
+fn fields_in(path: [Step]) -> List<Text> {
+  if path.is_empty() { return [standard.grants] }
+
+  path.filter_map(step => if step is :field(name) { name } else { none })
 }
 
 // A field's name is data, so only its letters and digits may reach a file's name.
