@@ -1,6 +1,7 @@
 // These tests run the real main on a simulated machine.
 import server/scenarios {
-  CommandResult, check_all_or_nothing, check_concurrent, read_file, run_command, write_file,
+  CommandResult, check_all_or_nothing, check_concurrent, main_host, read_file, run_command,
+  write_file,
 }
 
 const sample = `{"grants":[{"id":"G1","amountAwarded":10.50,"fundingOrganization":[{"id":"007"}]}]}`
@@ -48,6 +49,16 @@ test "to-csv leaves a folder that's in use alone" with scenarios {
     expect run_command("to-csv other.json out")
       == failure(3, `can't create the folder "out": it already exists`)
     expect read_file("out/grants.csv") == main_sheet
+  })
+}
+
+test "to-csv leaves an empty folder alone too" with scenarios {
+  with_tool(() => {
+    main_host().edit_disk(disk => { disk.folders["shared"] = true })
+    expect run_command("to-csv in.json shared")
+      == failure(3, `can't create the folder "shared": it already exists`)
+    expect read_file("shared/grants.csv") is none
+    expect run_command("to-csv in.json shared/new") == CommandResult {}
   })
 }
 

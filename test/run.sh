@@ -19,7 +19,16 @@ expect_text() {
 }
 
 echo '{"grants": [{"id": "G1", "amountAwarded": 10.50, "fundingOrganization": [{"id": "007"}]}]}' > in.json
-mkdir sheets
+
+# An empty folder is refused, and stays the same folder with the same mode.
+mkdir -m 2770 shared
+before=$(ls -dil shared)
+for name in shared shared/ shared/. ./shared "$PWD/shared"; do
+  expect_exit 3 "$PROGRAM" to-csv in.json "$name"
+done
+test "$(ls -dil shared)" = "$before"
+test -z "$(ls -A shared)"
+
 expect_exit 0 "$PROGRAM" to-csv in.json sheets
 expect_text sheets/grants.csv 'G1,,,10.50,,'
 expect_text sheets/fundingOrganization.csv 'G1,007'
