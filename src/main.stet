@@ -28,7 +28,10 @@ claim never uses files except [
   file_trees.TreeWriter.add_file,
 ]
 
-claim before file_trees.save_tree_with(_, options, _) { not options.replace_target }
+// No folder is ever replaced, even an empty one, which would lose its group and its mode.
+claim before file_trees.save_tree_with(_, options, _) {
+  not options.replace_target and not options.allow_empty_target
+}
 
 // JSON has one way out, so nothing gets around the claims of `to_json`. `cli` only prints help.
 claim never uses io.save_new except [write_json]
