@@ -28,6 +28,7 @@
 11. No cell or heading that to-csv writes starts with a risky character (`=`, `+`, `-`, `@`, a tab
     or a carriage return), unless it's a number in a column of numbers.
 12. A row with more cells than headings never reaches the JSON.
+13. to-csv never replaces a folder of mine, even an empty one.
 
 ## Other rules
 - No JSON is written while there's a problem.

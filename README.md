@@ -7,8 +7,9 @@ Build it with `stet release -o out/grantsheets`.
     out/grantsheets to-json sheets back.json    # leave out back.json to print it
     out/grantsheets compare sample/grants.json sheets
 
-The output has to be a new file, or a new or empty folder. If the sheets have problems, they're
-listed on standard error, and no JSON is written:
+The output has to be a new file or a new folder. A folder that exists is refused, even an empty one,
+so to share the sheets, name a new folder inside the shared one, such as `shared/2027`. If the
+sheets have problems, they're listed on standard error, and no JSON is written:
 
     $ printf 'id,amountAwarded\n360G-EX-002,3500\n360G-EX-009,10\n' > sheets/changes.csv
     $ out/grantsheets to-json sheets
@@ -181,9 +182,9 @@ differences` rests on tests as well as proofs.** These are only tested too:
 - all that a line says, including its place, values, cell and mark, and the lines' order and counts.
 
 **Files.** It's proved that `compare` only reads files, and that the conversions only write by the
-two library calls that make a new file or folder, with the replacing of files turned off. That those
-never leave half of the output is only tested, by simulated kills, power cuts and disk failures, and
-by two runs at once.
+two library calls that make a new file or folder, with the replacing of files and folders turned off,
+even of empty ones. That those never leave half of the output is only tested, by simulated kills,
+power cuts and disk failures, and by two runs at once.
 
 **The tests** take generated packages, every pair of some small items, and a very wide package
 through the round trip, and shuffle the sheets. A plain model of the rules above gives the JSON or

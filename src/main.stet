@@ -70,8 +70,8 @@ fn read_json(file: Path) -> Value {
   }
 }
 
-// The folder appears whole or not at all. It has to be new or empty, both to spare someone's edits
-// and because a sheet left from earlier would be read back with the new ones.
+// The folder appears whole or not at all. It has to be new, both to spare someone's edits and
+// because a sheet left from earlier would be read back with the new ones.
 fn save_sheets(folder: Path, sheets: [Sheet]) {
   // Every sheet gets a file.
   claim if succeeds {
@@ -82,7 +82,6 @@ fn save_sheets(folder: Path, sheets: [Sheet]) {
     max_total_bytes: Size.largest(),
     max_entries: Size.largest(),
     mode: 0o666,
-    allow_empty_target: true,
   }
 
   file_trees.save_tree_with(folder, options, tree => {

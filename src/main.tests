@@ -1,4 +1,5 @@
 // These tests run the real main on a simulated machine.
+import tasks
 import server/scenarios {
   CommandResult, check_all_or_nothing, check_concurrent, main_host, read_file, run_command,
   write_file,
@@ -59,6 +60,21 @@ test "to-csv leaves an empty folder alone too" with scenarios {
       == failure(3, `can't create the folder "shared": it already exists`)
     expect read_file("shared/grants.csv") is none
     expect run_command("to-csv in.json shared/new") == CommandResult {}
+  })
+}
+
+test "nor does it replace an empty folder that's made while it runs" with scenarios {
+  with_tool(() => {
+    command = scenarios.start_command("to-csv in.json out")
+    _ = tasks.sleep(Duration.from_ms(each(0..40)))
+    is_mine = main_host().edit_disk(disk => {
+      is_free = not disk.is_folder("out")
+      if is_free { disk.folders["out"] = true }
+      is_free
+    })
+
+    expect command.wait_for_exit(1m) == if is_mine { 3 } else { 0 }
+    expect (read_file("out/grants.csv") is none) == is_mine
   })
 }
 
