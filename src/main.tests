@@ -636,3 +636,24 @@ test "compare shows values without the apostrophe, and risky names in quotes" wi
     ])
   })
 }
+
+test "compare escapes codes that could hide a line, and sorts lines as printed" with scenarios {
+  with_tool(() => {
+    write_file(
+      "old.json",
+      `{"grants":[{"id":"G\u202e1","title":"Roof"},{"id":"Ga","title":"Van"}]}`,
+    )
+    write_file(
+      "new.json",
+      `{"grants":[{"id":"G\u202e1","title":"Café\u009d","z\u2066":["\u007f"]},`
+        + `{"id":"Ga","title":"Bus"}]}`,
+    )
+
+    expect run_command("compare old.json new.json") == differences([
+      `grants[id "G\u202e1"]/"z\u2066": added ["\u007f"]`,
+      `grants[id "G\u202e1"]/title: changed "Roof" to "Café\u009d"`,
+      `grants[id "Ga"]/title: changed "Van" to "Bus"`,
+      "3 differences; grants: 0 added, 0 removed, 2 changed, 0 unchanged",
+    ])
+  })
+}
