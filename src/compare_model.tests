@@ -65,7 +65,7 @@ fn with_label(items: [Value], id: Str) -> Value { items.filter(item => label(ite
 fn model_lines(place: Str, was: Value, now: Value) -> List<Text> {
   if was is :object(before) and now is :object(after) {
     return Set.of(before.keys() + after.keys()).keys().flat_map(name => {
-      is_quoted = name is "" | "0" | "#" | "a/0" | "a:json" | "@a"
+      is_quoted = name is "" | "0" | "#" | "a/0" | "a:json" | "@a" | "a\u{202e}"
       inner = "{place}/{if is_quoted { json.quote(name) } else { name }}"
       if not after.has(name) { return ["{inner}: removed {written(before[name])}"] }
       if not before.has(name) { return ["{inner}: added {written(after[name])}"] }
@@ -95,8 +95,17 @@ fn grants_in(package: Value) -> List<Value> {
   grants
 }
 
+// These are all the codes in the drawn values that have to be escaped.
+fn printed(line: Str) -> Text {
+  line
+    .replace("\u{7f}", `\u007f`)
+    .replace("\u{9d}", `\u009d`)
+    .replace("\u{202e}", `\u202e`)
+    .replace("\u{2066}", `\u2066`)
+}
+
 fn model_output(was: Value, now: Value) -> Text {
-  lines = model_lines("", was, now).map(line => "{line[1..]}\n").sorted()
+  lines = model_lines("", was, now).map(line => printed("{line[1..]}\n")).sorted()
   if lines.is_empty() { return "no differences\n" }
 
   grants = sort_out(grants_in(was), grants_in(now))

@@ -31,8 +31,24 @@ pub fn without_order(value: Value) -> Text {
 
 // There are few of each, so that names clash and identifiers repeat.
 const names: List<Text> = [
-  "id", "id", "id", "a", "a", "A", "b", "amountAwarded", "grants", "package", "", "0", "#", "a/0",
-  "a:json", "@a", "'@a",
+  "id",
+  "id",
+  "id",
+  "a",
+  "a",
+  "A",
+  "b",
+  "amountAwarded",
+  "grants",
+  "package",
+  "",
+  "0",
+  "#",
+  "a/0",
+  "a:json",
+  "@a",
+  "'@a",
+  "a\u{202e}",
 ]
 
 const plain_values: List<Text> = [
@@ -46,6 +62,8 @@ const plain_values: List<Text> = [
   `"'-0.10e400"`,
   `"''=1"`,
   `"\r@"`,
+  `"\u009d"`,
+  `"G\u2066\u007f"`,
   `""`,
   `" "`,
   `"null"`,
