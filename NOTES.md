@@ -91,7 +91,11 @@
   side as it was typed.
 - Items with no difference pair off earliest first, so of two copies it's the later that's added or
   removed. The ids `7` and `"7"` match, and that `id` is then listed as changed.
-- Lines are in byte order, and so are the fields of a value, by name. Its lists keep their order.
+- Lines are in byte order as they're printed, escapes included. A value's fields are in byte order
+  of their names before escaping, and its lists keep their order.
+- U+007F to U+009F, U+061C, U+200E, U+200F, U+2028 to U+202E and U+2066 to U+2069 are printed as
+  JSON escapes in lower case, and a field's or a sheet's name that has one is in double quotes.
+  That's only in `compare`'s lines, and not in sheets, JSON or reports.
 - A value's cell is the first filled one that gives it or a part of it, or holds it in `:json`.
   grants.csv is first, then other sheets in byte order of name, and then it goes by row and column.
   A `#` is part of its item. For an item, only rows that create it count. For anything else, such as

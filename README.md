@@ -52,6 +52,7 @@ reported as they are in a conversion, and nothing is compared.
 - **A value from a folder comes with its cell,** or with the first if it has several.
 - **Likely damage is marked** as `[zeros lost]`, `[digits lost]` (for `1.23457E+11`) or
   `[date rewritten]` (for `01/03/2026`).
+- **Codes that could hide or disguise a line** are shown as JSON escapes, such as `\u009d`.
 - **It never guesses which item is which.** Items with no difference pair off first. Then two pair
   if each is the only one left in its list with that `id`, or with none. The rest are listed whole,
   as removed and added, with no mark. That's what you'll see if an `id` itself changes, or if two
@@ -179,7 +180,8 @@ differences` rests on tests as well as proofs.** These are only tested too:
 - **that sorting never shows as a difference,** and that no item is needlessly added and removed;
 - which items are alike, which ids match, and which of two copies pairs first;
 - that a change is narrowed down to the field that changed;
-- all that a line says, including its place, values, cell and mark, and the lines' order and counts.
+- all that a line says, including its place, values, cell, mark and escapes, and the lines' order
+  and counts.
 
 **Files.** It's proved that `compare` only reads files, and that the conversions only write by the
 two library calls that make a new file or folder, with the replacing of files and folders turned off,

@@ -4,7 +4,7 @@ import ./difference { Difference }
 import ./heading { Step }
 import ./json { Hop, Value }
 import ./origins { Origins }
-import ./problem
+import ./problem { CellName }
 import ./standard
 
 // Only a folder of sheets has origins.
@@ -29,13 +29,19 @@ pub fn of(old_side: Side, new_side: Side) -> Outcome {
   var lines = found.map(each => line_for(each, old_side, new_side))
   lines.sort()
   lines.push(summary(found, old_side.count_grants()))
-  Outcome { differs: true, text: lines.join("\n") + "\n" }
+  Outcome { differs: true, text: text_of(lines) }
+}
+
+fn text_of(lines: [Text]) -> Text {
+  claim every line in lines { result.contains(line) }
+
+  lines.join("\n") + "\n"
 }
 
 fn line_for(found: Difference, old_side: Side, new_side: Side) -> Text {
   in_old = found.paths.in_old
   in_new = found.paths.in_new
-  match found.change {
+  line = match found.change {
     :added => "{new_side.describe(in_new)}: added {new_side.show(in_new)}"
     :removed => "{old_side.describe(in_old)}: removed {old_side.show(in_old)}"
     :changed => {
@@ -44,6 +50,27 @@ fn line_for(found: Difference, old_side: Side, new_side: Side) -> Text {
         + (harm.map(kind => " [{kind.mark}]") else "")
     }
   }
+
+  escaped(line)
+}
+
+// Returns whether a character could hide or disguise a line, though JSON doesn't have to escape it.
+fn can_mislead(c: Char) -> Bool {
+  Int(c) is 0x7f..=0x9f | 0x61c | 0x200e | 0x200f | 0x2028..=0x202e | 0x2066..=0x2069
+}
+
+// A name that has such a character goes in quotes, so that its escape reads as one.
+fn needs_escapes(text: Str) -> Bool { text.chars.any(can_mislead) }
+
+fn escaped(take line: Text) -> Text {
+  if not needs_escapes(line) { return line }
+
+  var shown = ""
+  for c in line.chars {
+    if can_mislead(c) { shown.add("\\u{Int(c).hex(4)}") } else { shown.push_char(c) }
+  }
+
+  shown
 }
 
 fn Side.value_at(self, path: [Hop]) -> read Value {
@@ -57,7 +84,7 @@ fn Side.describe(self, path: [Hop]) -> Text {
   var place = ""
   for depth, hop in path {
     place.add(match hop {
-      :field(name) => "{if depth == 0 { "" } else { "/" }}{Step.field(name).text()}"
+      :field(name) => "{if depth == 0 { "" } else { "/" }}{field_name(name)}"
       :item(_) => "[{problem.item_name(difference.id_of(@value_at(path[..=depth])) else "")}]"
     })
   }
@@ -65,9 +92,21 @@ fn Side.describe(self, path: [Hop]) -> Text {
   place
 }
 
+fn field_name(name: Str) -> Text {
+  if needs_escapes(name) { json.quote(name) } else { Step.field(name).text() }
+}
+
 fn Side.show(self, path: [Hop]) -> Text {
   value = @value_at(path).with_sorted_fields().compact()
-  if @origins is some(cells) { "{value} ({cells.first_cell(path).text()})" } else { value }
+  if @origins is some(cells) { "{value} ({cell_name(cells.first_cell(path))})" } else { value }
+}
+
+fn cell_name(cell: CellName) -> Text {
+  if needs_escapes(cell.sheet) {
+    "{json.quote(cell.sheet)}, {cell.position()}"
+  } else {
+    cell.text()
+  }
 }
 
 fn Side.count_grants(self) -> Int {

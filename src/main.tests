@@ -657,3 +657,22 @@ test "compare escapes codes that could hide a line, and sorts lines as printed" 
     ])
   })
 }
+
+test "sheets, JSON and reports don't get compare's escapes" with scenarios {
+  with_tool(() => {
+    package = "\{\"grants\":[\{\"id\":\"G\u{9d}\",\"z\u{2066}\":\"\u{202e}\"}]}"
+    write_file("codes.json", package)
+    expect run_command("to-csv codes.json s") == CommandResult {}
+    expect (read_file("s/grants.csv") else "").ends_with(",z\u{2066}\r\nG\u{9d},,,,,,\u{202e}\r\n")
+    expect run_command("to-json s").stdout.replace(" ", "").replace("\n", "") == package
+
+    write_file("s/z\u{2066}.csv", "id,z\u{2066}\nG\u{9d},x\n")
+    expect_problem(
+      [
+        `cells disagree about grants[id "G\xc2\x9d"]/z\xe2\x81\xa6:`,
+        `  grants.csv, row 2, column G: "\xe2\x80\xae"`,
+        `  z\xe2\x81\xa6.csv, row 2, column B: "x"`,
+      ].join("\n")
+    )
+  })
+}

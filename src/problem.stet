@@ -17,9 +17,9 @@ pub type Problem =
   | blank_parent(CellName, list: Text)
   | conflict(place: Text, versions: List<Version>)
 
-pub fn CellName.text(self) -> Text {
-  "{sheet.shown_name(@sheet)}, row {@row + 1}, column {csv.column_letters(@column)}"
-}
+pub fn CellName.text(self) -> Text { "{sheet.shown_name(@sheet)}, {@position()}" }
+
+pub fn CellName.position(self) -> Text { "row {@row + 1}, column {csv.column_letters(@column)}" }
 
 // Returns what an item is called in a message. Its id or its `#` is blank if it has none.
 pub fn item_name(id: Str, key: Str = "") -> Text {
