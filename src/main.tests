@@ -392,6 +392,32 @@ test "sheets in one folder may spell their lists in either way" with scenarios {
   })
 }
 
+const too_deep = "grants.csv, row 2, column B: this cell would nest the JSON more than 200 deep"
+
+fn nested_lists(depth: Int) -> Text { "[".repeat(depth) + "]".repeat(depth) }
+
+test "lists in a cell may take the JSON to 200 deep, and no further" with scenarios {
+  with_tool(() => {
+    write_file("s/grants.csv", "id,a/b/c/d:json\nG1,{nested_lists(195)}\n")
+    expect_problem(too_deep)
+
+    write_file("s/grants.csv", "id,a/b/c/d:json\nG1,{nested_lists(194)}\n")
+    expect_package(`{"grants":[{"id":"G1","a":{"b":{"c":{"d":` + nested_lists(194) + "}}}}]}")
+    expect run_command("to-csv old.json back") == CommandResult {}
+  })
+}
+
+test "so may text under a long heading" with scenarios {
+  with_tool(() => {
+    write_file("s/grants.csv", "id,{"a/".repeat(197)}a\nG1,x\nG2,\n")
+    expect_problem(too_deep)
+
+    write_file("s/grants.csv", "id,{"a/".repeat(196)}a\nG1,x\n")
+    expect run_command("to-json s back.json") == CommandResult {}
+    expect run_command("to-csv back.json back") == CommandResult {}
+  })
+}
+
 // ## Comparing
 
 fn no_differences() -> CommandResult { CommandResult { stdout: "no differences\n" } }
