@@ -323,3 +323,86 @@ test "the deepest JSON that's allowed makes the round trip" {
   package = json.parse("\{\"grants\":[{open.repeat(levels)}1{close.repeat(levels)}]}")
   expect rebuild.from_sheets(flatten.to_sheets(package)) == package
 }
+
+// ## The limit on nesting
+
+// Returns the JSON of a value that's `levels` deep, and the end of its heading.
+fn draw_leaf(edit rng: Rng, levels: Int) -> (Text, Text) {
+  if levels == 1 and rng.chance(0.5) {
+    leaves: List<(Text, Text)> = [(`"x"`, ""), ("1", ":number"), ("true", ":boolean")]
+    return leaves[rng.below(leaves.size)]
+  }
+
+  var text = pick(edit rng, ["1", `"[["`, "null", "[]", "\{}"])
+  for _ in 1..levels {
+    text = pick(edit rng, ["[{text}]", "[0,{text},0]", "\{\"z\":0,\"y\":{text}}"])
+  }
+
+  (text, ":json")
+}
+
+// Returns a heading, a cell, and the JSON that they give to the object that the heading starts in.
+fn draw_deep_cell(edit rng: Rng, parts: Int, levels: Int) -> (Text, Text, Text) {
+  steps = List.filled_by(parts, at => match at {
+    0 => "a"
+    1 => "0"
+    else => pick(edit rng, ["a", "a", "0"])
+  })
+
+  (leaf, suffix) = draw_leaf(edit rng, levels)
+  is_key = levels == 1 and steps.last() == "0" and rng.chance(0.5)
+  var text: Text = if is_key { "\{}" } else { leaf }
+  for step in reverse steps {
+    text = if step == "0" { "[{text}]" } else { "\{\"a\":{text}}" }
+  }
+
+  if is_key { return ("{steps.join("/")}/#", "1", text) }
+
+  (steps.join("/") + suffix, if suffix == "" { "x" } else { leaf }, text)
+}
+
+// Expects one problem, in the first sheet's cell B2.
+fn expect_too_deep(sheets: [Sheet]) {
+  line = "{sheets[0].name}, row 2, column B: this cell would nest the JSON more than 200 deep"
+  expect rebuild.from_sheets(sheets) fails rebuild.Refused { problems }
+    and problems.map(problem => problem.text()) == [line]
+}
+
+test "a cell is refused just when to-csv would refuse the JSON that it gives" (seed: u64) {
+  var rng = random.new(seed)
+  name = pick(edit rng, ["grants.csv", "a.csv", "package.csv"])
+  parts = if rng.chance(0.5) { 195 + rng.below(5) } else { 1 + rng.below(6) }
+  (title, text, object) = draw_deep_cell(edit rng, parts, max(195 + rng.below(9) - parts, 1))
+
+  var sheets: List<Sheet> = [sheet_of(name, [["id", title], ["G", text]])]
+  if name != "grants.csv" { sheets.push(sheet_of("grants.csv", [["id"], ["G"]])) }
+
+  with_id = `{"id":"G",` + object[1..]
+  whole = if name == "package.csv" {
+    `{"grants":[{"id":"G"}],` + with_id[1..]
+  } else {
+    `{"grants":[` + with_id + "]}"
+  }
+
+  package = json.parse(whole) catch e {
+    expect e.message == "values are nested more than 200 deep"
+    expect_too_deep(sheets)
+    return
+  }
+
+  expect rebuild.from_sheets(sheets) == package
+  expect round_trip(package) == package
+}
+
+test "so is a #, whose item may have nothing else in it" {
+  (name, parts) = (each("grants.csv", "package.csv"), each(196..=199))
+  var sheets: List<Sheet> = [sheet_of(name, [["id", "{"a/".repeat(parts - 1)}0/#"], ["G", "1"]])]
+  if name != "grants.csv" { sheets.push(sheet_of("grants.csv", [["id"]])) }
+
+  if name == "grants.csv" and parts > 197 {
+    expect_too_deep(sheets)
+  } else {
+    package = rebuild.from_sheets(sheets)
+    expect round_trip(package) == package
+  }
+}
