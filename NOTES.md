@@ -29,6 +29,7 @@
     or a carriage return), unless it's a number in a column of numbers.
 12. A row with more cells than headings never reaches the JSON.
 13. to-csv never replaces a folder of mine, even an empty one.
+14. to-csv accepts any JSON that to-json writes.
 
 ## Other rules
 - No JSON is written while there's a problem.
@@ -66,6 +67,9 @@
 - A value, even in a `:json` cell, is never merged with cells inside it. So `[]` conflicts with rows
   that are added to that list, until you clear its cell.
 - A cell of the wrong type, such as an amount of `£1,000`, is reported, as is one with no heading.
+- So is each filled cell that would nest the JSON more than 200 deep. That includes a `#`, which
+  makes its item, and a `:json` cell that's over 200 deep by itself, whatever comes after that. Any
+  other cell that's also of the wrong type is reported for its type.
 - A row with more cells than the heading row, blank headings included, is one problem, at its first
   extra cell. If any extra cell is filled, each of those is reported as having no heading instead.
   The row's other problems are still reported, and a wholly blank row of any length is skipped.

@@ -135,7 +135,8 @@ that every file that ends in .csv, in any case, is a sheet, unless it starts wit
 there's a grants.csv, and every sheet's CSV and headings are accepted, it's also proved that:
 
 - No sheet, row or filled cell is passed over. A cell with no heading is refused. Any other, apart
-  from a `#`, gives its value, or is refused for not being of its heading's type.
+  from a `#`, gives its value, or is refused if it isn't of its heading's type or would nest the
+  JSON more than 200 deep.
 - A row with more cells than headings is refused, unless it's wholly blank, so it never reaches the
   JSON.
 - A text cell's value is just what it holds, less an apostrophe at its start if a risky character is
@@ -157,6 +158,7 @@ apostrophes, which sheets are a list's homes and which is the outermost, and so 
 creates an item or names it. So are:
 
 - which sets of headings are accepted, and that a good cell is never refused;
+- **that to-csv accepts any JSON that to-json writes,** and that a `#` can't nest it too deeply;
 - the order of items within one row, and which of two sheets that have the same say comes first;
 - finding the rows of grants.csv that have no id, and which of a row's slips is the one reported;
 - that the JSON and the report have nothing extra;

@@ -20,6 +20,8 @@ pub type Hop = field(Text) | item(position: Int)
 // list around it, the headings grow with the cube of the depth.
 pub const max_nesting = 200
 
+const too_deep: Text = "values are nested more than {max_nesting} deep"
+
 const whitespace = ascii_set(" \t\r\n")
 const digits = ascii_set("0123456789")
 const number_characters = ascii_set("0123456789+-.eE")
@@ -45,6 +47,23 @@ pub fn parse(text: Str) -> Value {
   if not input.is_at_end() { fail input.error("expected the end of the JSON") }
 
   value
+}
+
+// Returns whether `parse` refuses this text for its depth, before it finds any other mistake.
+pub fn is_too_deep(text: Str) -> Bool {
+  _ = parse(text) catch e { return e.message == too_deep }
+  false
+}
+
+// Returns whether a value is nested at most this deep, counting itself.
+pub fn Value.fits_in(self, levels: Int) -> Bool {
+  claim result == @is_within(levels)
+
+  levels > 0 and match self {
+    :list(items) => items.all(item => item.fits_in(levels - 1))
+    :object(fields) => fields.all((_, inner) => inner.fits_in(levels - 1))
+    else => true
+  }
 }
 
 // The order of an object's fields doesn't count, but a list's order and a number's spelling do.
@@ -128,9 +147,7 @@ fn read_value(edit input: scan.Scanner, levels: Int) -> Value {
 
   claim if succeeds { result.is_within(levels) }
 
-  if levels <= 0 {
-    fail input.error("values are nested more than {max_nesting} deep")
-  }
+  if levels <= 0 { fail input.error(too_deep) }
 
   if eat_mark(edit input, "\{") { return :object(read_fields(edit input, levels - 1)) }
   if input.eat("[") { return :list(read_items(edit input, levels - 1)) }

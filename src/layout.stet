@@ -1,11 +1,19 @@
 // A sheet's headings, arranged as a tree with the shape of the JSON.
 import ./cell { Kind }
 import ./heading { Heading, Step }
+import ./json
 import ./ledger { Role }
 import ./sheet
 import ./standard
 
-pub data Column { position: Int, kind: Kind }
+// `levels` is how deep a cell's value may be, counting itself, before the JSON is over its limit.
+pub data Column { position: Int, kind: Kind, levels: Int }
+
+// Each part of a heading takes up a level. Outside package.csv, so do `grants` and the grant.
+pub spec fn column_under(sheet_name: Str, position: Int, parsed: Heading) -> Column {
+  above = if sheet.is_package_name(sheet_name) { 0 } else { 2 }
+  Column { position, kind: parsed.kind, levels: json.max_nesting - above - parsed.path.size }
+}
 
 // The columns whose paths start in the same way.
 pub data Branch {
@@ -31,9 +39,10 @@ pub spec fn reaches(among: [Branch], column: Column) -> Bool {
 }
 
 // Says that the tree has the column with this heading, and with its type. Only a `#` is let off.
-pub spec fn has_heading(among: [Branch], position: Int, text: Str) -> Bool {
+pub spec fn has_heading(sheet_name: Str, among: [Branch], position: Int, text: Str) -> Bool {
   heading.parse(text) returns parsed
-    and (parsed.path.last() == Step.key or reaches(among, Column { position, kind: parsed.kind }))
+    and (parsed.path.last() == Step.key
+      or reaches(among, column_under(sheet_name, position, parsed)))
 }
 
 pub data BadHeading { position: Int, message: Text }
@@ -47,14 +56,16 @@ type Placed { position: Int, heading: Heading }
 pub fn of(sheet_name: Str, headings: [Text]) -> List<Branch> {
   // Every column that has a heading is in the tree.
   claim if succeeds {
-    every position, text in headings { text.is_empty() or has_heading(result, position, text) }
+    every position, text in headings {
+      text.is_empty() or has_heading(sheet_name, result, position, text)
+    }
   }
 
   is_package = sheet.is_package_name(sheet_name)
   var placed = List<Placed>()
   for position, text in headings {
     invariant every at in 0..position {
-      headings[at].is_empty() or is_placed(placed, at, headings[at])
+      headings[at].is_empty() or is_placed(sheet_name, placed, at, headings[at])
     }
 
     if text.is_empty() { continue }
@@ -90,14 +101,16 @@ pub fn of(sheet_name: Str, headings: [Text]) -> List<Branch> {
 // Returns the grant's branch, from those that `of` gave for any sheet but the package's.
 pub fn grant_in(top: [Branch]) -> read Branch { top[0].children[0] }
 
-spec fn is_placed(placed: [Placed], position: Int, text: Str) -> Bool {
+spec fn is_placed(sheet_name: Str, placed: [Placed], position: Int, text: Str) -> Bool {
   heading.parse(text) returns parsed
     and (parsed.path.last() == Step.key or any column in placed {
-      column.position == position and column.heading.kind == parsed.kind and not column.has_key()
+      column.column() == column_under(sheet_name, position, parsed) and not column.has_key()
     })
 }
 
-fn Placed.column(self) -> Column { Column { position: @position, kind: @heading.kind } }
+fn Placed.column(self) -> Column {
+  Column { position: @position, kind: @heading.kind, levels: json.max_nesting - @heading.path.size }
+}
 
 spec fn Placed.has_key(self) -> Bool { @heading.path.has(:key) }
 

@@ -21,9 +21,11 @@ pub data Refused { problems: List<Problem> }
 type Table { name: Text, branches: List<Branch>, rows: List<Row> }
   claim if @rows.first() is some(headings) {
     every position, text in headings {
-      text.is_empty() or layout.has_heading(@branches, position, text)
+      text.is_empty() or layout.has_heading(@name, @branches, position, text)
     }
   }
+
+const too_deep: Text = "this cell would nest the JSON more than {json.max_nesting} deep"
 
 // The row that's being read.
 type Line { sheet: Int, row: Int, cells: [Text] }
@@ -111,7 +113,7 @@ fn read_all(sheets: [Sheet]) -> Reader {
   claim if succeeds {
     every file in sheets {
       csv.parse(file.contents) returns rows and any index, name in result.sheet_names {
-        name == file.name and result.has_read_rows(index, rows, rows.size)
+        name == file.name and result.has_read_rows(index, name, rows, rows.size)
       }
     }
   }
@@ -135,7 +137,7 @@ fn read_all(sheets: [Sheet]) -> Reader {
   spec parsed = tables
   for index, table in take tables {
     invariant every done in 0..index {
-      reader.has_read_rows(done, parsed[done].rows, parsed[done].rows.size)
+      reader.has_read_rows(done, parsed[done].name, parsed[done].rows, parsed[done].rows.size)
     }
 
     reader.read_table(index, table)
@@ -154,11 +156,16 @@ spec fn is_usable(file: Sheet) -> Bool {
 }
 
 // Says that each row below the headings and before `end` has been dealt with, in every filled cell.
-spec fn Reader.has_read_rows(self, index: Int, rows: [Row], end: Int) -> Bool {
+spec fn Reader.has_read_rows(self, index: Int, name: Str, rows: [Row], end: Int) -> Bool {
   every row in 1..min(end, rows.size) {
     @has_checked_width(index, row, rows[row], rows[0]) and every column, text in rows[row] {
       text.is_empty()
-        or @has_read_cell(Source { sheet: index, row, column }, rows[0].get(column) else "", text)
+        or @has_read_cell(
+          name,
+          Source { sheet: index, row, column },
+          rows[0].get(column) else "",
+          text,
+        )
     }
   }
 }
@@ -177,16 +184,17 @@ spec fn Reader.has_checked_width(
 }
 
 // A cell with no heading is refused, and a `#` isn't a value. Any other has its heading's type.
-spec fn Reader.has_read_cell(self, source: Source, title: Str, text: Str) -> Bool {
+spec fn Reader.has_read_cell(self, name: Str, source: Source, title: Str, text: Str) -> Bool {
   if title.is_empty() { return @has_refused(source) }
 
   heading.parse(title) returns parsed
-    and (parsed.path.last() == Step.key or @has_read_value(source, parsed.kind, text))
+    and (parsed.path.last() == Step.key
+      or @has_read_value(source, layout.column_under(name, source.column, parsed), text))
 }
 
-// A cell's value is in the ledger, unless it's of the wrong type, and then it's refused.
-spec fn Reader.has_read_value(self, source: Source, kind: Kind, text: Str) -> Bool {
-  match value_in(kind, text) {
+// A cell's value is in the ledger, unless it's of the wrong type or too deep. Then it's refused.
+spec fn Reader.has_read_value(self, source: Source, column: Column, text: Str) -> Bool {
+  match value_in(column, text) {
     some(value) => any is_reference: Bool {
       @ledger.has(Statement { source, content: :value(value), is_reference })
     }
@@ -302,7 +310,7 @@ fn Line.identity(self, item: Branch, first_cell: Source) -> (Identity, Source) {
 
 fn Reader.read_table(edit self, index: Int, table: Table) {
   claim @keeps(old self)
-  claim @has_read_rows(index, table.rows, table.rows.size)
+  claim @has_read_rows(index, table.name, table.rows, table.rows.size)
   claim if (old @ledger).has_all_mentions() { @ledger.has_all_mentions() }
   claim if (old @ledger).is_read_up_to((index, 0)) {
     @ledger.is_read_up_to((index, table.rows.size))
@@ -313,7 +321,7 @@ fn Reader.read_table(edit self, index: Int, table: Table) {
     invariant if (old @ledger).is_read_up_to((index, 0)) { @ledger.is_read_up_to((index, row - 1)) }
 
     line = Line { sheet: index, row, cells: table.rows[row] }
-    @read_row(line, table.rows[0], table.branches)
+    @read_row(line, table.name, table.rows[0], table.branches)
     if is_main { @check_id(line, layout.grant_in(table.branches)) }
   }
 }
@@ -324,16 +332,16 @@ fn Reader.check_id(edit self, line: Line, grant: Branch) {
   if line.identity(grant, leftmost) is (:unnamed(_), _) { @rows_without_id.push(leftmost) }
 }
 
-fn Reader.read_row(edit self, line: Line, headings: [Text], branches: [Branch]) {
+fn Reader.read_row(edit self, line: Line, name: Str, headings: [Text], branches: [Branch]) {
   proved require every position, text in headings {
-    text.is_empty() or layout.has_heading(branches, position, text)
+    text.is_empty() or layout.has_heading(name, branches, position, text)
   }
 
   claim @keeps(old self)
   claim @has_mentioned(old self, line, none)
   claim @has_checked_width(line.sheet, line.row, line.cells, headings)
   claim every column, text in line.cells {
-    text.is_empty() or @has_read_cell(line.source(column), headings.get(column) else "", text)
+    text.is_empty() or @has_read_cell(name, line.source(column), headings.get(column) else "", text)
   }
 
   for column in 0..line.cells.size {
@@ -379,6 +387,8 @@ fn Reader.read_branch(edit self, line: Line, branch: Branch, parent: Place?) {
       :item(identity)
     }
     :key => {
+      // A `#` has no value, so it takes no level, but it still makes its item.
+      if branch.columns[0].levels < 0 { @refuse(own_cell, too_deep) }
       @key_cells.get_or_insert(parent else panic("a # is in an item"), []).push(own_cell)
       return
     }
@@ -438,13 +448,21 @@ fn Reader.read_cell(
 
   source = line.source(column.position)
   text = line.cells[column.position]
-  match value_in(column.kind, text) {
+  match value_in(column, text) {
     some(value) => {
       is_reference = holds_any(column.kind, text, kept_elsewhere)
       _ = @ledger.record(address, Statement { source, content: :value(value), is_reference })
     }
-    none => @refuse(source, "expected {column.kind.expected}, but found {json.quote(text)}")
+    none => @refuse(source, why_refused(column.kind, text))
   }
+}
+
+fn why_refused(kind: Kind, text: Str) -> Text {
+  if cell.decode(kind, text) is not none or (kind == :json and json.is_too_deep(text)) {
+    return too_deep
+  }
+
+  "expected {kind.expected}, but found {json.quote(text)}"
 }
 
 // Returns whether a cell's value has something at any of these paths.
@@ -465,15 +483,18 @@ fn has_part_at(value: Value, path: [Step]) -> Bool {
   }
 }
 
-// Returns a cell's value as the ledger keeps it, or none if the cell isn't of that kind.
-fn value_in(kind: Kind, text: Str) -> Text? {
+// Returns a cell's value as the ledger keeps it, or none if it's of the wrong type or too deep.
+fn value_in(column: Column, text: Str) -> Text? {
+  claim (result is not none)
+    == (cell.decode(column.kind, text) is some(value) and value.is_within(column.levels))
+
   // Nothing is lost by keeping it as text, so cells with different values never seem to agree.
-  claim (result is none) == (cell.decode(kind, text) is none)
   claim if result is some(kept) {
-    if json.parse(kept) returns parsed { identical(cell.decode(kind, text), parsed) }
+    if json.parse(kept) returns parsed { identical(cell.decode(column.kind, text), parsed) }
   }
 
-  cell.decode(kind, text)?.compact()
+  value = try cell.decode(column.kind, text)
+  if value.fits_in(column.levels) { value.compact() } else { none }
 }
 
 fn Reader.refuse(edit self, source: Source, message: Str) {

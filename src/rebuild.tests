@@ -284,6 +284,19 @@ test "a row with blank extra cells is reported once, in any sheet, beside its ot
     """
 }
 
+test "each cell that's too deep is reported once, and for its type if that's wrong too" {
+  (long, lists) = ("a/".repeat(197), "[".repeat(300) + "]".repeat(300))
+  expect outcome(["grants.csv|id,{long}b,{long}c:boolean,d:json|G1,x,y,{lists}|G2,x,true,[|G3,,,"])
+    == """
+      grants.csv, row 2, column B: this cell would nest the JSON more than 200 deep
+      grants.csv, row 2, column C: expected true or false, but found "y"
+      grants.csv, row 2, column D: this cell would nest the JSON more than 200 deep
+      grants.csv, row 3, column B: this cell would nest the JSON more than 200 deep
+      grants.csv, row 3, column C: this cell would nest the JSON more than 200 deep
+      grants.csv, row 3, column D: expected valid JSON, but found "["
+      """
+}
+
 test "every sheet that can't be read is reported, and its rows aren't missed by others" {
   expect outcome(["a.csv|id|\"G1", "b.csv|id,b/|G1,x", "c.csv|id|G1"]) == """
     the folder has no grants.csv

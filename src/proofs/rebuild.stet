@@ -19,7 +19,7 @@ spec fn Reader.keeps(self, earlier: Reader) -> Bool {
 
 spec fn Reader.has_read_column(self, line: Line, column: Column) -> Bool {
   if line.is_filled(column.position) {
-    @has_read_value(line.source(column.position), column.kind, line.cells[column.position])
+    @has_read_value(line.source(column.position), column, line.cells[column.position])
   }
 }
 
