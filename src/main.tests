@@ -1,4 +1,5 @@
 // These tests run the real main on a simulated machine.
+import file_details
 import tasks
 import server/scenarios {
   CommandResult, check_all_or_nothing, check_concurrent, main_host, read_file, run_command,
@@ -415,6 +416,20 @@ test "so may text under a long heading" with scenarios {
     write_file("s/grants.csv", "id,{"a/".repeat(196)}a\nG1,x\n")
     expect run_command("to-json s back.json") == CommandResult {}
     expect run_command("to-csv back.json back") == CommandResult {}
+  })
+}
+
+test "a sheet may be a link within its folder, but not out of it" with scenarios {
+  with_tool(() => {
+    write_file("s/grants.csv", "id\nG1\n")
+    write_file("x.csv", "id,title\nG1,Van\n")
+    write_file("s/old/x.csv", "id,title\nG1,Roof\n")
+    file_details.make_symlink("old/x.csv", "s/inside.csv")
+    expect_package(`{"grants":[{"id":"G1","title":"Roof"}]}`)
+
+    file_details.make_symlink("../x.csv", "s/more.csv")
+    expect run_command(each("to-json s", "compare in.json s", "compare s in.json"))
+      == failure(2, `"s/more.csv" is a link that leads out of the folder`)
   })
 }
 

@@ -58,6 +58,12 @@ mkdir sheets/more.csv
 expect_exit 2 "$PROGRAM" to-json sheets
 rmdir sheets/more.csv
 
+# Nor is a link that leads out of the folder, and nothing more is said about it.
+ln -s ../in.json sheets/more.csv
+expect_exit 2 "$PROGRAM" to-json sheets
+echo 'grantsheets: "sheets/more.csv" is a link that leads out of the folder' | diff - err
+rm sheets/more.csv
+
 printf 'G9,008\r\n' >> sheets/fundingOrganization.csv
 expect_exit 1 "$PROGRAM" to-json sheets
 expect_text err 'fundingOrganization.csv, row 3, column A: this row has no parent'
