@@ -1,0 +1,91 @@
+#!/usr/bin/env python3
+# Gives the built program, $PROGRAM, drawn tangles of links. Only a real run shows what the runtime
+# itself prints. Python's own view of each tangle says what's right.
+import collections
+import errno
+import os
+import pathlib
+import random
+import subprocess
+
+rng = random.Random(1)
+files = ["s/in.txt", "s/sub/in.txt", "in.txt", "s2/in.txt", "s2/s/in.txt", "s2/s/more.csv"]
+links = ["s/more.csv", "s/a", "s/sub/b"]
+places = [*files, *links, "s", "s/sub", "s/a/in.txt", "s/a/b", "s/sub/b/in.txt", "s/gone", "gone"]
+
+
+def draw_target(top, link, folder):
+    place = rng.choice(places)
+    return rng.choice([
+        os.path.relpath(place, os.path.dirname(link)),
+        os.path.relpath(place, os.path.dirname(link)),
+        f"{top}/{place}",
+        f"{top}//./{place}",
+        f"{os.path.join(top, folder)}/{os.path.relpath(place, 's')}",
+        "/".join(rng.choices(["..", ".", "s", "sub", "a", "b", "in.txt"], k=rng.randint(1, 4))),
+    ])
+
+
+# Says whether the way to a path ever goes outside the folder, which has each of `names`.
+def leaves(path, names, depth=0):
+    parent, name = os.path.split(path)
+    if path in names or depth > 45:
+        return False
+    if path == "/" or leaves(parent, names, depth):
+        return True
+    if not os.path.isdir(parent):
+        return False
+    parent = os.path.realpath(parent)
+    if name == "..":
+        return parent == names[0]
+    link = os.path.join(parent, name)
+    if not os.path.islink(link):
+        return False
+    target = pathlib.PurePath(parent, os.readlink(link))
+    return leaves(str(target), names, depth + 1)
+
+
+outcomes = collections.Counter()
+start = os.path.realpath(".")
+for number in range(1_000):
+    top = f"{start}/{number}"
+    os.makedirs(f"{top}/s/sub")
+    os.makedirs(f"{top}/s2/s")
+    os.chdir(top)
+    os.symlink("s", "alias")
+    pathlib.Path("s/grants.csv").write_text("id\nG1\n")
+    pathlib.Path("old.json").write_text('{"grants":[{"id":"G1"}]}')
+    for name in files:
+        pathlib.Path(name).write_text(f"id,from\nG1,{name}\n")
+
+    folder = rng.choice(["s", "s", "./s", "alias", f"{top}/s", f"{top}/alias"])
+    for link in links:
+        os.symlink(draw_target(top, link, folder), link)
+
+    command = rng.choice([["to-json", folder], ["compare", "old.json", folder]])
+    done = subprocess.run([os.environ["PROGRAM"], *command], capture_output=True, text=True)
+    story = (command, {link: os.readlink(link) for link in links}, done)
+    sheet = f'grantsheets: "{folder}/more.csv"'
+    if leaves(f"{top}/s/more.csv", [f"{top}/s", os.path.abspath(folder)]):
+        outcome, message = "out", f"{sheet} is a link that leads out of the folder\n"
+    else:
+        try:
+            source = pathlib.Path("s/more.csv").read_text().split(",")[-1].strip()
+            outcome, message = "read", ""
+        except OSError as error:
+            reason = {
+                errno.ENOENT: "no such file or folder",
+                errno.EISDIR: "it's a folder",
+                errno.ENOTDIR: "it isn't a folder",
+                errno.ELOOP: "the path or the operation is invalid",
+            }[error.errno]
+            outcome, message = "broken", f"{sheet}: {reason}\n"
+
+    outcomes[outcome] += 1
+    assert done.stderr == message, story
+    if outcome == "read":
+        assert source.startswith("s/") and f'"{source}"' in done.stdout, story
+    else:
+        assert (done.returncode, done.stdout) == (2, ""), story
+
+assert min(outcomes[kind] for kind in ["out", "read", "broken"]) >= 50, outcomes
