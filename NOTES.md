@@ -83,6 +83,8 @@
   byte order of name, and don't change the JSON, the count of problems or the exit code.
 - Those lines and the report give a file's name as a JSON string if it has control characters.
 - A sheet that can't be opened, or is a link that leads out of the folder, stops the conversion.
+- A link leads out if any step on its way does, even if it comes back or leads to nothing. An
+  absolute one stays inside if it starts with the folder's real path, or with its path as I gave it.
 - The folder for new sheets can't be given as `.` or be a link, and the one around it has to exist.
 - In a new sheet's name, anything but an ASCII letter or digit in a field's name becomes `_`. A name
   that's taken gets `-2`, `-3` and so on.

@@ -23,7 +23,8 @@ It exits with 1 for a problem in the data, 2 for a wrong command or input that c
 the output can't be written, and 4 if `compare` finds differences.
 
 Save your edits as CSV. For a spreadsheet's own file in the folder, to-json prints a line such as
-`grants.xlsx was not read: only .csv files are sheets` on standard error, and carries on.
+`grants.xlsx was not read: only .csv files are sheets` on standard error, and carries on. A sheet
+may be a link to a file within the folder, but one that leads out of it stops the run.
 
 **In a spreadsheet, import the sheets as UTF-8 with every column as text.** If you just open one,
 the spreadsheet may drop leading zeros and rewrite dates. So that it won't take your text for a
@@ -163,6 +164,7 @@ creates an item or names it. So are:
 - finding the rows of grants.csv that have no id, and which of a row's slips is the one reported;
 - that the JSON and the report have nothing extra;
 - the report's wording, and how it prints sheets' names, row numbers and column letters;
+- which links lead out of the folder;
 - the lines about a sheet that can't be read, and about spreadsheets that weren't read.
 
 **Comparing.** Once both sides have been read, it's proved that:

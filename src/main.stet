@@ -1,5 +1,6 @@
 // The command itself: its arguments, files and exit codes.
 import cli
+import file_details
 import file_trees
 import io
 import system
@@ -9,6 +10,8 @@ import ./json { Value }
 import ./problem { Problem }
 import ./rebuild
 import ./sheet { Sheet }
+
+part links
 
 // Converts 360Giving grant data between JSON and a folder of CSV sheets.
 data Options { command: Command }
@@ -137,7 +140,15 @@ fn read_sheets(folder: Path) -> List<Sheet> {
   file_names = io.list_names(folder)
   mention_spreadsheets(file_names)
   names = file_names.filter(name => sheet.is_sheet_name(name))
-  names.map(name => Sheet { name, contents: io.read("{folder}/{name}") })
+  names.map(name => Sheet { name, contents: read_sheet(folder, name) })
+}
+
+fn read_sheet(folder: Path, name: Str) -> List<u8> {
+  path: Path = "{folder}/{name}"
+  is_outside = leads_out(folder, name) catch e { fail io.error(path, e.reason) }
+  if is_outside { fail LinkLeadsOut { path: path.display() } }
+
+  io.read(path)
 }
 
 fn mention_spreadsheets(sorted_names: [Text]) {
