@@ -1,10 +1,10 @@
 # Notes
 
 ## Open questions
-- How should to-csv write text that itself starts with an apostrophe and a risky character, such as
-  `'=1+1`? The ticket gives it no mark, but a text cell would then lose its apostrophe, against
-  rule 1. For now it goes in a `:json` column. A second apostrophe would keep it in its usual
-  column, but would change what a cell such as `''=1+1` means in the sheets that you already have.
+- May the program be allowed to read more than the paths that I give it? Until then, two rare links
+  still get the advice about package.stet, with exit 2. One is the first path itself, if it's a link
+  that's inside the second and leads out, as in `compare s/last.json s`. The other is an absolute
+  link into a namesake of the folder, if I gave the folder by a relative path that's a link too.
 
 ## Rules that must always hold
 1. What I convert to sheets and back has every value that it had: unfamiliar fields, exact amounts,
@@ -39,6 +39,8 @@
   is written. Order in a list matters, and a conflict shows each cell's own order.
 - An apostrophe comes off only if it starts a cell in a column of text, `#` included, and a risky
   character is next. So `''=1` is read as it stands, and so is a heading such as `'@context`.
+- Text that itself starts with an apostrophe and a risky character, such as `'=1+1`, goes in a
+  `:json` column, since a text cell would lose that apostrophe.
 - A cell that's refused for its type is shown as it stands, with any apostrophe.
 - If a grant's `id` goes in `id:json`, its rows in other sheets have a blank `id` beside it.
 - The JSON has to be an object whose `grants` is a list of objects, nested at most 200 deep.

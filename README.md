@@ -26,11 +26,12 @@ Save your edits as CSV. For a spreadsheet's own file in the folder, to-json prin
 `grants.xlsx was not read: only .csv files are sheets` on standard error, and carries on. A sheet
 may be a link to a file within the folder, but one that leads out of it stops the run.
 
-**In a spreadsheet, import the sheets as UTF-8 with every column as text.** If you just open one,
-the spreadsheet may drop leading zeros and rewrite dates. So that it won't take your text for a
-formula, to-csv writes `=1+1` as `'=1+1`. You may see that apostrophe in the cell. Leave it there,
-since it comes off when the sheets are read. Sheets from an older version don't have it, and a
-spreadsheet may drop it when it saves, so convert those to JSON and back before you open them.
+**In a spreadsheet, import the sheets as UTF-8, with commas as the only separator and every column
+as text.** If you just open one, the spreadsheet may drop leading zeros and rewrite dates. So that
+it won't take your text for a formula, to-csv writes `=1+1` as `'=1+1`. You may see that apostrophe
+in the cell. Leave it there, since it comes off when the sheets are read. Sheets from an older
+version don't have it, and a spreadsheet may drop it when it saves, so convert those to JSON and
+back before you open them.
 
 ## Check before you publish
 
@@ -46,7 +47,7 @@ sample's sheets, and a recipient's row was deleted:
 If nothing differs, it prints `no differences` and exits with 0. If a side has problems, they're
 reported as they are in a conversion, and nothing is compared.
 
-- **Sorting makes no difference.** The order of fields and of lists of objects doesn't count. Types
+- **Sorting objects makes no difference.** The order of fields and of lists of objects doesn't count. Types
   and digits do, so `1000`, `1000.00` and `"1000"` all differ. Any other list, such as `["a","b"]`,
   is compared whole and in order, with all the lists inside it, even lists of objects. The order of
   fields doesn't count there either.
@@ -104,7 +105,18 @@ Every other list of objects gets a sheet in the same way, whether or not it's in
   innermost list creates its items, so the slip makes one more. That's so if you rename
   recipientOrganization.csv to recipients.csv, or if to-csv had to number a sheet, as in a-2.csv.
 
-There's no schema validation, and the standard's column titles and code lists aren't known.
+## Limits
+
+- Only `compare` can show a stray comma in a short row, a cut or missing sheet, or a leftover copy
+  such as `grants (1).csv`. to-json reads those as they are.
+- `#` isn't for row numbers. Rows with different `#`s are different items, even with the same `id`,
+  so their conflicts and rows of totals aren't caught.
+- Items with no `id` repeat with their rows. If two rows of one grant give the same planned dates,
+  it gets them twice.
+- Sorting a sheet of plain values, such as one with `id,themes/0`, does show as a difference.
+- Import with commas as the only separator. Text after a semicolon isn't guarded against formulas.
+- The JSON can be nested at most 200 deep, and a cell that would take it deeper is reported.
+- There's no schema validation, and the standard's column titles and code lists aren't known.
 
 ## What's proved and what's tested
 
@@ -181,7 +193,8 @@ It's also proved that a folder is read as to-json reads it. Handing over each si
 tested, as is equality, such as that `1000` isn't `1000.00`. So **that you're never wrongly told `no
 differences` rests on tests as well as proofs.** These are only tested too:
 
-- **that sorting never shows as a difference,** and that no item is needlessly added and removed;
+- **that sorting a list of objects never shows as a difference,** and that no item is needlessly
+  added and removed;
 - which items are alike, which ids match, and which of two copies pairs first;
 - that a change is narrowed down to the field that changed;
 - all that a line says, including its place, values, cell, mark and escapes, and the lines' order
@@ -195,9 +208,10 @@ power cuts and disk failures, and by two runs at once.
 **The tests** take generated packages, every pair of some small items, and a very wide package
 through the round trip, and shuffle the sheets. A plain model of the rules above gives the JSON or
 the report for 15,000 drawn folders, with `#`, blank identifiers, lists in the main sheet, added
-sheets, typed columns, apostrophes and bad cells. A script takes 20,000 grants through the built
-program, checks them and their sheets with Python's readers, and then checks a report of 60,000
-problems.
+sheets, odd names, typed columns, apostrophes, stray commas and bad cells. Other drawn cells take
+the JSON to about 200 deep. A script takes 20,000 grants through the built program, checks them and
+their sheets with Python's readers, and then checks a report of 60,000 problems. Another tries 1,000
+tangles of links.
 
 The same model gives each value's cell in those folders. Another gives what `compare` prints for
 2,000 drawn pairs of packages, where the changes that it finds are also made to OLD, to get NEW. A
