@@ -47,10 +47,10 @@ sample's sheets, and a recipient's row was deleted:
 If nothing differs, it prints `no differences` and exits with 0. If a side has problems, they're
 reported as they are in a conversion, and nothing is compared.
 
-- **Sorting objects makes no difference.** The order of fields and of lists of objects doesn't count. Types
-  and digits do, so `1000`, `1000.00` and `"1000"` all differ. Any other list, such as `["a","b"]`,
-  is compared whole and in order, with all the lists inside it, even lists of objects. The order of
-  fields doesn't count there either.
+- **Sorting objects makes no difference.** The order of fields and of lists of objects doesn't
+  count. Types and digits do, so `1000`, `1000.00` and `"1000"` all differ. Any other list, such as
+  `["a","b"]`, is compared whole and in order, with all the lists inside it, even lists of objects.
+  The order of fields doesn't count there either.
 - **A value from a folder comes with its cell,** or with the first if it has several.
 - **Likely damage is marked** as `[zeros lost]`, `[digits lost]` (for `1.23457E+11`) or
   `[date rewritten]` (for `01/03/2026`).
@@ -201,9 +201,9 @@ differences` rests on tests as well as proofs.** These are only tested too:
   and counts.
 
 **Files.** It's proved that `compare` only reads files, and that the conversions only write by the
-two library calls that make a new file or folder, with the replacing of files and folders turned off,
-even of empty ones. That those never leave half of the output is only tested, by simulated kills,
-power cuts and disk failures, and by two runs at once.
+two library calls that make a new file or folder, with the replacing of files and folders turned
+off, even of empty ones. That those never leave half of the output is only tested, by simulated
+kills, power cuts and disk failures, and by two runs at once.
 
 **The tests** take generated packages, every pair of some small items, and a very wide package
 through the round trip, and shuffle the sheets. A plain model of the rules above gives the JSON or

@@ -332,6 +332,7 @@ fn Reader.check_id(edit self, line: Line, grant: Branch) {
   if line.identity(grant, leftmost) is (:unnamed(_), _) { @rows_without_id.push(leftmost) }
 }
 
+// The sheet's `name` is for the claims, since it decides how deep its headings start.
 fn Reader.read_row(edit self, line: Line, name: Str, headings: [Text], branches: [Branch]) {
   proved require every position, text in headings {
     text.is_empty() or layout.has_heading(name, branches, position, text)
