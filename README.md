@@ -116,6 +116,12 @@ Every other list of objects gets a sheet in the same way, whether or not it's in
 - Sorting a sheet of plain values, such as one with `id,themes/0`, does show as a difference.
 - Import with commas as the only separator. Text after a semicolon isn't guarded against formulas.
 - The JSON can be nested at most 200 deep, and a cell that would take it deeper is reported.
+- The program reads only the paths that you give it, so it misjudges a few rare links. In `to-json
+  shared/sheets`, where `shared` links to another folder of that name, a sheet that's an absolute
+  link through `shared` is wrongly said to lead out, unless you give the folder's absolute path. Two
+  links that do lead out are refused with advice about package.stet that you can ignore: OLD itself,
+  if it's inside NEW, as in `compare s/last.json s`, and an absolute link into a namesake of a
+  folder that you gave by way of a link.
 - There's no schema validation, and the standard's column titles and code lists aren't known.
 
 ## What's proved and what's tested
