@@ -23,7 +23,7 @@ test "text that starts with a risky character gets an apostrophe, and is read wi
   expect decode(:text, each("'{text}", text)) == Value.text(text)
 }
 
-test "any other text is written and read as it stands" {
+test "text with no risky start and no mark is written and read as it stands" {
   text = each("'", "''", "'Tis", "'007", "'é", "''=1", " =1", "' =1", "\n=1", "a=1")
   expect encode(:text(text)) == (:text, text)
   expect decode(:text, text) == Value.text(text)

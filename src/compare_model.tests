@@ -3,7 +3,7 @@
 import random { Rng }
 import ./comparison { Side }
 import ./difference { Difference }
-import ./helpers { any_fields, any_package, any_value, shuffled_sheets }
+import ./helpers { any_fields, any_package, any_value, grants_in, shuffled_sheets }
 import ./json { Hop, Value }
 import ./rebuild
 
@@ -87,12 +87,6 @@ fn model_lines(place: Str, was: Value, now: Value) -> List<Text> {
   has_lost_zeros = (written(was), written(now)) is (`"01"` | "1.0", `"1"` | "1") | ("1.0", `"01"`)
   mark = if has_lost_zeros { " [zeros lost]" } else { "" }
   ["{place}: changed {written(was)} to {written(now)}{mark}"]
-}
-
-fn grants_in(package: Value) -> List<Value> {
-  :object(fields) = package else panic("a package is an object")
-  :list(grants) = fields["grants"] else panic("its grants are a list")
-  grants
 }
 
 // These are all the codes in the drawn values that have to be escaped.
@@ -207,7 +201,7 @@ test "compare prints what the model does, and its changes turn OLD into NEW" (se
   _ = check(now, was)
 }
 
-test "that's so for many pairs, which have every kind of outcome" {
+test "compare matches the model on many pairs, which have every kind of outcome" {
   set_time_limit(120s)
   var rng = random.new(1)
   outputs = List.filled_by(2_000, _ => {

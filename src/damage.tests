@@ -38,7 +38,7 @@ test mark {
   "2026-03-01", " 01/03/2026"           => ""
 }
 
-test "either value may be text or a number, but nothing else" {
+test "damage is marked between text and numbers, and no other values" {
   expect in_change(json.parse(each("1.50", `"1.50"`)), json.parse(each("1.5", `"1.5"`)))
     == Damage.zeros_lost
   expect in_change(json.parse("123456789012"), json.parse(`["E+"]`)) is none

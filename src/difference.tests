@@ -31,7 +31,7 @@ test "an empty list counts as a list of objects, and copies of an item count" {
   expect found(`[{},{}]`, `[{}]`) == ["removed /1 /"]
 }
 
-test "anything else is compared whole" {
+test "what isn't two objects or two lists of objects is compared whole" {
   (one, other) = each(
     ("1", "1.0"),
     ("1", `"1"`),
@@ -45,7 +45,7 @@ test "anything else is compared whole" {
   expect found(other, one) == ["changed / /"]
 }
 
-test "inside another kind of list, the order of objects counts, but never that of fields" {
+test "inside a list of not only objects, the order of objects counts, but never that of fields" {
   (open, close) = each(("[1,", "]"), ("[", "]"), (`[null,{"y":`, "}]"), (`[[{"y":`, "}]]"))
   items = [`[{"a":1,"b":2},{}]`, `[{"b":2,"a":1},{}]`, `[{},{"a":1,"b":2}]`].map(list => {
     "\{\"x\":{open}{list}{close}}"

@@ -35,7 +35,7 @@ test "a name that starts with a risky character is quoted, wherever it is in the
   expect parse(heading.text()) == heading
 }
 
-test "such a name is still read without its quotes" {
+test "a name that starts with a risky character is also read without quotes" {
   name = each("=", "=a", "+a", "-1", "@context")
   expect parse("{name}/{name}") == Heading { path: [:field(name), :field(name)], kind: :text }
 }

@@ -1,4 +1,4 @@
-// What the tests on generated data share.
+// What the tests share: ways to write sheets, and to draw packages.
 import random { Rng }
 import ./csv { Row }
 import ./flatten
@@ -17,6 +17,12 @@ pub fn sheet_of(name: Str, rows: [Row]) -> Sheet {
 pub fn sheet_from(text: Text) -> Sheet {
   (name, rows) = text.cut('|')
   Sheet { name, contents: (rows else "").replace("|", "\n").into_bytes() }
+}
+
+pub fn grants_in(package: Value) -> List<Value> {
+  :object(fields) = package else panic("a package is an object")
+  :list(grants) = fields["grants"] else panic("its grants are a list")
+  grants
 }
 
 // Returns text that's the same for values that differ only in the order of fields or items.

@@ -2,7 +2,7 @@
 // The model works out each cell's place on its own, and uses none of the program's logic.
 import random { Rng }
 import ./csv { Row }
-import ./helpers { pick, sheet_of }
+import ./helpers { grants_in, pick, sheet_of }
 import ./json { Hop, Value }
 import ./problem { CellName, Problem }
 import ./rebuild
@@ -472,7 +472,7 @@ fn Drawn.make_risky(edit self, edit rng: Rng) {
   }
 }
 
-// ## Comparing
+// ## Checking to-json against the model
 
 fn position(cell: CellName) -> Text { "{cell.sheet} {cell.row} {cell.column}" }
 
@@ -499,12 +499,6 @@ fn id_of(item: Value) -> Text? {
   }
 }
 
-fn grants_in(package: Value) -> List<Value> {
-  :object(fields) = package else panic("a package is an object")
-  :list(grants) = fields["grants"] else panic("its grants are a list")
-  grants
-}
-
 // Returns whether two items of one list, anywhere in `value`, have the same identifier.
 fn has_twins(value: Value) -> Bool {
   if value is :object(fields) { return fields.any((_, inner) => has_twins(inner)) }
@@ -515,7 +509,7 @@ fn has_twins(value: Value) -> Bool {
 }
 
 // Expects the program to do just what the model does, and returns the kinds of outcome.
-fn compare(folder: [Drawn]) -> List<Text> {
+fn check_against_model(folder: [Drawn]) -> List<Text> {
   var model = Model {}
   in_order = folder.sorted_by(each => each.count_parents())
   for position, sheet in in_order {
@@ -550,14 +544,14 @@ fn compare(folder: [Drawn]) -> List<Text> {
 
 test "any sheets give the model's JSON, or else just the model's report" (seed: u64) {
   var rng = random.new(seed)
-  _ = compare(draw_folder(edit rng))
+  _ = check_against_model(draw_folder(edit rng))
 }
 
 test "the model is matched on many folders, which have every kind of outcome" {
   set_time_limit(120s)
   var rng = random.new(1), folders_with = Map<Text, Int>()
   for _ in 0..15_000 {
-    for kind in Set.of(compare(draw_folder(edit rng))) { folders_with.increment(kind) }
+    for kind in Set.of(check_against_model(draw_folder(edit rng))) { folders_with.increment(kind) }
   }
 
   for kind in ["joined", "bad", "long", "nameless", "keyless", "orphan", "blank", "version"] {

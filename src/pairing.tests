@@ -20,7 +20,7 @@ test "items with no difference pair off, earliest first" {
   expect partners("a", "") == "-"
 }
 
-test "then the only ones left with an id pair, as do the only ones with none" {
+test "two changed items pair if they're the only ones left with their id, or with none" {
   expect partners("G1:a G2:a a", "b G2:b G1:b") == "2 1 0"
   expect partners("G1:a G1:b", "G1:b G1:c") == "1 0"
   expect partners("a b", "b c") == "1 0"

@@ -73,7 +73,7 @@ test "the apostrophe comes off text that starts with a risky character" {
       + `{"id":"G3","title":"\tindented","description":"\rlate"}]}`
 }
 
-test "other apostrophes, a bare formula and a bare heading are read as they stand" {
+test "an ordinary apostrophe, a bare formula and a bare heading are read as they stand" {
   expect outcome(["grants.csv|id,title,code,sum,mark,@type|G1,'Tis the season,'007,=1+1,',Grant"])
     == `{"grants":[{"id":"G1","title":"'Tis the season","code":"'007","sum":"=1+1","mark":"'",`
       + `"@type":"Grant"}]}`

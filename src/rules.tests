@@ -3,11 +3,14 @@ import random { Rng }
 import ./csv { Row }
 import ./flatten
 import ./helpers {
-  any_fields, any_objects, any_package, any_value, pick, sheet_of, shuffled_sheets, without_order,
+  any_fields, any_objects, any_package, any_value, pick, sheet_from, sheet_of, shuffled_sheets,
+  without_order,
 }
 import ./json { Value }
 import ./rebuild
 import ./sheet { Sheet }
+
+// ## The round trip
 
 fn round_trip(package: Value) -> Value {
   sheets = flatten.to_sheets(package).sorted_by(each => each.name[..])
@@ -36,6 +39,33 @@ test "every pair of small items makes the round trip, as grants or inside one" {
     }
   }
 }
+
+test "ids that differ by an apostrophe or a type each keep their own rows" {
+  ids = ["-1", `"-1"`, `"'-1"`, `"''-1"`, `"\"'-1\""`]
+  items =
+    `{"id":A,"x":[{"y":1}]},{"id":B,"x":[{"y":2}]}`.replace("A", each(ids)).replace("B", each(ids))
+  (open, close) = each(("", ""), (`{"a":[`, "]}"))
+  package = json.parse("\{\"grants\":[{open}{items}{close}]}")
+  expect round_trip(package) == package
+}
+
+test "lists whose sheet names clash make the round trip" {
+  long = "x".repeat(200)
+  (first, second) = each(("a", "A"), ("a-b", "a_b"), ("grants", "package"), ("{long}1", "{long}2"))
+  items = `[{"id":"1","b":[{"id":"1"},{}]},{"id":"1","b":[2]},{"b":[{"c":[{}]}]},{"x":1}]`
+  package = json.parse("\{\"grants\":[\{\"{first}\":{each("[\{}]", items)},\"{second}\":{items}}]}")
+  expect round_trip(package) == package
+}
+
+test "a list makes the round trip even if its exact name is one that to-csv gives another sheet" {
+  stem = each("a", "x".repeat(200))
+  items = `[{"id":"1"},{"id":"2","b":[{"id":"1"}]}]`
+  before = each("", "\"{stem.upper_ascii()}\":{items},", "\"{stem.upper_ascii()}\":[\{}],")
+  package = json.parse("\{\"grants\":[\{{before}\"{stem}-{each(2..=4)}\":{items}}]}")
+  expect round_trip(package) == package
+}
+
+// ## Formulas
 
 // Returns the cells that start with a risky character, other than numbers in columns of numbers.
 fn formulas_in(package: Value) -> List<Text> {
@@ -68,30 +98,7 @@ test "text with apostrophes and risky characters is safe and kept, as a name, an
   expect round_trip(package) == package
 }
 
-test "ids that differ by an apostrophe or a type each keep their own rows" {
-  ids = ["-1", `"-1"`, `"'-1"`, `"''-1"`, `"\"'-1\""`]
-  items =
-    `{"id":A,"x":[{"y":1}]},{"id":B,"x":[{"y":2}]}`.replace("A", each(ids)).replace("B", each(ids))
-  (open, close) = each(("", ""), (`{"a":[`, "]}"))
-  package = json.parse("\{\"grants\":[{open}{items}{close}]}")
-  expect round_trip(package) == package
-}
-
-test "lists whose sheet names clash make the round trip" {
-  long = "x".repeat(200)
-  (first, second) = each(("a", "A"), ("a-b", "a_b"), ("grants", "package"), ("{long}1", "{long}2"))
-  items = `[{"id":"1","b":[{"id":"1"},{}]},{"id":"1","b":[2]},{"b":[{"c":[{}]}]},{"x":1}]`
-  package = json.parse("\{\"grants\":[\{\"{first}\":{each("[\{}]", items)},\"{second}\":{items}}]}")
-  expect round_trip(package) == package
-}
-
-test "a list makes the round trip even if its exact name is one that to-csv gives another sheet" {
-  stem = each("a", "x".repeat(200))
-  items = `[{"id":"1"},{"id":"2","b":[{"id":"1"}]}]`
-  before = each("", "\"{stem.upper_ascii()}\":{items},", "\"{stem.upper_ascii()}\":[\{}],")
-  package = json.parse("\{\"grants\":[\{{before}\"{stem}-{each(2..=4)}\":{items}}]}")
-  expect round_trip(package) == package
-}
+// ## Parents and homes
 
 test "every row keeps its parent when rows, columns and sheets are shuffled" (seed: u64) {
   var rng = random.new(seed)
@@ -121,6 +128,65 @@ test "a twin's row that's copied without its # is refused, in any sheet" (seed: 
     expect rebuild.from_sheets(edited) fails rebuild.Refused { .. }
   }
 }
+
+test "a list has its homes' rows in order, from the outermost home" (seed: u64) {
+  var rng = random.new(seed)
+  var ids = List.filled_by(6, n => "{n}")
+  rng.shuffle(edit ids)
+
+  parts: List<(Text, List<Text>)> = [
+    ("grants.csv", ids[..2]),
+    ("r.csv", ids[2..4]),
+    ("r.l.csv", ids[4..] + rng.sample(ids, 2)),
+    ("changes.csv", rng.sample(ids, 3)),
+  ]
+
+  var sheets = parts.map(((name, own_ids)) => {
+    unrelated = List.filled_by(rng.below(4), n => "a{n}/0/b/0/x")
+    var rows: List<Row> = [["id", "r/0/id", "r/0/l/0/id"] + unrelated]
+    for id in own_ids { rows.push(["G", "R", id]) }
+    sheet_of(name, rows)
+  })
+
+  rng.shuffle(edit sheets)
+  items = ids.map(id => "\{\"id\":\"{id}\"}").join(",")
+  expect rebuild.from_sheets(sheets).compact()
+    == `{"grants":[{"id":"G","r":[{"id":"R","l":[` + items + "]}]}]}"
+}
+
+fn count_items(value: Value) -> Int {
+  match value {
+    :list(items) => items.size + items.sum(count_items)
+    :object(fields) => fields.values().sum(count_items)
+    else => 0
+  }
+}
+
+// A grant's lists r, r/l and r/t, in each arrangement of homes that they can have.
+const homes: List<List<Text>> = [
+  ["grants.csv|id,r/1/id,r/1/l/0/id,r/1/t/0|1,1,1,1"],
+  ["grants.csv|id|1", "R.csv|id,r/0/id,r/0/l/2/id,r/0/t/0|1,1,1,1"],
+  ["grants.csv|id,r/0/id|1,1", "r.l.csv|id,r/0/id,r/0/l/0/id|1,1,1", "r.t.csv|id,r/0/id,r/0/t/0"],
+]
+
+test "another sheet's row never adds an item to a list that has a home" (seed: u64) {
+  var rng = random.new(seed)
+  var sheets = homes[each(0..homes.size)].map(text => sheet_from(text))
+  items_at_home = count_items(rebuild.from_sheets(sheets))
+
+  columns: Row = [
+    "r/0", "r/0/#", "r/0/x", "r/1/id", "r/0/l/0/id", "r/0/l/0/x", "r/0/t/1", "r/0/t:json",
+  ]
+  titles: Row = ["id", "r/0/id"] + rng.sample(columns, rng.below(3))
+  row = titles.map(_ => pick(edit rng, ["1", "1", "1", "1", "2", "[2]", ""]))
+  sheets.push(sheet_of(pick(edit rng, ["changes.csv", "l.csv", "r-2.csv"]), [titles, row]))
+  rng.shuffle(edit sheets)
+
+  package = rebuild.from_sheets(sheets) catch _ { return }
+  expect count_items(package) == items_at_home
+}
+
+// ## Conflicts and the report
 
 // Returns the value with each object's fields in another order. Now and then it also changes a
 // number's spelling, or reorders a list.
@@ -168,68 +234,6 @@ test "two :json cells agree just when all but the order of their fields is the s
   expect package.compact() == "\{\"grants\":[\{\"x\":{cells[0]}}]}"
 }
 
-test "a list has its homes' rows in order, from the outermost home" (seed: u64) {
-  var rng = random.new(seed)
-  var ids = List.filled_by(6, n => "{n}")
-  rng.shuffle(edit ids)
-
-  parts: List<(Text, List<Text>)> = [
-    ("grants.csv", ids[..2]),
-    ("r.csv", ids[2..4]),
-    ("r.l.csv", ids[4..] + rng.sample(ids, 2)),
-    ("changes.csv", rng.sample(ids, 3)),
-  ]
-
-  var sheets = parts.map(((name, own_ids)) => {
-    unrelated = List.filled_by(rng.below(4), n => "a{n}/0/b/0/x")
-    var rows: List<Row> = [["id", "r/0/id", "r/0/l/0/id"] + unrelated]
-    for id in own_ids { rows.push(["G", "R", id]) }
-    sheet_of(name, rows)
-  })
-
-  rng.shuffle(edit sheets)
-  items = ids.map(id => "\{\"id\":\"{id}\"}").join(",")
-  expect rebuild.from_sheets(sheets).compact()
-    == `{"grants":[{"id":"G","r":[{"id":"R","l":[` + items + "]}]}]}"
-}
-
-fn count_items(value: Value) -> Int {
-  match value {
-    :list(items) => items.size + items.sum(count_items)
-    :object(fields) => fields.values().sum(count_items)
-    else => 0
-  }
-}
-
-// A grant's lists r, r/l and r/t, in each arrangement of homes that they can have.
-const homes: List<List<(Text, Text)>> = [
-  [("grants.csv", "id,r/1/id,r/1/l/0/id,r/1/t/0\n1,1,1,1")],
-  [("grants.csv", "id\n1"), ("R.csv", "id,r/0/id,r/0/l/2/id,r/0/t/0\n1,1,1,1")],
-  [
-    ("grants.csv", "id,r/0/id\n1,1"),
-    ("r.l.csv", "id,r/0/id,r/0/l/0/id\n1,1,1"),
-    ("r.t.csv", "id,r/0/id,r/0/t/0"),
-  ],
-]
-
-test "another sheet's row never adds an item to a list that has a home" (seed: u64) {
-  var rng = random.new(seed)
-  var sheets =
-    homes[each(0..homes.size)].map(((name, rows)) => Sheet { name, contents: rows.bytes })
-  items_at_home = count_items(rebuild.from_sheets(sheets))
-
-  columns: Row = [
-    "r/0", "r/0/#", "r/0/x", "r/1/id", "r/0/l/0/id", "r/0/l/0/x", "r/0/t/1", "r/0/t:json",
-  ]
-  titles: Row = ["id", "r/0/id"] + rng.sample(columns, rng.below(3))
-  row = titles.map(_ => pick(edit rng, ["1", "1", "1", "1", "2", "[2]", ""]))
-  sheets.push(sheet_of(pick(edit rng, ["changes.csv", "l.csv", "r-2.csv"]), [titles, row]))
-  rng.shuffle(edit sheets)
-
-  package = rebuild.from_sheets(sheets) catch _ { return }
-  expect count_items(package) == items_at_home
-}
-
 type Letter = a | b | c
 
 // A row of the sheet of grants, of recipients or of locations. Each sheet has as many of the
@@ -248,8 +252,8 @@ test "the report is what a plain model says it should be" (entries: List<Entry>)
   sheets = Level.all.map(level => {
     rows = entries
       .filter(entry => entry.level == level)
-      .map(entry => "{entry.path().join(",")},{entry.name?.name else ""}\n")
-    Sheet { name: level.sheet, contents: "{level.headings}\n{rows.join("")}".into_bytes() }
+      .map(entry => "{entry.path().join(",")},{entry.name?.name else ""}|")
+    sheet_from("{level.sheet}|{level.headings}|{rows.join("")}")
   })
 
   var expected = List<Text>()
@@ -318,13 +322,13 @@ test "a cell that's filled in is in the JSON, unless the sheets are refused" (se
   for value in values { expect text.count(value) == 1 }
 }
 
+// ## The limit on nesting
+
 test "the deepest JSON that's allowed makes the round trip" {
   (open, close, levels) = each((`{"a":`, "}", 197), (`{"a":[`, "]}", 98))
   package = json.parse("\{\"grants\":[{open.repeat(levels)}1{close.repeat(levels)}]}")
   expect rebuild.from_sheets(flatten.to_sheets(package)) == package
 }
-
-// ## The limit on nesting
 
 // Returns the JSON of a value that's `levels` deep, and the end of its heading.
 fn draw_leaf(edit rng: Rng, levels: Int) -> (Text, Text) {
@@ -394,7 +398,7 @@ test "a cell is refused just when to-csv would refuse the JSON that it gives" (s
   expect round_trip(package) == package
 }
 
-test "so is a #, whose item may have nothing else in it" {
+test "a # is refused just when its item would be too deep, even with nothing else in it" {
   (name, parts) = (each("grants.csv", "package.csv"), each(196..=199))
   var sheets: List<Sheet> = [sheet_of(name, [["id", "{"a/".repeat(parts - 1)}0/#"], ["G", "1"]])]
   if name != "grants.csv" { sheets.push(sheet_of("grants.csv", [["id"]])) }
