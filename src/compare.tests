@@ -225,6 +225,18 @@ test "compare escapes codes that could hide a line, and sorts lines as printed" 
   })
 }
 
+test "compare escapes a sheet's name, and leaves a # out of a place" with scenarios {
+  with_tool(() => {
+    write_file("old.json", `{"grants":[{"id":"G1","place":[]}]}`)
+    write_file("s/grants.csv", "id,#\nG1,2\n")
+    write_file("s/z\u{2066}.csv", "id,#,place/0/name\nG1,2,Ely\n")
+    expect run_command("compare old.json s") == differences([
+      `grants[id "G1"]/place[no id]: added {"name":"Ely"} ("z\u2066.csv", row 2, column C)`,
+      "1 difference; grants: 0 added, 0 removed, 1 changed, 0 unchanged",
+    ])
+  })
+}
+
 test "sheets, JSON and reports don't get compare's escapes" with scenarios {
   with_tool(() => {
     package = "\{\"grants\":[\{\"id\":\"G\u{9d}\",\"z\u{2066}\":\"\u{202e}\"}]}"

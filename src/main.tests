@@ -100,6 +100,19 @@ test "sheets that a spreadsheet saved give the same package" with scenarios {
   })
 }
 
+test "twins, leading zeros and a text's own apostrophe make the round trip" with scenarios {
+  with_tool(() => {
+    package = `{"title":"Ours","grants":[{"id":"G1","title":"'=1+1","amountAwarded":10.50,`
+      + `"place":[{"id":"007","tags":["a",null]}]},`
+      + `{"id":"G1","title":"Van","place":[{"id":"007"}]}]}`
+    write_file("in.json", package)
+    expect run_command("to-csv in.json s") == CommandResult {}
+    expect run_command("to-csv in.json s")
+      == failure(3, `can't create the folder "s": it already exists`)
+    expect_package(package)
+  })
+}
+
 // Generated packages are small, so this one has many of everything, and a long text and amount.
 fn wide_package() -> Text {
   numbers = List.filled_by(300, n => n)

@@ -128,6 +128,17 @@ test "to-json reports every problem, and writes nothing" with scenarios {
   })
 }
 
+test "a conflict's place has the item's id and #, and a risky name in quotes" with scenarios {
+  with_tool(() => {
+    write_file("s/grants.csv", "id,#,@tags:json,@tags/0\nG1,2,[],roof\n")
+    expect_problem("""
+      cells disagree about grants[id "G1", # "2"]/"@tags":
+        grants.csv, row 2, column C: []
+        grants.csv, row 2, column D: an item inside it
+      """)
+  })
+}
+
 test "a sheet's name can't hide the report, or add a line to it" with scenarios {
   with_sheets(() => {
     write_file("out/a\n\u{1b}[8m.csv", "id\nG2\n")
@@ -189,7 +200,7 @@ test "a blank heading counts as a cell, and blank rows and short rows are accept
   })
 }
 
-// ## Sheets that are named after their lists
+// ## Lists' homes
 
 test "a mistyped id doesn't add a site visit" with scenarios {
   with_tool(() => {
@@ -233,6 +244,29 @@ test "sheets in one folder may spell their lists in either way" with scenarios {
   })
 }
 
+test "a home with no rows still keeps another sheet's :json cell from adding items" with scenarios {
+  with_tool(() => {
+    write_file("s/grants.csv", "id\nG1\n")
+    write_file("s/place.csv", "id,place/0/name\n")
+    write_file("s/changes.csv", "id,place:json\n" + `G1,"[{""name"":""Ely""}]"` + "\n")
+    expect_problem(
+      `changes.csv, row 2, column B: this row has no parent: there is no grants[id "G1"]/place`
+    )
+  })
+}
+
+test "a name that to-csv would give an inner list's sheet isn't the outer's home" with scenarios {
+  with_tool(() => {
+    list = "x".repeat(200) + "-2"
+    write_file("s/grants.csv", "id\nG1\n")
+    write_file("s/{list}.csv", "id,{list}/0/id,{list}/0/b/0/name\nG1,A,Ely\n")
+    expect_problem(
+      "{list}.csv, row 2, column B: this row has no parent: "
+        + "there is no grants[id \"G1\"]/{list}[id \"A\"]"
+    )
+  })
+}
+
 // ## The limit on nesting
 
 const too_deep_in_b2 =
@@ -259,5 +293,12 @@ test "a long heading may take the JSON to 200 deep, and no further" with scenari
     write_file("s/grants.csv", "id,{"a/".repeat(196)}a\nG1,x\n")
     expect run_command("to-json s back.json") == CommandResult {}
     expect run_command("to-csv back.json back") == CommandResult {}
+  })
+}
+
+test "a # whose item would be over 200 deep is reported" with scenarios {
+  with_tool(() => {
+    write_file("s/grants.csv", "id,{"a/".repeat(197)}0/#\nG1,1\n")
+    expect_problem(too_deep_in_b2)
   })
 }
