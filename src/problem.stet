@@ -17,6 +17,9 @@ pub type Problem =
   | blank_parent(CellName, list: Text)
   | conflict(place: Text, versions: List<Version>)
 
+// The failure for sheets that have problems.
+pub data Refused { problems: List<Problem> }
+
 pub fn CellName.text(self) -> Text { "{sheet.shown_name(@sheet)}, {@position()}" }
 
 pub fn CellName.position(self) -> Text { "row {@row + 1}, column {csv.column_letters(@column)}" }

@@ -9,21 +9,12 @@ import ./ledger {
   has_shape, is_created,
 }
 import ./origins { Origins }
-import ./problem { CellName, Problem, Version }
+import ./problem { CellName, Problem, Refused, Version }
 import ./sheet { Sheet }
 import ./standard
+import ./tables { Table }
 
 part proofs/rebuild
-
-pub data Refused { problems: List<Problem> }
-
-// A sheet whose headings have been understood. They're still its first row.
-type Table { name: Text, branches: List<Branch>, rows: List<Row> }
-  claim if @rows.first() is some(headings) {
-    every position, text in headings {
-      text.is_empty() or layout.has_heading(@name, @branches, position, text)
-    }
-  }
 
 const too_deep: Text = "this cell would nest the JSON more than {json.max_nesting} deep"
 
@@ -124,18 +115,18 @@ fn read_all(sheets: [Sheet]) -> Reader {
   }
 
   // Only a missing main sheet, or a sheet's CSV or headings, can keep the rows from being read.
-  claim if can_be_read(sheets) { succeeds }
+  claim if tables.can_be_read(sheets) { succeeds }
 
-  tables = parse_tables(sheets)
+  in_order = tables.of(sheets)
   var reader = Reader {
-    sheet_names: tables.map(table => table.name),
+    sheet_names: in_order.map(table => table.name),
     ledger: Ledger(),
     bad_cells: [],
     rows_without_id: [],
   }
 
-  spec parsed = tables
-  for index, table in take tables {
+  spec parsed = in_order
+  for index, table in take in_order {
     invariant every done in 0..index {
       reader.has_read_rows(done, parsed[done].name, parsed[done].rows, parsed[done].rows.size)
     }
@@ -144,15 +135,6 @@ fn read_all(sheets: [Sheet]) -> Reader {
   }
 
   reader
-}
-
-// Says that there's a main sheet, and that each sheet's CSV and headings can be used.
-spec fn can_be_read(sheets: [Sheet]) -> Bool {
-  sheets.any(file => sheet.is_main_name(file.name)) and every file in sheets { is_usable(file) }
-}
-
-spec fn is_usable(file: Sheet) -> Bool {
-  csv.parse(file.contents) returns rows and layout.of(file.name, rows.first() else []) returns _
 }
 
 // Says that each row below the headings and before `end` has been dealt with, in every filled cell.
@@ -208,67 +190,6 @@ spec fn Reader.is_sound(self) -> Bool {
 
 spec fn Reader.has_refused(self, source: Source) -> Bool {
   any bad in @bad_cells { bad.source == source }
-}
-
-// No rows are read unless every sheet can be, or the rows of one that was left out would have their
-// children wrongly reported.
-fn parse_tables(sheets: [Sheet]) -> List<Table> {
-  claim if succeeds {
-    every file in sheets { result.any(table => table.is_from(file)) }
-  }
-
-  claim if can_be_read(sheets) { succeeds }
-
-  var tables = List<Table>(), problems = List<Problem>()
-  if not sheets.any(each => sheet.is_main_name(each.name)) { problems.push(:no_main_sheet) }
-
-  for index, each in sheets {
-    invariant not problems.is_empty()
-      or every file in sheets[..index] { tables.any(table => table.is_from(file)) }
-
-    table = parse_table(each) catch problem {
-      problems.push(problem)
-      continue
-    }
-
-    tables.push(table)
-  }
-
-  if not problems.is_empty() { fail Refused { problems } }
-
-  // Outer sheets are read first, so their fields, items and cells come before those of inner ones.
-  tables.sort_by(table => {
-    (layout.count_references(table.branches), not sheet.is_package_name(table.name))
-  })
-
-  var homes = layout.Homes()
-  for table in tables { layout.add_homes(edit homes, table.branches) }
-  for edit table in tables {
-    table.branches = layout.defer_to_homes(table.branches, homes)
-  }
-
-  tables
-}
-
-fn parse_table(file: Sheet) -> Table {
-  claim if succeeds { result.is_from(file) }
-  claim if is_usable(file) { succeeds }
-
-  name = file.name
-  rows = csv.parse(file.contents) catch e {
-    fail Problem.bad_cell(CellName { sheet: name, row: e.row, column: e.column }, e.mistake.message)
-  }
-
-  // Spreadsheets often have a spare tab.
-  is_spare = not sheet.is_main_name(name) and rows.all(row => row.all(text => text.is_empty()))
-  if is_spare { return Table { name, branches: [], rows } }
-
-  branches = layout.of(name, rows.first() else []) catch e {
-    cell = CellName { sheet: name, row: 0, column: e.position }
-    fail Problem.bad_cell(cell, "this heading can't be used: {e.message}")
-  }
-
-  Table { name, branches, rows }
 }
 
 // A row may stop short of the headings.

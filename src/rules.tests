@@ -7,6 +7,7 @@ import ./helpers {
   without_order,
 }
 import ./json { Value }
+import ./problem { Refused }
 import ./rebuild
 import ./sheet { Sheet }
 
@@ -125,7 +126,7 @@ test "a twin's row that's copied without its # is refused, in any sheet" (seed: 
     edited_rows.push(rows[1 + rng.below(rows.size - 1)])
     edited_rows[rows.size][column] = ""
     edited[at] = sheet_of(file.name, edited_rows)
-    expect rebuild.from_sheets(edited) fails rebuild.Refused { .. }
+    expect rebuild.from_sheets(edited) fails Refused { .. }
   }
 }
 
@@ -368,7 +369,7 @@ fn draw_deep_cell(edit rng: Rng, parts: Int, levels: Int) -> (Text, Text, Text) 
 // Expects one problem, in the first sheet's cell B2.
 fn expect_too_deep(sheets: [Sheet]) {
   line = "{sheets[0].name}, row 2, column B: this cell would nest the JSON more than 200 deep"
-  expect rebuild.from_sheets(sheets) fails rebuild.Refused { problems }
+  expect rebuild.from_sheets(sheets) fails Refused { problems }
     and problems.map(problem => problem.text()) == [line]
 }
 

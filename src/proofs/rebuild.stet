@@ -1,10 +1,6 @@
 // Terms and lemmas that only the steps of the proofs in rebuild.stet need.
 part of rebuild
 
-spec fn Table.is_from(self, file: Sheet) -> Bool {
-  @name == file.name and csv.parse(file.contents) returns rows and @rows == rows
-}
-
 // Says that reading has only added to what was known earlier.
 spec fn Reader.keeps(self, earlier: Reader) -> Bool {
   @sheet_names == earlier.sheet_names
