@@ -1,36 +1,14 @@
-// Turns sheets back into a 360Giving package, or says what stands in the way.
-import ./cell { Kind }
-import ./csv { Row }
-import ./heading { Step }
+// Turns sheets back into a 360Giving package, or says what stands in the way. tables.stet prepares
+// the sheets, reader.stet reads their rows into a ledger, and report.stet lists their problems.
+import ./csv
 import ./json { Value }
-import ./layout { Branch, Column }
-import ./ledger {
-  Address, Content, Identity, Ledger, Link, Place, Source, Statement, all_agree, has_room_for,
-  has_shape, is_created,
-}
+import ./ledger { Ledger }
 import ./origins { Origins }
-import ./problem { CellName, Problem, Refused, Version }
+import ./problem { Refused }
+import ./reader { Reader, overruns, read_all }
+import ./report
 import ./sheet { Sheet }
 import ./standard
-import ./tables { Table }
-
-part proofs/rebuild
-
-const too_deep: Text = "this cell would nest the JSON more than {json.max_nesting} deep"
-
-// The row that's being read.
-type Line { sheet: Int, row: Int, cells: [Text] }
-
-// A cell that's filled in but can't go in the ledger, or that makes its row too long.
-type BadCell { source: Source, message: Text }
-
-type Reader {
-  sheet_names: List<Text>,
-  ledger: Ledger,
-  bad_cells: List<BadCell>,
-  rows_without_id: List<Source>,  // of the main sheet, each by its leftmost filled cell
-  key_cells: Map<Place, List<Source>> = Map(),  // each item's `#` cells, which state no value
-}
 
 pub fn from_sheets(sheets: [Sheet]) -> Value {
   // It only succeeds by way of `assemble`, which can't be given a conflict or a missing parent.
@@ -59,19 +37,14 @@ pub fn from_sheets(sheets: [Sheet]) -> Value {
 
   // It succeeds just when there's nothing to report, and otherwise gives the whole report.
   claim if read_all(sheets) returns found {
-    if found.report().is_empty() {
+    if report.of(found).is_empty() {
       succeeds
     } else {
-      fails refused and refused.problems == found.report()
+      fails refused and refused.problems == report.of(found)
     }
   }
 
-  read_all(sheets).package()
-}
-
-// Says that a row has more cells than there are headings, and isn't wholly blank.
-spec fn overruns(cells: [Text], headings: [Text]) -> Bool {
-  cells.size > headings.size and any text in cells { not text.is_empty() }
+  package_in(read_all(sheets))
 }
 
 // Does what `from_sheets` does, and keeps track of where each value came from.
@@ -83,529 +56,18 @@ pub fn with_origins(sheets: [Sheet]) -> (Value, Origins) {
   claim if from_sheets(sheets) returns _ { succeeds }
 
   reader = read_all(sheets)
-  package = reader.package()
-  (package, Origins(take reader.sheet_names, take reader.ledger, take reader.key_cells))
+  package = package_in(reader)
+  (package, Origins(reader))
 }
 
-fn Reader.package(self) -> Value {
-  problems = @report()
+fn package_in(reader: Reader) -> Value {
+  problems = report.of(reader)
   if not problems.is_empty() { fail Refused { problems } }
 
-  var package = @ledger.assemble()
+  var package = reader.ledger.assemble()
   spec assembled = package
   if not package.has(standard.grants) { package[standard.grants] = :list([]) }
-  proof ledger.stays_in(@ledger, assembled, package)
+  proof ledger.stays_in(reader.ledger, assembled, package)
 
   :object(package)
-}
-
-fn read_all(sheets: [Sheet]) -> Reader {
-  // No cell that's filled in is passed over, in any row of any sheet.
-  claim if succeeds {
-    every file in sheets {
-      csv.parse(file.contents) returns rows and any index, name in result.sheet_names {
-        name == file.name and result.has_read_rows(index, name, rows, rows.size)
-      }
-    }
-  }
-
-  // Each row mentions all of its items, and does so before the rows below it.
-  claim if succeeds {
-    result.ledger.has_all_mentions() and result.ledger.is_read_up_to((result.sheet_names.size, 0))
-  }
-
-  // Only a missing main sheet, or a sheet's CSV or headings, can keep the rows from being read.
-  claim if tables.can_be_read(sheets) { succeeds }
-
-  in_order = tables.of(sheets)
-  var reader = Reader {
-    sheet_names: in_order.map(table => table.name),
-    ledger: Ledger(),
-    bad_cells: [],
-    rows_without_id: [],
-  }
-
-  spec parsed = in_order
-  for index, table in take in_order {
-    invariant every done in 0..index {
-      reader.has_read_rows(done, parsed[done].name, parsed[done].rows, parsed[done].rows.size)
-    }
-
-    reader.read_table(index, table)
-  }
-
-  reader
-}
-
-// Says that each row below the headings and before `end` has been dealt with, in every filled cell.
-spec fn Reader.has_read_rows(self, index: Int, name: Str, rows: [Row], end: Int) -> Bool {
-  every row in 1..min(end, rows.size) {
-    @has_checked_width(index, row, rows[row], rows[0]) and every column, text in rows[row] {
-      text.is_empty()
-        or @has_read_cell(
-          name,
-          Source { sheet: index, row, column },
-          rows[0].get(column) else "",
-          text,
-        )
-    }
-  }
-}
-
-// A row that's too long is refused at one of its extra cells.
-spec fn Reader.has_checked_width(
-  self,
-  index: Int,
-  row: Int,
-  cells: [Text],
-  headings: [Text],
-) -> Bool {
-  not overruns(cells, headings) or any column in headings.size..cells.size {
-    @has_refused(Source { sheet: index, row, column })
-  }
-}
-
-// A cell with no heading is refused, and a `#` isn't a value. Any other has its heading's type.
-spec fn Reader.has_read_cell(self, name: Str, source: Source, title: Str, text: Str) -> Bool {
-  if title.is_empty() { return @has_refused(source) }
-
-  heading.parse(title) returns parsed
-    and (parsed.path.last() == Step.key
-      or @has_read_value(source, layout.column_under(name, source.column, parsed), text))
-}
-
-// A cell's value is in the ledger, unless it's of the wrong type or too deep. Then it's refused.
-spec fn Reader.has_read_value(self, source: Source, column: Column, text: Str) -> Bool {
-  match value_in(column, text) {
-    some(value) => any is_reference: Bool {
-      @ledger.has(Statement { source, content: :value(value), is_reference })
-    }
-    none => @has_refused(source)
-  }
-}
-
-spec fn Reader.is_sound(self) -> Bool {
-  @bad_cells.is_empty() and @rows_without_id.is_empty() and @ledger.is_sound()
-}
-
-spec fn Reader.has_refused(self, source: Source) -> Bool {
-  any bad in @bad_cells { bad.source == source }
-}
-
-// A row may stop short of the headings.
-fn Line.is_filled(self, column: Int) -> Bool {
-  @cells.get(column) is some(text) and not text.is_empty()
-}
-
-fn Line.source(self, column: Int) -> Source { Source { sheet: @sheet, row: @row, column } }
-
-fn Line.first_filled(self, branch: Branch) -> Source? {
-  @source(try branch.positions.first_where(column => @is_filled(column)))
-}
-
-// Returns what this row's cells call an item, and the cell that gives its id, or else `first_cell`.
-// If two of them give different identifiers, the first is used, and the ledger then has them as a
-// conflict.
-fn Line.identity(self, item: Branch, first_cell: Source) -> (Identity, Source) {
-  claim result.1 == first_cell or result.1.line() == (@sheet, @row)
-
-  var id = "", key = "", id_cell = first_cell
-  for child in item.children {
-    for column in child.columns {
-      if not @is_filled(column.position) { continue }
-
-      text = @cells[column.position]
-      match child.step {
-        :key => key = cell.unmarked(column.kind, text)
-        :field(name) if name == standard.identifier and id.is_empty() => {
-          id = cell.identifier(column.kind, text) else continue
-          id_cell = @source(column.position)
-        }
-        else => {}
-      }
-    }
-  }
-
-  (if id.is_empty() and key.is_empty() { :unnamed(first_cell) } else { :named(id, key) }, id_cell)
-}
-
-fn Reader.read_table(edit self, index: Int, table: Table) {
-  claim @keeps(old self)
-  claim @has_read_rows(index, table.name, table.rows, table.rows.size)
-  claim if (old @ledger).has_all_mentions() { @ledger.has_all_mentions() }
-  claim if (old @ledger).is_read_up_to((index, 0)) {
-    @ledger.is_read_up_to((index, table.rows.size))
-  }
-
-  is_main = sheet.is_main_name(table.name)
-  for row in 1..table.rows.size {
-    invariant if (old @ledger).is_read_up_to((index, 0)) { @ledger.is_read_up_to((index, row - 1)) }
-
-    line = Line { sheet: index, row, cells: table.rows[row] }
-    @read_row(line, table.name, table.rows[0], table.branches)
-    if is_main { @check_id(line, layout.grant_in(table.branches)) }
-  }
-}
-
-// A row that doesn't say which grant it's about is likely to be a total or a note.
-fn Reader.check_id(edit self, line: Line, grant: Branch) {
-  leftmost = line.source(line.cells.find_where(text => not text.is_empty()) else return)
-  if line.identity(grant, leftmost) is (:unnamed(_), _) { @rows_without_id.push(leftmost) }
-}
-
-// The sheet's `name` is for the claims, since it decides how deep its headings start.
-fn Reader.read_row(edit self, line: Line, name: Str, headings: [Text], branches: [Branch]) {
-  proved require every position, text in headings {
-    text.is_empty() or layout.has_heading(name, branches, position, text)
-  }
-
-  claim @keeps(old self)
-  claim @has_mentioned(old self, line, none)
-  claim @has_checked_width(line.sheet, line.row, line.cells, headings)
-  claim every column, text in line.cells {
-    text.is_empty() or @has_read_cell(name, line.source(column), headings.get(column) else "", text)
-  }
-
-  for column in 0..line.cells.size {
-    invariant every done in 0..column {
-      if line.is_filled(done) and (headings.get(done) else "").is_empty() {
-        @has_refused(line.source(done))
-      }
-    }
-
-    has_heading = headings.get(column) is some(text) and not text.is_empty()
-    if line.is_filled(column) and not has_heading {
-      @refuse(line.source(column), "this cell's column has no heading")
-    }
-  }
-
-  // A stray comma moves the cells after it under the wrong headings, and may push out only a blank.
-  if line.cells.size > headings.size
-      and line.cells.find_last_where(text => not text.is_empty()) is some(last_filled)
-      and last_filled < headings.size {
-    @refuse(line.source(headings.size), "this row has more cells than there are headings")
-  }
-
-  for at, branch in branches {
-    invariant every done in 0..at { @has_read_branch(line, branches[done]) }
-
-    @read_branch(line, branch, parent: none)
-  }
-}
-
-// Records what a row's cells say about the place that a branch stands for, and those inside it.
-fn Reader.read_branch(edit self, line: Line, branch: Branch, parent: Place?) {
-  proved require if parent is some(place) { has_shape(@ledger.places, place, shape_around(branch)) }
-  claim @keeps(old self)
-  claim @has_read_branch(line, branch)
-  claim @has_mentioned(old self, line, none)
-
-  var own_cell = line.first_filled(branch) else return
-  link: Link = match branch.step {
-    :field(name) => :field(name)
-    :index(_) => {
-      (identity, id_cell) = line.identity(branch, own_cell)
-      own_cell = id_cell
-      :item(identity)
-    }
-    :key => {
-      // A `#` has no value, so it takes no level, but it still makes its item.
-      if branch.columns[0].levels < 0 { @refuse(own_cell, too_deep) }
-      @key_cells.get_or_insert(parent else panic("a # is in an item"), []).push(own_cell)
-      return
-    }
-  }
-
-  address = Address { parent, link }
-  for at, column in branch.columns {
-    invariant every done in 0..at { @has_read_column(line, branch.columns[done]) }
-
-    @read_cell(line, column, address, branch.kept_elsewhere)
-  }
-
-  // One statement of each shape is enough for a row.
-  var stated: (Content, Place)? = none
-  spec before = self
-  for at, child in branch.children {
-    invariant @keeps(before)
-    invariant @has_mentioned(old self, line, address)
-    invariant every done in 0..at { @has_read_branch(line, branch.children[done]) }
-    invariant if stated is some((content, known)) { has_shape(@ledger.places, known, content) }
-
-    source = line.first_filled(child) else continue
-    shape = shape_around(child)
-    place = match stated {
-      some((content, known)) if content == shape => known
-      else => @ledger.record(address, Statement {
-        source,
-        content: shape,
-        is_reference: branch.role is :names,
-      })
-    }
-
-    stated = (shape, place)
-    @read_branch(line, child, place)
-  }
-
-  if branch.step is :index(_) { @ledger.mention(address, branch.role, own_cell) }
-}
-
-fn shape_around(branch: Branch) -> Content {
-  if branch.step is :index(_) { :list } else { :object }
-}
-
-fn Reader.read_cell(
-  edit self,
-  line: Line,
-  column: Column,
-  address: Address,
-  kept_elsewhere: [List<Step>],
-) {
-  proved require has_room_for(@ledger.places, address, @ledger.places.size)
-  claim @keeps(old self)
-  claim @has_read_column(line, column)
-  claim @has_mentioned(old self, line, address)
-
-  if not line.is_filled(column.position) { return }
-
-  source = line.source(column.position)
-  text = line.cells[column.position]
-  match value_in(column, text) {
-    some(value) => {
-      is_reference = holds_any(column.kind, text, kept_elsewhere)
-      _ = @ledger.record(address, Statement { source, content: :value(value), is_reference })
-    }
-    none => @refuse(source, why_refused(column.kind, text))
-  }
-}
-
-fn why_refused(kind: Kind, text: Str) -> Text {
-  if cell.decode(kind, text) is not none or (kind == :json and json.is_too_deep(text)) {
-    return too_deep
-  }
-
-  "expected {kind.expected}, but found {json.quote(text)}"
-}
-
-// Returns whether a cell's value has something at any of these paths.
-fn holds_any(kind: Kind, text: Str, paths: [List<Step>]) -> Bool {
-  not paths.is_empty()
-    and cell.decode(kind, text) is some(value)
-    and paths.any(path => has_part_at(value, path))
-}
-
-// An index stands for any item of a list.
-fn has_part_at(value: Value, path: [Step]) -> Bool {
-  step = path.first() else return true
-  match step {
-    :field(name) =>
-      value is :object(fields) and fields.get(name) is some(inner) and has_part_at(inner, path[1..])
-    :index(_) => value is :list(items) and items.any(item => has_part_at(item, path[1..]))
-    :key => false
-  }
-}
-
-// Returns a cell's value as the ledger keeps it, or none if it's of the wrong type or too deep.
-fn value_in(column: Column, text: Str) -> Text? {
-  claim (result is not none)
-    == (cell.decode(column.kind, text) is some(value) and value.is_within(column.levels))
-
-  // Nothing is lost by keeping it as text, so cells with different values never seem to agree.
-  claim if result is some(kept) {
-    if json.parse(kept) returns parsed { identical(cell.decode(column.kind, text), parsed) }
-  }
-
-  value = try cell.decode(column.kind, text)
-  if value.fits_in(column.levels) { value.compact() } else { none }
-}
-
-fn Reader.refuse(edit self, source: Source, message: Str) {
-  @bad_cells.push(BadCell { source, message })
-}
-
-// Returns all that stands in the way of the JSON.
-fn Reader.report(self) -> List<Problem> {
-  // Every cell that was refused is reported.
-  claim every bad in @bad_cells {
-    any problem in result {
-      problem is :bad_cell(cell, _) and @is_name_of(cell, bad.source)
-    }
-  }
-
-  // So is every row that lacks a `#`, an id or a parent, and every disagreement.
-  claim every each in @ledger.mentions {
-    if @ledger.lacks_key(each.place) {
-      any problem in result { @reports_row(problem, each.cell) }
-    }
-  }
-
-  claim every source in @rows_without_id {
-    any problem in result { @reports_row(problem, source) }
-  }
-
-  claim every place in 0..@ledger.places.size {
-    if not is_created(@ledger.places.value_at(place)) {
-      every statement in @ledger.places.value_at(place) {
-        any problem in result { @reports_row(problem, statement.source) }
-      }
-    }
-  }
-
-  claim every place in 0..@ledger.places.size {
-    if not all_agree(@ledger.places.value_at(place)) {
-      any problem in result { @reports_conflict(problem, @ledger.places.value_at(place)) }
-    }
-  }
-
-  // Sheets that have none of those aren't refused.
-  claim result.is_empty() == @is_sound()
-
-  @bad_cells.map(bad => Problem.bad_cell(@name_of(bad.source), bad.message))
-    + @stray_rows()
-    + @ledger.conflicts().map(place => @conflict_at(place))
-}
-
-spec fn Reader.is_in_row_of(self, cell: CellName, source: Source) -> Bool {
-  @sheet_names.get(source.sheet) == cell.sheet and cell.row == source.row
-}
-
-spec fn Reader.is_name_of(self, cell: CellName, source: Source) -> Bool {
-  @is_in_row_of(cell, source) and cell.column == source.column
-}
-
-spec fn Reader.reports_row(self, problem: Problem, source: Source) -> Bool {
-  problem is :no_id(cell) | :no_key(cell) | :no_parent(cell, _) | :blank_parent(cell, _)
-    and @is_in_row_of(cell, source)
-}
-
-// Each statement is listed, with its own value, sheet, row and column.
-spec fn Reader.reports_conflict(self, problem: Problem, statements: [Statement]) -> Bool {
-  problem is :conflict(_, listed)
-    and listed.size == statements.size
-    and every i, statement in statements {
-      @is_name_of(listed[i].cell, statement.source)
-        and if statement.content is :value(text) { listed[i].says == text } else { true }
-    }
-}
-
-fn Reader.name_of(self, source: Source) -> CellName {
-  CellName { sheet: @sheet_names[source.sheet], row: source.row, column: source.column }
-}
-
-// Reports each row that lacks an id, a `#` or a parent. It's reported once, for its outermost item.
-fn Reader.stray_rows(self) -> List<Problem> {
-  claim every source in @rows_without_id {
-    any problem in result { @reports_row(problem, source) }
-  }
-
-  claim every each in @ledger.missing_keys() {
-    any problem in result { @reports_row(problem, each.cell) }
-  }
-
-  claim every place in @ledger.missing_parents() {
-    every statement in @ledger.statements(place) {
-      any problem in result { @reports_row(problem, statement.source) }
-    }
-  }
-
-  claim if @rows_without_id.is_empty() and @ledger.is_sound() { result.is_empty() }
-
-  prove if @ledger.missing_keys().first() is some(each) {
-    @ledger.mentions.has(each) and @ledger.lacks_key(each.place)
-  }
-
-  nameless = @rows_without_id.map(source => Stray { source, slip: :no_id })
-  keyless =
-    @ledger.missing_keys().map(each => Stray { source: each.cell, slip: :no_key(each.place) })
-  orphans = @orphans(@ledger.missing_parents())
-
-  // If an item isn't found because its `#` is missing, that's what its row is told.
-  one_for_each_row(nameless + keyless + orphans).map(stray => @problem_for(stray))
-}
-
-fn Reader.orphans(self, missing_parents: [Place]) -> List<Stray> {
-  claim every place in missing_parents {
-    every statement in @ledger.statements(place) {
-      any stray in result { stray.source == statement.source }
-    }
-  }
-
-  claim if missing_parents.is_empty() { result.is_empty() }
-
-  missing_parents.flat_map(place => {
-    @ledger.statements(place).map(each => Stray { source: each.source, slip: :no_parent(place) })
-  })
-}
-
-// A cell that shows why its row has no place in the JSON.
-type Stray { source: Source, slip: Slip }
-
-type Slip = no_id | no_key(Place) | no_parent(Place)
-
-// A grant is outside all else in its row, and a place comes before those inside it.
-fn Slip.rank(self) -> Int {
-  match self {
-    :no_id => -1
-    :no_key(place) | :no_parent(place) => place
-  }
-}
-
-// Returns each row's outermost slip, in the order of the rows.
-fn one_for_each_row(take strays: List<Stray>) -> List<Stray> {
-  claim every given in old strays {
-    result.any(kept => kept.source.line() == given.source.line())
-  }
-
-  claim result.size <= (old strays).size
-
-  strays.sort_by(stray => (stray.source.line(), stray.slip.rank()))
-  strays.dedup_by(stray => stray.source.line())
-  strays
-}
-
-fn Reader.problem_for(self, stray: Stray) -> Problem {
-  claim @reports_row(result, stray.source)
-
-  cell = @name_of(stray.source)
-  match stray.slip {
-    :no_id => :no_id(cell)
-    :no_key(_) => :no_key(cell)
-    :no_parent(place) => match @ledger.places.key_at(place) {
-      Address { parent: some(list), link: :item(:unnamed(_)) } =>
-        :blank_parent(cell, @describe(list))
-      else => :no_parent(cell, @describe(place))
-    }
-  }
-}
-
-fn Reader.conflict_at(self, place: Place) -> Problem {
-  claim @reports_conflict(result, @ledger.statements(place))
-
-  versions = @ledger.statements(place).map(statement => Version {
-    cell: @name_of(statement.source),
-    says: match statement.content {
-      :value(text) => text
-      :object => "a field inside it"
-      :list => "an item inside it"
-    },
-  })
-
-  :conflict(@describe(place), versions)
-}
-
-// Returns a path such as grants[id "G1"]/recipientOrganization[id "R1"]/name.
-fn Reader.describe(self, place: Place) -> Text {
-  address = @ledger.places.key_at(place)
-  outer = address.parent.map(parent => @describe(parent))
-  match address.link {
-    :field(name) => "{outer.map(path => path + "/") else ""}{Step.field(name).text()}"
-    :item(identity) => "{outer else panic("an item is in a list")}[{describe_item(identity)}]"
-  }
-}
-
-fn describe_item(identity: Identity) -> Text {
-  match identity {
-    :unnamed(_) => problem.item_name("")
-    :named(id, key) => problem.item_name(id, key)
-  }
 }

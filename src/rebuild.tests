@@ -1,3 +1,4 @@
+import ./csv { Row }
 import ./helpers { sheet_from, sheet_of }
 
 // Returns the JSON or the report.

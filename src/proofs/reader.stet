@@ -1,5 +1,5 @@
-// Terms and lemmas that only the steps of the proofs in rebuild.stet need.
-part of rebuild
+// Terms and lemmas that only the steps of the proofs in reader.stet need.
+part of reader
 
 // Says that reading has only added to what was known earlier.
 spec fn Reader.keeps(self, earlier: Reader) -> Bool {
