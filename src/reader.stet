@@ -181,7 +181,7 @@ fn Reader.read_table(edit self, index: Int, table: Table) {
     invariant if (old @ledger).is_read_up_to((index, 0)) { @ledger.is_read_up_to((index, row - 1)) }
 
     line = Line { sheet: index, row, cells: table.rows[row] }
-    @read_row(line, table.name, table.rows[0], table.branches)
+    @read_row(line, table)
     if is_main { @check_id(line, layout.grant_in(table.branches)) }
   }
 }
@@ -192,17 +192,32 @@ fn Reader.check_id(edit self, line: Line, grant: Branch) {
   if line.identity(grant, leftmost) is (:unnamed(_), _) { @rows_without_id.push(leftmost) }
 }
 
-// The sheet's `name` is for the claims, since it decides how deep its headings start.
-fn Reader.read_row(edit self, line: Line, name: Str, headings: [Text], branches: [Branch]) {
-  proved require every position, text in headings {
-    text.is_empty() or layout.has_heading(name, branches, position, text)
-  }
-
+fn Reader.read_row(edit self, line: Line, table: Table) {
+  proved require not table.rows.is_empty()
   claim @keeps(old self)
   claim @has_mentioned(old self, line, none)
-  claim @has_checked_width(line.sheet, line.row, line.cells, headings)
+  claim @has_checked_width(line.sheet, line.row, line.cells, table.rows[0])
   claim every column, text in line.cells {
-    text.is_empty() or @has_read_cell(name, line.source(column), headings.get(column) else "", text)
+    text.is_empty()
+      or @has_read_cell(table.name, line.source(column), table.rows[0].get(column) else "", text)
+  }
+
+  @check_width(line, table.rows[0])
+  for at, branch in table.branches {
+    invariant every done in 0..at { @has_read_branch(line, table.branches[done]) }
+
+    @read_branch(line, branch, parent: none)
+  }
+}
+
+// Refuses each filled cell that has no heading, and a row that runs past the headings in blanks.
+fn Reader.check_width(edit self, line: Line, headings: [Text]) {
+  claim @keeps(old self) and identical(@ledger, old @ledger)
+  claim @has_checked_width(line.sheet, line.row, line.cells, headings)
+  claim every column in 0..line.cells.size {
+    if line.is_filled(column) and (headings.get(column) else "").is_empty() {
+      @has_refused(line.source(column))
+    }
   }
 
   for column in 0..line.cells.size {
@@ -223,12 +238,6 @@ fn Reader.read_row(edit self, line: Line, name: Str, headings: [Text], branches:
       and line.cells.find_last_where(text => not text.is_empty()) is some(last_filled)
       and last_filled < headings.size {
     @refuse(line.source(headings.size), "this row has more cells than there are headings")
-  }
-
-  for at, branch in branches {
-    invariant every done in 0..at { @has_read_branch(line, branches[done]) }
-
-    @read_branch(line, branch, parent: none)
   }
 }
 

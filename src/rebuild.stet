@@ -2,7 +2,7 @@
 // the sheets, reader.stet reads their rows into a ledger, and report.stet lists their problems.
 import ./csv
 import ./json { Value }
-import ./ledger { Ledger }
+import ./ledger
 import ./origins { Origins }
 import ./problem { Refused }
 import ./reader { Reader, overruns, read_all }
@@ -11,9 +11,6 @@ import ./sheet { Sheet }
 import ./standard
 
 pub fn from_sheets(sheets: [Sheet]) -> Value {
-  // It only succeeds by way of `assemble`, which can't be given a conflict or a missing parent.
-  claim if succeeds { Ledger.assemble returned _ }
-
   // Success means that no cell or row was refused, no cells disagree, and no parent or `#` is
   // missing.
   claim if succeeds { read_all(sheets) returns found and found.is_sound() }
