@@ -19,7 +19,7 @@ pub spec fn column_under(sheet_name: Str, position: Int, parsed: Heading) -> Col
 pub data Branch {
   step: Step,
   columns: List<Column>,   // those whose paths end here
-  children: List<Branch>,  // the identifier and the key come first, and items are in order
+  children: List<Branch>,  // in order of their `Turn`
   positions: List<Int>,    // of `columns`, and then of the children's
   role: Role,              // what the sheet does for it, if it's an item
 
@@ -151,7 +151,7 @@ fn branches(sheet_name: Str, columns: [Placed], depth: Int, held_from: Int?) -> 
     found.push(branch_for(sheet_name, groups.value_at(at), depth, held_from))
   }
 
-  found.sorted_by(branch => rank(branch.step))
+  found.sorted_by(branch => reading_order(branch.step))
 }
 
 // Returns the branch for columns that have the same steps as far as `depth`.
@@ -172,11 +172,9 @@ fn branch_for(sheet_name: Str, group: [Placed], depth: Int, held_from: Int?) -> 
   is_item = step is :index(_)
   has_inner_list = inner.any(column => column.heading.path[path.size..].any(s => s is :index(_)))
 
-  // to-csv cuts long names short and numbers them, so an inner list's sheet may spell this list.
   is_own_list = held_from is none
     and is_item
-    and sheet.is_named_after(sheet_name, path[path_to_grant.size..])
-    and not (has_inner_list and sheet.is_numbered(sheet_name, path[path_to_grant.size..]))
+    and sheet.is_named_after(sheet_name, path[path_to_grant.size..], has_inner_list)
   home_depth: Int? = if is_own_list { depth } else { held_from }
   is_parent = is_item and (has_inner_list or path == path_to_grant)
   children = branches(sheet_name, inner, depth + 1, home_depth)
@@ -186,20 +184,26 @@ fn branch_for(sheet_name: Str, group: [Placed], depth: Int, held_from: Int?) -> 
     positions: ending.map(column => column.position) + children.flat_map(child => child.positions),
     children,
     role: if home_depth is some(outer) {
-      :holds(depth - outer)
+      :home(depth - outer)
     } else if is_parent {
       :names
     } else {
-      :adds
+      :creates
     },
   }
 }
 
-fn rank(step: Step) -> Int {
+// The order in which a branch's children are read. It makes `id` an item's first field in the JSON,
+// and has a report point at an item's `id`, or else at its `#`.
+type Turn = identifier | key | other_field | item
+
+// Items go by their numbers, and other fields keep the order of their columns.
+fn reading_order(step: Step) -> (Int, Int) {
   match step {
-    :field(name) => if name == standard.identifier { -3 } else { -1 }
-    :key => -2
-    :index(index) => index
+    :field(name) if name == standard.identifier => (Int(Turn.identifier), 0)
+    :key => (Int(Turn.key), 0)
+    :field(_) => (Int(Turn.other_field), 0)
+    :index(number) => (Int(Turn.item), number)
   }
 }
 
@@ -224,7 +228,7 @@ fn held_items(among: [Branch], around: [Step] = []) -> List<Route> {
   among.flat_map(branch => {
     route = branch.route_from(around)
     var found = held_items(branch.children, route)
-    if branch.step is :index(_) and branch.role is :holds(_) { found.push(route) }
+    if branch.step is :index(_) and branch.role is :home(_) { found.push(route) }
     found
   })
 }

@@ -33,7 +33,7 @@ test "a list's exact name counts at any length, unless to-csv could give it to a
   list = "x".repeat(length) + ending
   has_inner_list = each(true, false)
   top = of("{list}.csv", ["id", "{list}/0/{if has_inner_list { "b/0" } else { "b" }}"])
-  is_home = grant_in(top).children[1].children[0].role is :holds(_)
+  is_home = grant_in(top).children[1].children[0].role is :home(_)
   expect is_home == not (has_inner_list and length == 200 and ending == "-2")
 }
 

@@ -40,20 +40,20 @@ fn Content.agrees_with(self, other: Content) -> Bool {
 pub data Statement {
   source: Source,
   content: Content,
-  is_reference: Bool = false,  // the row only names this place as its parent, and doesn't create it
+  only_names: Bool = false,  // the row names this place, and another has to create it
 }
 
 // What a sheet does for the items in its rows.
 pub type Role =
-  | holds(steps_out: Size)  // it's named after their list, or after one this far outside it
-  | adds                    // it isn't, but it creates them, since their list has no home
-  | names                   // it only names them, and another sheet has to create them
+  | home(steps_out: Size)  // it's named after their list, or after one this far outside it
+  | creates                // it isn't, but it creates them, since their list has no home
+  | names                  // it only names them, and another sheet has to create them
 
 // The lower this is, the more say a sheet has in a list's order.
 fn Role.standing(self) -> Int {
   match self {
-    :holds(steps_out) => -steps_out
-    :adds => 1
+    :home(steps_out) => -steps_out
+    :creates => 1
     :names => 2
   }
 }
@@ -195,11 +195,11 @@ spec fn gives(content: Content, value: Value) -> Bool {
 pub fn Ledger.missing_parents(self) -> List<Place> {
   claim every place in 0..@places.size { result.has(place) == not is_created(@statements(place)) }
 
-  @places_where(statements => statements.all(each => each.is_reference))
+  @places_where(statements => statements.all(each => each.only_names))
 }
 
 pub spec fn is_created(statements: [Statement]) -> Bool {
-  any statement in statements { not statement.is_reference }
+  any statement in statements { not statement.only_names }
 }
 
 // Returns the mentions of an id with no `#`, where its list has an item with that id and a `#`.
@@ -224,7 +224,7 @@ fn Ledger.keyless_twin_of(self, place: Place) -> Place? {
   claim every other: Place { (result == other) == @is_keyed_twin(place, other) }
 
   Address { parent, link: :item(:named(id, key)) } = @places.key_at(place) else return none
-  if key.is_empty() or @statements(place).all(each => each.is_reference) { return none }
+  if key.is_empty() or @statements(place).all(each => each.only_names) { return none }
 
   @places.position(Address { parent, link: :item(:named(id, "")) })
 }
@@ -394,8 +394,8 @@ spec fn Ledger.goes_before(self, one: Place, other: Place) -> Bool {
 // A list's homes decide its order, from the outermost. With none, the sheets that create items do.
 spec fn has_more_say(role: Role, other: Role) -> Bool {
   match (role, other) {
-    (:holds(steps_out), :holds(other_steps_out)) => steps_out > other_steps_out
-    (:holds(_), _) | (:adds, :names) => true
+    (:home(steps_out), :home(other_steps_out)) => steps_out > other_steps_out
+    (:home(_), _) | (:creates, :names) => true
     else => false
   }
 }

@@ -1,5 +1,5 @@
-fn says(row: Int, content: Content, is_reference: Bool = false) -> Statement {
-  Statement { source: Source { sheet: 0, row, column: 0 }, content, is_reference }
+fn says(row: Int, content: Content, only_names: Bool = false) -> Statement {
+  Statement { source: Source { sheet: 0, row, column: 0 }, content, only_names }
 }
 
 fn item(list: Place, id: Str) -> Address { Address { parent: list, link: :item(:named(id, "")) } }
@@ -9,7 +9,7 @@ const list_address = Address { parent: none, link: :field("list") }
 test "a parent may be named before it's created" {
   var ledger = Ledger()
   list = ledger.record(list_address, says(1, :list))
-  parent = ledger.record(item(list, "A"), says(1, :object, is_reference: true))
+  parent = ledger.record(item(list, "A"), says(1, :object, only_names: true))
   _ = ledger.record(Address { parent, link: :field("x") }, says(1, :value("null")))
   expect ledger.missing_parents() == [parent]
 

@@ -20,7 +20,7 @@ pub fn Origins.first_cell(self, path: [Hop]) -> CellName {
 
   // Each row that has a cell inside a place also has a statement about the place itself.
   sources = @reader.ledger.statements(place).filter_map(statement => {
-    if is_item and statement.is_reference { none } else { statement.source }
+    if is_item and statement.only_names { none } else { statement.source }
   })
 
   in_first_row = sources.min_by(source => @row_order(source)) else panic("each place is created")

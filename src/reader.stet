@@ -116,8 +116,8 @@ spec fn Reader.has_read_cell(self, name: Str, source: Source, title: Str, text: 
 // A cell's value is in the ledger, unless it's of the wrong type or too deep. Then it's refused.
 spec fn Reader.has_read_value(self, source: Source, column: Column, text: Str) -> Bool {
   match value_in(column, text) {
-    some(value) => any is_reference: Bool {
-      @ledger.has(Statement { source, content: :value(value), is_reference })
+    some(value) => any only_names: Bool {
+      @ledger.has(Statement { source, content: :value(value), only_names })
     }
     none => @has_refused(source)
   }
@@ -287,7 +287,7 @@ fn Reader.read_branch(edit self, line: Line, branch: Branch, parent: Place?) {
       else => @ledger.record(address, Statement {
         source,
         content: shape,
-        is_reference: branch.role is :names,
+        only_names: branch.role is :names,
       })
     }
 
@@ -320,8 +320,8 @@ fn Reader.read_cell(
   text = line.cells[column.position]
   match value_in(column, text) {
     some(value) => {
-      is_reference = holds_any(column.kind, text, kept_elsewhere)
-      _ = @ledger.record(address, Statement { source, content: :value(value), is_reference })
+      only_names = holds_any(column.kind, text, kept_elsewhere)
+      _ = @ledger.record(address, Statement { source, content: :value(value), only_names })
     }
     none => @refuse(source, why_refused(column.kind, text))
   }

@@ -44,13 +44,17 @@ pub fn is_package_name(name: Str) -> Bool { name.lower_ascii() == package_name }
 
 // Returns whether a sheet is named after the list whose items are at `path` in a grant, with its
 // fields as they're spelled or as to-csv spells them. The empty path is the grant itself.
-pub fn is_named_after(name: Str, path: [Step]) -> Bool {
-  name.bytes.equals_no_case_ascii(fields_in(path).join(".") + extension)
+//
+// to-csv cuts long names short and numbers them, so its name for an inner list's sheet may happen
+// to spell the outer list. That doesn't count if the sheet `has_inner_list`.
+pub fn is_named_after(name: Str, path: [Step], has_inner_list: Bool) -> Bool {
+  spells_list = name.bytes.equals_no_case_ascii(fields_in(path).join(".") + extension)
     or name.bytes.equals_no_case_ascii(stem_for(path) + extension)
+  spells_list and not (has_inner_list and is_numbered(name, path))
 }
 
 // Returns whether a name is that of the list at `path` with a number, as `claim_name` might give.
-pub fn is_numbered(name: Str, path: [Step]) -> Bool {
+fn is_numbered(name: Str, path: [Step]) -> Bool {
   name.lower_ascii().strip_prefix("{stem_for(path).lower_ascii()}-") is some(rest)
     and rest.trim_suffix(extension).parse_digits(10) is some(number)
     and number >= 2
