@@ -16,6 +16,9 @@ pub type Index = Int where it >= 0
 
 pub data Heading { path: List<Step>, kind: Kind }
 
+// Every sheet but the package's has paths that start inside a grant.
+pub const path_to_grant: List<Step> = [:field(standard.grants), :index(0)]
+
 const key_mark = "#"
 const step_end = ascii_set("/:\"")
 

@@ -1,6 +1,7 @@
 // A sheet's headings, arranged as a tree with the shape of the JSON.
 import ./cell { Kind }
-import ./heading { Heading, Step }
+import ./heading { Heading, Step, path_to_grant }
+import ./homes { Homes, Route, SheetItems }
 import ./json
 import ./ledger { Role }
 import ./sheet
@@ -21,10 +22,10 @@ pub data Branch {
   columns: List<Column>,   // those whose paths end here
   children: List<Branch>,  // in order of their `Turn`
   positions: List<Int>,    // of `columns`, and then of the children's
-  role: Role,              // what the sheet does for it, if it's an item
+  role: Role,              // what the sheet does for this place
 
-  // The paths from here to items that a cell of `columns` could hold, but may not create.
-  kept_elsewhere: List<List<Step>> = [],
+  // The routes from here to items that a cell of `columns` could hold, but can only name.
+  named_inside: List<Route>,
 }
 
 // Says that a walk down from this branch comes to the column, and isn't stopped by a `#`.
@@ -47,19 +48,12 @@ pub spec fn has_heading(sheet_name: Str, among: [Branch], position: Int, text: S
 
 pub data BadHeading { position: Int, message: Text }
 
-// Every sheet but the package's has paths that start inside a grant.
-const path_to_grant: List<Step> = [:field(standard.grants), :index(0)]
+// A column, with its path from the top of the JSON.
+pub data Placed { position: Int, heading: Heading }
 
-type Placed { position: Int, heading: Heading }
-
-// Returns the branches for the top of the JSON. A column with a blank heading isn't in any.
-pub fn of(sheet_name: Str, headings: [Text]) -> List<Branch> {
-  // Every column that has a heading is in the tree.
-  claim if succeeds {
-    every position, text in headings {
-      text.is_empty() or has_heading(sheet_name, result, position, text)
-    }
-  }
+// Returns a sheet's columns, apart from those with blank headings.
+pub fn place(sheet_name: Str, headings: [Text]) -> List<Placed> {
+  claim if succeeds { are_placed(sheet_name, result, headings) }
 
   is_package = sheet.is_package_name(sheet_name)
   var placed = List<Placed>()
@@ -95,11 +89,14 @@ pub fn of(sheet_name: Str, headings: [Text]) -> List<Branch> {
     fail BadHeading { position: 0, message: "the sheet needs an id column, for the grant's id" }
   }
 
-  branches(sheet_name, placed, depth: 0, held_from: if is_package { 0 } else { none })
+  placed
 }
 
-// Returns the grant's branch, from those that `of` gave for any sheet but the package's.
-pub fn grant_in(top: [Branch]) -> read Branch { top[0].children[0] }
+pub spec fn are_placed(sheet_name: Str, placed: [Placed], headings: [Text]) -> Bool {
+  every position, text in headings {
+    text.is_empty() or is_placed(sheet_name, placed, position, text)
+  }
+}
 
 spec fn is_placed(sheet_name: Str, placed: [Placed], position: Int, text: Str) -> Bool {
   heading.parse(text) returns parsed
@@ -124,13 +121,19 @@ fn names_grant(column: Heading) -> Bool {
   step is :key or (step == :field(standard.identifier) and column.kind.can_identify())
 }
 
+// Returns the branches for the top of the JSON.
+pub fn tree(columns: [Placed], items: SheetItems, all_homes: Homes) -> List<Branch> {
+  // Every column that has a heading is in the tree.
+  claim every column in columns { column.has_key() or reaches(result, column.column()) }
+
+  branches(columns, 0, items, all_homes)
+}
+
+// Returns the grant's branch, from the tree of any sheet but the package's.
+pub fn grant_in(top: [Branch]) -> read Branch { top[0].children[0] }
+
 // Groups columns by their step at `depth`.
-//
-// A sheet creates the items of the list that it's named after, with everything in them, and
-// `held_from` is that list's depth once it's reached. Whatever its name, it also creates the items
-// of its innermost lists, but never grants. Any other item has to be created by some other sheet.
-// That's as far as its own headings tell, and `defer_to_homes` then allows for the other sheets'.
-fn branches(sheet_name: Str, columns: [Placed], depth: Int, held_from: Int?) -> List<Branch> {
+fn branches(columns: [Placed], depth: Int, items: SheetItems, all_homes: Homes) -> List<Branch> {
   require depth >= 0, every column in columns { depth < column.heading.path.size }
   claim every column in columns { column.has_key() or reaches(result, column.column()) }
 
@@ -148,14 +151,14 @@ fn branches(sheet_name: Str, columns: [Placed], depth: Int, held_from: Int?) -> 
       column.heading.path.get(depth) == groups.key_at(at)
     }
 
-    found.push(branch_for(sheet_name, groups.value_at(at), depth, held_from))
+    found.push(branch_for(groups.value_at(at), depth, items, all_homes))
   }
 
   found.sorted_by(branch => reading_order(branch.step))
 }
 
 // Returns the branch for columns that have the same steps as far as `depth`.
-fn branch_for(sheet_name: Str, group: [Placed], depth: Int, held_from: Int?) -> Branch {
+fn branch_for(group: [Placed], depth: Int, items: SheetItems, all_homes: Homes) -> Branch {
   claim every column in group {
     if column.heading.path.get(depth) == result.step and not column.has_key() {
       result.reaches(column.column())
@@ -165,31 +168,16 @@ fn branch_for(sheet_name: Str, group: [Placed], depth: Int, held_from: Int?) -> 
   claim group[0].heading.path.get(depth) == result.step
 
   path = group[0].heading.path[..=depth]
-  step = path[depth]
   ending = group.filter(column => column.heading.path.size == path.size)
   inner = group.filter(column => column.heading.path.size > path.size)
-
-  is_item = step is :index(_)
-  has_inner_list = inner.any(column => column.heading.path[path.size..].any(s => s is :index(_)))
-
-  is_own_list = held_from is none
-    and is_item
-    and sheet.is_named_after(sheet_name, path[path_to_grant.size..], has_inner_list)
-  home_depth: Int? = if is_own_list { depth } else { held_from }
-  is_parent = is_item and (has_inner_list or path == path_to_grant)
-  children = branches(sheet_name, inner, depth + 1, home_depth)
+  children = branches(inner, depth + 1, items, all_homes)
   Branch {
-    step,
+    step: path[depth],
     columns: ending.map(column => column.column()),
     positions: ending.map(column => column.position) + children.flat_map(child => child.positions),
     children,
-    role: if home_depth is some(outer) {
-      :home(depth - outer)
-    } else if is_parent {
-      :names
-    } else {
-      :creates
-    },
+    role: all_homes.role(items, path),
+    named_inside: if ending.is_empty() { [] } else { all_homes.named_inside(items, path) },
   }
 }
 
@@ -205,83 +193,4 @@ fn reading_order(step: Step) -> (Int, Int) {
     :field(_) => (Int(Turn.other_field), 0)
     :index(number) => (Int(Turn.item), number)
   }
-}
-
-// Returns how many parents a row may name below these branches.
-pub fn count_references(among: [Branch]) -> Int {
-  among.sum(branch => count_references(branch.children) + if branch.role is :names { 1 } else { 0 })
-}
-
-// A path from the top of the JSON, with 0 for every index.
-type Route = List<Step>
-
-// For each place, the routes from it to the items of lists that have a home. Such an item itself
-// has the empty route.
-pub type Homes = Map<Route, Set<Route>>
-
-fn Branch.route_from(self, around: [Step]) -> Route {
-  around + [if @step is :index(_) { Step.index(0) } else { @step }]
-}
-
-// Returns the routes to the items that the sheet with these branches is a home of.
-fn held_items(among: [Branch], around: [Step] = []) -> List<Route> {
-  among.flat_map(branch => {
-    route = branch.route_from(around)
-    var found = held_items(branch.children, route)
-    if branch.step is :index(_) and branch.role is :home(_) { found.push(route) }
-    found
-  })
-}
-
-pub fn add_homes(edit homes: Homes, top: [Branch]) {
-  for route in held_items(top) {
-    for end in 1..=route.size { homes.get_or_insert(route[..end], Set()).add(route[end..]) }
-  }
-}
-
-// Returns a sheet's branches, changed so that it only names the items whose home is another sheet.
-pub fn defer_to_homes(top: [Branch], homes: Homes) -> List<Branch> {
-  claim every column: Column {
-    if reaches(top, column) { reaches(result, column) }
-  }
-
-  own = Set.of(held_items(top))
-  top.map(branch => branch.deferring(homes, own, around: [], is_in_named: false))
-}
-
-fn Branch.deferring(
-  self,
-  homes: Homes,
-  own: Set<Route>,
-  around: [Step],
-  is_in_named: Bool,
-) -> Branch {
-  claim every column: Column {
-    if @reaches(column) { result.reaches(column) }
-  }
-
-  route = @route_from(around)
-  has_home = homes.get(route) is some(routes) and routes.has([])
-  role = if has_home and not own.has(route) { Role.names } else { @role }
-
-  // A sheet that creates an item may give it whole lists, as to-csv does where names clash.
-  is_named = if @step is :index(_) { role is :names } else { is_in_named }
-  Branch {
-    step: @step,
-    columns: @columns,
-    positions: @positions,
-    children: @children.map(child => child.deferring(homes, own, route, is_named)),
-    role,
-    kept_elsewhere: if is_named and not @columns.is_empty() {
-      held_by_others(route, homes, own)
-    } else {
-      []
-    },
-  }
-}
-
-// Returns the routes from a place to the items whose homes are all other sheets.
-fn held_by_others(from: [Step], homes: Homes, own: Set<Route>) -> List<Route> {
-  routes = homes.get(from) else return []
-  routes.keys().filter(rest => not own.has(from + rest))
 }

@@ -10,8 +10,19 @@ fn draw(among: [Branch]) -> Text {
     .join(" ")
 }
 
+// Returns the tree for a sheet that's alone in its folder.
+fn tree_of(name: Str, headings: [Text]) -> List<Branch> {
+  columns = place(name, headings)
+  items = SheetItems(name, columns.map(column => column.heading.path[..]))
+  var all_homes = Homes()
+  all_homes.add(items)
+  tree(columns, items, all_homes)
+}
+
 fn tree_for(name: Str, headings: Str) -> Text {
-  draw(of(name, headings.split(',').map(text => "{text}"))) catch e { "{e.position}: {e.message}" }
+  draw(tree_of(name, headings.split(',').map(text => "{text}"))) catch e {
+    "{e.position}: {e.message}"
+  }
 }
 
 test "identifiers come first and items are in order, wherever their columns are" {
@@ -32,7 +43,7 @@ test "a list's exact name counts at any length, unless to-csv could give it to a
   (length, ending) = (each(199, 200, 201), each("-1", "-2", "-02", "-z"))
   list = "x".repeat(length) + ending
   has_inner_list = each(true, false)
-  top = of("{list}.csv", ["id", "{list}/0/{if has_inner_list { "b/0" } else { "b" }}"])
+  top = tree_of("{list}.csv", ["id", "{list}/0/{if has_inner_list { "b/0" } else { "b" }}"])
   is_home = grant_in(top).children[1].children[0].role is :home(_)
   expect is_home == not (has_inner_list and length == 200 and ending == "-2")
 }

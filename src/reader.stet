@@ -2,6 +2,7 @@
 import ./cell { Kind }
 import ./csv { Row }
 import ./heading { Step }
+import ./homes { Route }
 import ./json { Value }
 import ./layout { Branch, Column }
 import ./ledger {
@@ -268,7 +269,7 @@ fn Reader.read_branch(edit self, line: Line, branch: Branch, parent: Place?) {
   for at, column in branch.columns {
     invariant every done in 0..at { @has_read_column(line, branch.columns[done]) }
 
-    @read_cell(line, column, address, branch.kept_elsewhere)
+    @read_cell(line, column, address, branch.named_inside)
   }
 
   // One statement of each shape is enough for a row.
@@ -307,7 +308,7 @@ fn Reader.read_cell(
   line: Line,
   column: Column,
   address: Address,
-  kept_elsewhere: [List<Step>],
+  named_inside: [Route],
 ) {
   proved require has_room_for(@ledger.places, address, @ledger.places.size)
   claim @keeps(old self)
@@ -320,7 +321,7 @@ fn Reader.read_cell(
   text = line.cells[column.position]
   match value_in(column, text) {
     some(value) => {
-      only_names = holds_any(column.kind, text, kept_elsewhere)
+      only_names = holds_any(column.kind, text, named_inside)
       _ = @ledger.record(address, Statement { source, content: :value(value), only_names })
     }
     none => @refuse(source, why_refused(column.kind, text))
@@ -339,18 +340,7 @@ fn why_refused(kind: Kind, text: Str) -> Text {
 fn holds_any(kind: Kind, text: Str, paths: [List<Step>]) -> Bool {
   not paths.is_empty()
     and cell.decode(kind, text) is some(value)
-    and paths.any(path => has_part_at(value, path))
-}
-
-// An index stands for any item of a list.
-fn has_part_at(value: Value, path: [Step]) -> Bool {
-  step = path.first() else return true
-  match step {
-    :field(name) =>
-      value is :object(fields) and fields.get(name) is some(inner) and has_part_at(inner, path[1..])
-    :index(_) => value is :list(items) and items.any(item => has_part_at(item, path[1..]))
-    :key => false
-  }
+    and paths.any(path => homes.has_part_at(value, path))
 }
 
 // Returns a cell's value as the ledger keeps it, or none if it's of the wrong type or too deep.

@@ -1,6 +1,7 @@
 // Prepares a folder's sheets to be read: parses their CSV and headings, and puts them in order.
 import ./csv { Row }
-import ./layout { Branch }
+import ./homes { Homes, SheetItems }
+import ./layout { Branch, Placed }
 import ./problem { CellName, Problem, Refused }
 import ./sheet { Sheet }
 
@@ -20,8 +21,14 @@ pub spec fn Table.is_from(self, file: Sheet) -> Bool {
   @name == file.name and csv.parse(file.contents) returns rows and @rows == rows
 }
 
-// No rows are read unless every sheet can be, or the rows of one that was left out would have their
-// children wrongly reported.
+// A sheet as far as it's understood by itself, before the other sheets' homes are known.
+type Draft { name: Text, columns: List<Placed>, items: SheetItems, rows: List<Row> }
+  claim if @rows.first() is some(headings) { layout.are_placed(@name, @columns, headings) }
+
+spec fn Draft.is_from(self, file: Sheet) -> Bool {
+  @name == file.name and csv.parse(file.contents) returns rows and @rows == rows
+}
+
 pub fn of(sheets: [Sheet]) -> List<Table> {
   claim if succeeds {
     every file in sheets { result.any(table => table.is_from(file)) }
@@ -29,35 +36,50 @@ pub fn of(sheets: [Sheet]) -> List<Table> {
 
   claim if can_be_read(sheets) { succeeds }
 
-  var tables = List<Table>(), problems = List<Problem>()
+  var drafts = parse_all(sheets)
+
+  // Outer sheets are read first, so their fields, items and cells come before those of inner ones.
+  drafts.sort_by(draft => (draft.items.count_parents(), not sheet.is_package_name(draft.name)))
+
+  var all_homes = Homes()
+  for draft in drafts { all_homes.add(draft.items) }
+
+  var tables = List<Table>()
+  for draft in take drafts {
+    branches = layout.tree(draft.columns, draft.items, all_homes)
+    tables.push(Table { name: take draft.name, branches, rows: take draft.rows })
+  }
+
+  tables
+}
+
+// No rows are read unless every sheet can be, or the rows of one that was left out would have their
+// children wrongly reported.
+fn parse_all(sheets: [Sheet]) -> List<Draft> {
+  claim if succeeds {
+    every file in sheets { result.any(draft => draft.is_from(file)) }
+  }
+
+  claim if can_be_read(sheets) { succeeds }
+
+  var drafts = List<Draft>(), problems = List<Problem>()
   if not sheets.any(each => sheet.is_main_name(each.name)) { problems.push(:no_main_sheet) }
 
   for index, each in sheets {
     invariant not problems.is_empty()
-      or every file in sheets[..index] { tables.any(table => table.is_from(file)) }
+      or every file in sheets[..index] { drafts.any(draft => draft.is_from(file)) }
 
-    table = parse_table(each) catch problem {
+    draft = parse(each) catch problem {
       problems.push(problem)
       continue
     }
 
-    tables.push(table)
+    drafts.push(draft)
   }
 
   if not problems.is_empty() { fail Refused { problems } }
 
-  // Outer sheets are read first, so their fields, items and cells come before those of inner ones.
-  tables.sort_by(table => {
-    (layout.count_references(table.branches), not sheet.is_package_name(table.name))
-  })
-
-  var homes = layout.Homes()
-  for table in tables { layout.add_homes(edit homes, table.branches) }
-  for edit table in tables {
-    table.branches = layout.defer_to_homes(table.branches, homes)
-  }
-
-  tables
+  drafts
 }
 
 // Says that there's a main sheet, and that each sheet's CSV and headings can be used.
@@ -66,10 +88,10 @@ pub spec fn can_be_read(sheets: [Sheet]) -> Bool {
 }
 
 spec fn is_usable(file: Sheet) -> Bool {
-  csv.parse(file.contents) returns rows and layout.of(file.name, rows.first() else []) returns _
+  csv.parse(file.contents) returns rows and layout.place(file.name, rows.first() else []) returns _
 }
 
-fn parse_table(file: Sheet) -> Table {
+fn parse(file: Sheet) -> Draft {
   claim if succeeds { result.is_from(file) }
   claim if is_usable(file) { succeeds }
 
@@ -80,12 +102,15 @@ fn parse_table(file: Sheet) -> Table {
 
   // Spreadsheets often have a spare tab.
   is_spare = not sheet.is_main_name(name) and rows.all(row => row.all(text => text.is_empty()))
-  if is_spare { return Table { name, branches: [], rows } }
+  if is_spare {
+    return Draft { name, columns: [], items: SheetItems(name, []), rows }
+  }
 
-  branches = layout.of(name, rows.first() else []) catch e {
+  columns = layout.place(name, rows.first() else []) catch e {
     cell = CellName { sheet: name, row: 0, column: e.position }
     fail Problem.bad_cell(cell, "this heading can't be used: {e.message}")
   }
 
-  Table { name, branches, rows }
+  items = SheetItems(name, columns.map(column => column.heading.path[..]))
+  Draft { name, columns, items, rows }
 }
