@@ -41,29 +41,42 @@ pub spec fn is_safe(kind: Kind, text: Str) -> Bool {
   not formula.could_run(text) or (kind == :number and json.is_number(text))
 }
 
-// Returns the value in a cell that isn't blank, or none if the cell isn't of that kind.
-pub fn decode(kind: Kind, text: Str) -> Value? {
+// Why a filled cell gives no value.
+pub type Refusal = wrong_type(Kind) | too_deep
+
+pub fn Refusal.message(self, text: Str) -> Text {
+  match self {
+    :wrong_type(kind) => "expected {kind.expected}, but found {json.quote(text)}"
+    :too_deep => "this cell would nest the JSON more than {json.max_nesting} deep"
+  }
+}
+
+// Returns the value in a cell that isn't blank, or fails with a Refusal.
+pub fn decode(kind: Kind, text: Str) -> Value {
   // Text and numbers are taken exactly as they're written, but for an apostrophe that starts a text
   // cell and has a risky character next.
   spec is_marked = text.bytes.first() == '\'' and formula.could_run(text.bytes[1..])
   claim if kind == :text {
-    result is some(:text(found))
+    succeeds
+      and result is :text(found)
       and found.bytes == if is_marked { text.bytes[1..] } else { text.bytes }
   }
 
-  claim if kind == :number and result is some(value) { value == Value.number(text) }
+  claim if kind == :number and succeeds { result == Value.number(text) }
 
   match kind {
     :text => Value.text(formula.unmarked(text))
-    :number => if json.is_number(text) { Value.number(text) } else { none }
+    :number => if json.is_number(text) { Value.number(text) } else { fail Refusal.wrong_type(kind) }
 
     // Spreadsheets rewrite true and false in capitals.
     :boolean => match text.lower_ascii() {
       "true" => Value.boolean(true)
       "false" => Value.boolean(false)
-      else => none
+      else => fail Refusal.wrong_type(kind)
     }
-    :json => json.parse(text) catch _ { return none }
+    :json => json.parse(text) catch e {
+      fail if e.is_too_deep { Refusal.too_deep } else { Refusal.wrong_type(kind) }
+    }
   }
 }
 
@@ -76,11 +89,11 @@ pub fn unmarked(kind: Kind, text: Str) -> Str {
 // `"G1"` there is the same as `G1` in a column of text.
 pub fn identifier(kind: Kind, text: Str) -> Text? {
   // It goes by the cell's value, so rows join with or without an apostrophe.
-  claim if not text.is_empty() and decode(kind, text) is some(id) { result == as_identifier(id) }
+  claim if not text.is_empty() and decode(kind, text) returns id { result == as_identifier(id) }
 
   if kind.can_identify() { return "{unmarked(kind, text)}" }
 
-  as_identifier(try decode(kind, text))
+  as_identifier(decode(kind, text) catch _ { return none })
 }
 
 // Returns what an item is called if its `id` has this value.
@@ -97,5 +110,5 @@ pub proof fn reads_back(value: Value) {
   require value.is_within(json.max_nesting)
 
   written = encode(value)
-  claim identical(decode(written.0, written.1), value)
+  claim decode(written.0, written.1) returns found and identical(found, value)
 }

@@ -12,9 +12,9 @@ expect encode(:text("")) == (:json, `""`)
 expect decode(:boolean, "TRUE") == Value.boolean(true)
 
 test "a cell of the wrong kind has no value" {
-  expect decode(:number, each("£5", "1,000", "007", "5 ")) is none
-  expect decode(:boolean, each("yes", "1")) is none
-  expect decode(:json, "[1") is none
+  expect decode(:number, each("£5", "1,000", "007", "5 ")) fails Refusal.wrong_type(:number)
+  expect decode(:boolean, each("yes", "1")) fails Refusal.wrong_type(:boolean)
+  expect decode(:json, "[1") fails Refusal.wrong_type(:json)
 }
 
 test "text that starts with a risky character gets an apostrophe, and is read with or without it" {
@@ -36,5 +36,5 @@ test "text whose own apostrophe would come off is kept as JSON" {
 
 test "only a text cell has an apostrophe" {
   expect encode(:number("-250")) == (:number, "-250")
-  expect decode(each(:number, :json), "'-250") is none
+  expect decode(each(:number, :json), "'-250") fails Refusal.wrong_type(_)
 }

@@ -20,7 +20,10 @@ pub type Hop = field(Text) | item(position: Int)
 // list around it, the headings grow with the cube of the depth.
 pub const max_nesting = 200
 
-const too_deep: Text = "values are nested more than {max_nesting} deep"
+// `is_too_deep` says that the text went over that limit before it had any other mistake.
+pub data ParseError { line: Int, column: Int, message: Text, is_too_deep: Bool }
+
+type TooDeep { at: scan.Position }
 
 const whitespace = ascii_set(" \t\r\n")
 const digits = ascii_set("0123456789")
@@ -41,18 +44,31 @@ pub fn parse(text: Str) -> Value {
 
   claim if succeeds { result.is_within(max_nesting) }
 
+  read_document(text) catch e {
+    fail match e {
+      scan.ParseError(at) => ParseError {
+        line: at.line,
+        column: at.column,
+        message: at.message,
+        is_too_deep: false,
+      }
+      TooDeep { at } => ParseError {
+        line: at.line,
+        column: at.column,
+        message: "values are nested more than {max_nesting} deep",
+        is_too_deep: true,
+      }
+    }
+  }
+}
+
+fn read_document(text: Str) -> Value {
   var input = scan.new(text)
   value = read_value(edit input, max_nesting)
   input.skip_while(whitespace)
   if not input.is_at_end() { fail input.error("expected the end of the JSON") }
 
   value
-}
-
-// Returns whether `parse` refuses this text for its depth, before it finds any other mistake.
-pub fn is_too_deep(text: Str) -> Bool {
-  _ = parse(text) catch e { return e.message == too_deep }
-  false
 }
 
 // Returns whether a value is nested at most this deep, counting itself.
@@ -147,7 +163,9 @@ fn read_value(edit input: scan.Scanner, levels: Int) -> Value {
 
   claim if succeeds { result.is_within(levels) }
 
-  if levels <= 0 { fail input.error(too_deep) }
+  if levels <= 0 {
+    fail TooDeep { at: scan.position(input.text, input.offset()) }
+  }
 
   if eat_mark(edit input, "\{") { return :object(read_fields(edit input, levels - 1)) }
   if input.eat("[") { return :list(read_items(edit input, levels - 1)) }

@@ -1,20 +1,10 @@
 // A sheet's headings, arranged as a tree with the shape of the JSON.
-import ./cell { Kind }
+import ./column { Column, column_under }
 import ./heading { Heading, Step, path_to_grant }
 import ./homes { Homes, Route, SheetItems }
-import ./json
 import ./ledger { Role }
 import ./sheet
 import ./standard
-
-// `levels` is how deep a cell's value may be, counting itself, before the JSON is over its limit.
-pub data Column { position: Int, kind: Kind, levels: Int }
-
-// Each part of a heading takes up a level. Outside package.csv, so do `grants` and the grant.
-pub spec fn column_under(sheet_name: Str, position: Int, parsed: Heading) -> Column {
-  above = if sheet.is_package_name(sheet_name) { 0 } else { 2 }
-  Column { position, kind: parsed.kind, levels: json.max_nesting - above - parsed.path.size }
-}
 
 // The columns whose paths start in the same way.
 pub data Branch {
@@ -105,9 +95,7 @@ spec fn is_placed(sheet_name: Str, placed: [Placed], position: Int, text: Str) -
     })
 }
 
-fn Placed.column(self) -> Column {
-  Column { position: @position, kind: @heading.kind, levels: json.max_nesting - @heading.path.size }
-}
+fn Placed.column(self) -> Column { Column(@position, @heading) }
 
 spec fn Placed.has_key(self) -> Bool { @heading.path.has(:key) }
 

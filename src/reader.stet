@@ -1,10 +1,10 @@
 // Reads the rows of a folder's sheets into a ledger, and notes the cells and rows that it refuses.
-import ./cell { Kind }
+import ./cell
+import ./column { Column, column_under }
 import ./csv { Row }
 import ./heading { Step }
 import ./homes { Route }
-import ./json { Value }
-import ./layout { Branch, Column }
+import ./layout { Branch }
 import ./ledger {
   Address, Content, Identity, Ledger, Link, Place, Source, Statement, has_room_for, has_shape,
 }
@@ -13,8 +13,6 @@ import ./standard
 import ./tables { Table }
 
 part proofs/reader
-
-const too_deep: Text = "this cell would nest the JSON more than {json.max_nesting} deep"
 
 // The row that's being read.
 type Line { sheet: Int, row: Int, cells: [Text] }
@@ -111,16 +109,17 @@ spec fn Reader.has_read_cell(self, name: Str, source: Source, title: Str, text: 
 
   heading.parse(title) returns parsed
     and (parsed.path.last() == Step.key
-      or @has_read_value(source, layout.column_under(name, source.column, parsed), text))
+      or @has_read_value(source, column_under(name, source.column, parsed), text))
 }
 
 // A cell's value is in the ledger, unless it's of the wrong type or too deep. Then it's refused.
 spec fn Reader.has_read_value(self, source: Source, column: Column, text: Str) -> Bool {
-  match value_in(column, text) {
-    some(value) => any only_names: Bool {
-      @ledger.has(Statement { source, content: :value(value), only_names })
+  if column.value_of(text) returns value {
+    any only_names: Bool {
+      @ledger.has(Statement { source, content: :value(value.compact()), only_names })
     }
-    none => @has_refused(source)
+  } else {
+    @has_refused(source)
   }
 }
 
@@ -258,8 +257,10 @@ fn Reader.read_branch(edit self, line: Line, branch: Branch, parent: Place?) {
       :item(identity)
     }
     :key => {
-      // A `#` has no value, so it takes no level, but it still makes its item.
-      if branch.columns[0].levels < 0 { @refuse(own_cell, too_deep) }
+      branch.columns[0].check_key() catch refusal {
+        @refuse(own_cell, refusal.message(line.cells[own_cell.column]))
+      }
+
       @key_cells.get_or_insert(parent else panic("a # is in an item"), []).push(own_cell)
       return
     }
@@ -319,42 +320,13 @@ fn Reader.read_cell(
 
   source = line.source(column.position)
   text = line.cells[column.position]
-  match value_in(column, text) {
-    some(value) => {
-      only_names = holds_any(column.kind, text, named_inside)
-      _ = @ledger.record(address, Statement { source, content: :value(value), only_names })
-    }
-    none => @refuse(source, why_refused(column.kind, text))
-  }
-}
-
-fn why_refused(kind: Kind, text: Str) -> Text {
-  if cell.decode(kind, text) is not none or (kind == :json and json.is_too_deep(text)) {
-    return too_deep
+  value = column.value_of(text) catch refusal {
+    @refuse(source, refusal.message(text))
+    return
   }
 
-  "expected {kind.expected}, but found {json.quote(text)}"
-}
-
-// Returns whether a cell's value has something at any of these paths.
-fn holds_any(kind: Kind, text: Str, paths: [List<Step>]) -> Bool {
-  not paths.is_empty()
-    and cell.decode(kind, text) is some(value)
-    and paths.any(path => homes.has_part_at(value, path))
-}
-
-// Returns a cell's value as the ledger keeps it, or none if it's of the wrong type or too deep.
-fn value_in(column: Column, text: Str) -> Text? {
-  claim (result is not none)
-    == (cell.decode(column.kind, text) is some(value) and value.is_within(column.levels))
-
-  // Nothing is lost by keeping it as text, so cells with different values never seem to agree.
-  claim if result is some(kept) {
-    if json.parse(kept) returns parsed { identical(cell.decode(column.kind, text), parsed) }
-  }
-
-  value = try cell.decode(column.kind, text)
-  if value.fits_in(column.levels) { value.compact() } else { none }
+  only_names = named_inside.any(route => homes.has_part_at(value, route))
+  _ = @ledger.record(address, Statement { source, content: :value(value.compact()), only_names })
 }
 
 fn Reader.refuse(edit self, source: Source, message: Str) {
