@@ -1,11 +1,10 @@
 // Puts what differs between two packages into words.
 import ./damage
 import ./difference { Difference }
-import ./heading { Step }
 import ./json { Hop, Value }
 import ./origins { Origins }
-import ./problem { CellName }
 import ./standard
+import ./wording { Part, Style }
 
 // Only a folder of sheets has origins.
 pub data Side { package: Value, origins: Origins? = none }
@@ -41,36 +40,15 @@ fn text_of(lines: [Text]) -> Text {
 fn line_for(found: Difference, old_side: Side, new_side: Side) -> Text {
   in_old = found.paths.in_old
   in_new = found.paths.in_new
-  line = match found.change {
-    :added => "{new_side.describe(in_new)}: added {new_side.show(in_new)}"
-    :removed => "{old_side.describe(in_old)}: removed {old_side.show(in_old)}"
+  match found.change {
+    :added => "{new_side.place_name(in_new)}: added {new_side.show(in_new)}"
+    :removed => "{old_side.place_name(in_old)}: removed {old_side.show(in_old)}"
     :changed => {
       harm = damage.in_change(old_side.value_at(in_old), new_side.value_at(in_new))
-      "{old_side.describe(in_old)}: changed {old_side.show(in_old)} to {new_side.show(in_new)}"
+      "{old_side.place_name(in_old)}: changed {old_side.show(in_old)} to {new_side.show(in_new)}"
         + (harm.map(kind => " [{kind.mark}]") else "")
     }
   }
-
-  escaped(line)
-}
-
-// Returns whether a character could hide or disguise a line, though JSON doesn't have to escape it.
-fn can_mislead(c: Char) -> Bool {
-  Int(c) is 0x7f..=0x9f | 0x61c | 0x200e | 0x200f | 0x2028..=0x202e | 0x2066..=0x2069
-}
-
-// A name that has such a character goes in quotes, so that its escape reads as one.
-fn needs_escapes(text: Str) -> Bool { text.chars.any(can_mislead) }
-
-fn escaped(take line: Text) -> Text {
-  if not needs_escapes(line) { return line }
-
-  var shown = ""
-  for c in line.chars {
-    if can_mislead(c) { shown.add("\\u{Int(c).hex(4)}") } else { shown.push_char(c) }
-  }
-
-  shown
 }
 
 fn Side.value_at(self, path: [Hop]) -> read Value {
@@ -79,34 +57,17 @@ fn Side.value_at(self, path: [Hop]) -> read Value {
   @package.at(path) else panic("the path was found in this package")
 }
 
-// Returns a place as it's given in a conflict.
-fn Side.describe(self, path: [Hop]) -> Text {
-  var place = ""
-  for depth, hop in path {
-    place.add(match hop {
-      :field(name) => "{if depth == 0 { "" } else { "/" }}{field_name(name)}"
-      :item(_) => "[{problem.item_name(difference.id_of(@value_at(path[..=depth])) else "")}]"
-    })
-  }
-
-  place
-}
-
-fn field_name(name: Str) -> Text {
-  if needs_escapes(name) { json.quote(name) } else { Step.field(name).text() }
+// The JSON has no `#`, so an item goes by its id alone.
+fn Side.place_name(self, path: [Hop]) -> Text {
+  Style.escaped.place(List.filled_by(path.size, depth => match path[depth] {
+    :field(name) => Part.field(name)
+    :item(_) => Part.item(difference.id_of(@value_at(path[..=depth])) else "", "")
+  }))
 }
 
 fn Side.show(self, path: [Hop]) -> Text {
-  value = @value_at(path).with_sorted_fields().compact()
-  if @origins is some(cells) { "{value} ({cell_name(cells.first_cell(path))})" } else { value }
-}
-
-fn cell_name(cell: CellName) -> Text {
-  if needs_escapes(cell.sheet) {
-    "{json.quote(cell.sheet)}, {cell.position()}"
-  } else {
-    cell.text()
-  }
+  value = Style.escaped.value(@value_at(path).with_sorted_fields())
+  if @origins is some(cells) { "{value} ({cells.first_cell(path).text(:escaped)})" } else { value }
 }
 
 fn Side.count_grants(self) -> Int {

@@ -10,6 +10,7 @@ import ./json { Value }
 import ./problem { Problem }
 import ./rebuild
 import ./sheet { Sheet }
+import ./wording { Style }
 
 part links
 
@@ -154,7 +155,7 @@ fn read_sheet(folder: Path, name: Str) -> List<u8> {
 fn mention_spreadsheets(sorted_names: [Text]) {
   for name in sorted_names {
     if sheet.is_spreadsheet_name(name) {
-      io.print_error("{sheet.shown_name(name)} was not read: only .csv files are sheets")
+      io.print_error("{Style.plain.file_name(name)} was not read: only .csv files are sheets")
     }
   }
 }

@@ -1,7 +1,7 @@
 // What can be wrong with a folder of sheets, and how that's put to the user.
 import ./csv
-import ./json
 import ./sheet
+import ./wording { Style }
 
 // Rows and columns count from 0 here, and are shown as a spreadsheet shows them.
 pub data CellName { sheet: Text, row: Int, column: Int }
@@ -20,18 +20,8 @@ pub type Problem =
 // The failure for sheets that have problems.
 pub data Refused { problems: List<Problem> }
 
-pub fn CellName.text(self) -> Text { "{sheet.shown_name(@sheet)}, {@position()}" }
-
-pub fn CellName.position(self) -> Text { "row {@row + 1}, column {csv.column_letters(@column)}" }
-
-// Returns what an item is called in a message. Its id or its `#` is blank if it has none.
-pub fn item_name(id: Str, key: Str = "") -> Text {
-  match (id, key) {
-    ("", "") => "no id"
-    (_, "") => "id {json.quote(id)}"
-    ("", _) => "# {json.quote(key)}"
-    else => "id {json.quote(id)}, # {json.quote(key)}"
-  }
+pub fn CellName.text(self, style: Style = :plain) -> Text {
+  "{style.file_name(@sheet)}, row {@row + 1}, column {csv.column_letters(@column)}"
 }
 
 pub fn Problem.text(self) -> Text {

@@ -1,8 +1,8 @@
 // Lists the problems in sheets that have been read: bad cells, stray rows and conflicts.
-import ./heading { Step }
-import ./ledger { Address, Identity, Place, Source, Statement, all_agree, is_created }
+import ./ledger { Address, Place, Source, Statement, all_agree, is_created }
 import ./problem { CellName, Problem, Version }
 import ./reader { Reader }
+import ./wording { Part, Style }
 
 // Returns all that stands in the way of the JSON.
 pub fn of(reader: Reader) -> List<Problem> {
@@ -156,8 +156,8 @@ fn problem_for(reader: Reader, stray: Stray) -> Problem {
     :no_key(_) => :no_key(cell)
     :no_parent(place) => match reader.ledger.places.key_at(place) {
       Address { parent: some(list), link: :item(:unnamed(_)) } =>
-        :blank_parent(cell, describe(reader, list))
-      else => :no_parent(cell, describe(reader, place))
+        :blank_parent(cell, place_name(reader, list))
+      else => :no_parent(cell, place_name(reader, place))
     }
   }
 }
@@ -174,22 +174,19 @@ fn conflict_at(reader: Reader, place: Place) -> Problem {
     },
   })
 
-  :conflict(describe(reader, place), versions)
+  :conflict(place_name(reader, place), versions)
 }
 
-// Returns a path such as grants[id "G1"]/recipientOrganization[id "R1"]/name.
-fn describe(reader: Reader, place: Place) -> Text {
+fn place_name(reader: Reader, place: Place) -> Text { Style.plain.place(parts_to(reader, place)) }
+
+fn parts_to(reader: Reader, place: Place) -> List<Part> {
   address = reader.ledger.places.key_at(place)
-  outer = address.parent.map(parent => describe(reader, parent))
-  match address.link {
-    :field(name) => "{outer.map(path => path + "/") else ""}{Step.field(name).text()}"
-    :item(identity) => "{outer else panic("an item is in a list")}[{describe_item(identity)}]"
-  }
-}
+  var parts: List<Part> = if address.parent is some(outer) { parts_to(reader, outer) } else { [] }
+  parts.push(match address.link {
+    :field(name) => :field(name)
+    :item(:named(id, key)) => :item(id, key)
+    :item(:unnamed(_)) => :item("", "")
+  })
 
-fn describe_item(identity: Identity) -> Text {
-  match identity {
-    :unnamed(_) => problem.item_name("")
-    :named(id, key) => problem.item_name(id, key)
-  }
+  parts
 }

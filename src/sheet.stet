@@ -1,6 +1,5 @@
 // A CSV file in the folder, and how those are named.
 import ./heading { Step }
-import ./json
 import ./standard
 
 pub data Sheet { name: Text, contents: List<u8> }
@@ -33,11 +32,6 @@ pub fn is_spreadsheet_name(name: Str) -> Bool {
 }
 
 fn is_hidden_or_lock(name: Str) -> Bool { name.starts_with(".") or name.starts_with("~$") }
-
-// Returns a file's name for a message, where it mustn't add a line or hide one.
-pub fn shown_name(name: Str) -> Text {
-  if name.has_controls() { json.quote(name) } else { name }
-}
 
 pub fn is_main_name(name: Str) -> Bool { name.lower_ascii() == main_name }
 pub fn is_package_name(name: Str) -> Bool { name.lower_ascii() == package_name }
