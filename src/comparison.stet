@@ -61,7 +61,7 @@ fn Side.value_at(self, path: [Hop]) -> read Value {
 fn Side.place_name(self, path: [Hop]) -> Text {
   Style.escaped.place(List.filled_by(path.size, depth => match path[depth] {
     :field(name) => Part.field(name)
-    :item(_) => Part.item(difference.id_of(@value_at(path[..=depth])) else "", "")
+    :item(_) => Part.item(standard.id_of(@value_at(path[..=depth]))?.name else "", "")
   }))
 }
 

@@ -1,5 +1,4 @@
 // Finds what differs between two values, whatever the order of their fields and lists of objects.
-import ./cell
 import ./json { Hop, Value }
 import ./pairing { Item, Pairing }
 import ./standard
@@ -131,7 +130,7 @@ fn in_values(old_value: Value, new_value: Value, paths: Paths) -> List<Differenc
     return in_fields(old_fields, new_fields, paths)
   }
 
-  if objects_in(old_value) is some(old_items) and objects_in(new_value) is some(new_items) {
+  if old_value.objects() is some(old_items) and new_value.objects() is some(new_items) {
     return in_items(old_items, new_items, paths)
   }
 
@@ -215,18 +214,8 @@ fn in_items(old_items: [Value], new_items: [Value], paths: Paths) -> List<Differ
   found
 }
 
-// Returns the items of a list that has nothing but objects, or is empty.
-fn objects_in(value: Value) -> [Value]? {
-  :list(items) = value else return none
-  if items.all(item => item is :object(_)) { items[..] } else { none }
-}
-
-fn as_item(value: Value) -> Item { Item { fingerprint: fingerprint(value), id: id_of(value) } }
-
-// Returns what an item is called when rows join.
-pub fn id_of(item: Value) -> Text? {
-  :object(fields) = item else return none
-  cell.as_identifier(try fields.get(standard.identifier))
+fn as_item(value: Value) -> Item {
+  Item { fingerprint: fingerprint(value), id: standard.id_of(value)?.name }
 }
 
 // Returns text that two values share just when there's no difference between them.
@@ -236,7 +225,7 @@ fn fingerprint(value: Value) -> Text {
     return "\{{parts.sorted().join(",")}}"
   }
 
-  if objects_in(value) is some(items) { return "[{items.map(fingerprint).sorted().join(",")}]" }
+  if value.objects() is some(items) { return "[{items.map(fingerprint).sorted().join(",")}]" }
 
   value.with_sorted_fields().compact()
 }

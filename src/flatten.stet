@@ -27,9 +27,6 @@ type Leaf { path: List<Step>, value: read Value }
 type Cell { heading: Heading, text: Text }
   claim cell.is_safe(@heading.kind, @text)
 
-// Items are told apart by `name` and not by their cells, since `'-1` and `-1` are the same id.
-type Id { name: Text, cell: Cell }
-
 // A sheet that's being filled. A row has only the cells that aren't blank, by column.
 type Table { columns: Map<Heading, ()> = Map(), rows: List<List<(Int, Text)>> = [] }
   claim every row in @rows { is_safe_under(@columns.keys(), row) }
@@ -123,13 +120,13 @@ fn package_table(fields: Fields) -> Table {
 fn add_rows(edit tables: Tables, path: [Step], items: [Value], parent_links: [Cell]) {
   var uses_of_id = Map<Text, Int>()
   for item in items {
-    if id_of(path, item) is some(id) { uses_of_id.increment(id.name) }
+    if standard.id_of(item) is some(id) { uses_of_id.increment(id.name) }
   }
 
   for index, item in items {
     :object(fields) = item else panic("only lists of objects have rows")
     parts = leaves(copy path, fields)
-    id = id_of(path, item)
+    id = standard.id_of(item)
 
     // Without a key, items that share an identifier would merge, inner rows couldn't name an item
     // that has none, an empty item would be a blank row, and a grant would be taken for a slip.
@@ -140,7 +137,8 @@ fn add_rows(edit tables: Tables, path: [Step], items: [Value], parent_links: [Ce
     }
 
     var links = copy parent_links
-    if id?.cell is some(link) {
+    id_cell = id.map(found => cell_for(path + [:field(standard.identifier)], found.value))
+    if id_cell is some(link) {
       // A sheet is refused if `id:json` is its only column for the grant.
       if path.is_empty() and not link.heading.kind.can_identify() {
         links.push(Cell { heading: Heading { ..link.heading, kind: :text }, text: "" })
@@ -158,7 +156,7 @@ fn add_rows(edit tables: Tables, path: [Step], items: [Value], parent_links: [Ce
 
     var row = copy links
     for part in parts {
-      if rows_in(part.value) is none and part.path != id?.cell.heading.path {
+      if rows_in(part.value) is none and part.path != id_cell?.heading.path {
         row.push(cell_for(part.path, part.value))
       }
     }
@@ -187,22 +185,16 @@ fn leaves(take path: List<Step>, fields: Fields) -> List<Leaf> {
   found
 }
 
-// Returns a list's items if they get rows of their own. Any other list stays in one cell.
+// Returns a list's items if they get rows of their own. Any other list stays in one cell, and so
+// does an empty one, which no row would show.
 fn rows_in(value: Value) -> [Value]? {
-  :list(items) = value else return none
-  if items.is_empty() or items.any(item => item is not :object(_)) { none } else { items[..] }
+  items = try value.objects()
+  if items.is_empty() { none } else { items }
 }
 
 fn cell_for(path: [Step], value: Value) -> Cell {
   (kind, text) = cell.encode(value)
   Cell { heading: Heading { path, kind }, text }
-}
-
-// Returns the identifier of an item at `path`, if it has one.
-fn id_of(path: [Step], item: Value) -> Id? {
-  :object(fields) = item else return none
-  id = try fields.get(standard.identifier)
-  Id { name: try cell.as_identifier(id), cell: cell_for(path + [:field(standard.identifier)], id) }
 }
 
 fn Table.add_row(edit self, take cells: List<Cell>) {

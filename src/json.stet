@@ -108,6 +108,12 @@ pub spec fn Value.part_at(self, path: [Hop]) -> Value? {
   }
 }
 
+// Returns the items of a list that has nothing but objects, or is empty.
+pub fn Value.objects(self) -> [Value]? {
+  :list(items) = self else return none
+  if items.all(item => item is :object(_)) { items[..] } else { none }
+}
+
 // Returns the value with each object's fields in byte order of name.
 pub fn Value.with_sorted_fields(self) -> Value {
   match self {
