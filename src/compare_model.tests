@@ -185,7 +185,7 @@ fn patched(value: Value, path: List<Hop>, found: [Difference], now: Value) -> Va
 
 // Returns what `compare` prints.
 fn check(was: Value, now: Value) -> Text {
-  outcome = comparison.of(Side { package: was }, Side { package: now })
+  outcome = comparison.of(Side(was), Side(now))
   expect outcome.text == model_output(was, now)
   expect outcome.differs == (outcome.text != "no differences\n")
 
@@ -216,7 +216,7 @@ test "compare matches the model on many pairs, which have every kind of outcome"
 
 test "JSON never differs from its own sheets, however they're sorted" (seed: u64) {
   var rng = random.new(seed)
-  file = Side { package: any_package(edit rng) }
+  file = Side(any_package(edit rng))
   (package, origins) = rebuild.with_origins(shuffled_sheets(edit rng, file.package))
-  expect comparison.of(file, Side { package, origins }).text == "no differences\n"
+  expect comparison.of(file, Side(package, origins)).text == "no differences\n"
 }

@@ -6,8 +6,13 @@ import ./origins { Origins }
 import ./standard
 import ./wording { Part, Style }
 
-// Only a folder of sheets has origins.
-pub data Side { package: Value, origins: Origins? = none }
+pub type Side { pub readonly package: Value, grant_count: Int, origins: Origins? }
+
+// Fails unless the package has a list of grants. Only a folder of sheets has origins.
+pub fn Side.new(take package: Value, take origins: Origins? = none) -> Side {
+  grant_count = standard.as_package(package).grants.size
+  Side { package, grant_count, origins }
+}
 
 pub data Outcome { differs: Bool, text: Text }
 
@@ -27,7 +32,7 @@ pub fn of(old_side: Side, new_side: Side) -> Outcome {
 
   var lines = found.map(each => line_for(each, old_side, new_side))
   lines.sort()
-  lines.push(summary(found, old_side.count_grants()))
+  lines.push(summary(found, old_side.grant_count))
   Outcome { differs: true, text: text_of(lines) }
 }
 
@@ -68,11 +73,6 @@ fn Side.place_name(self, path: [Hop]) -> Text {
 fn Side.show(self, path: [Hop]) -> Text {
   value = Style.escaped.value(@value_at(path).with_sorted_fields())
   if @origins is some(cells) { "{value} ({cells.first_cell(path).text(:escaped)})" } else { value }
-}
-
-fn Side.count_grants(self) -> Int {
-  :list(grants) = @value_at([:field(standard.grants)]) else panic("a package has a list of grants")
-  grants.size
 }
 
 fn summary(found: [Difference], old_grants: Int) -> Text {

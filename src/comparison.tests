@@ -1,7 +1,7 @@
 import ./helpers { sheet_of }
 import ./rebuild
 
-fn file(text: Str) -> Side { Side { package: json.parse(text) } }
+fn file(text: Str) -> Side { Side(json.parse(text)) }
 
 fn lines(old_side: Side, new_side: Side) -> List<Text> {
   of(old_side, new_side).text.lines().map(line => "{line}")
@@ -40,7 +40,7 @@ fn lines_with(text: Str) -> List<Text> {
     sheet_of("{text}.csv", [["id", "{quoted}:json"], [text, "[\{{quoted}:{quoted}}]"]]),
   ])
 
-  lines(file("\{\"grants\":[\{\"id\":{quoted}}]}"), Side { package, origins })
+  lines(file("\{\"grants\":[\{\"id\":{quoted}}]}"), Side(package, origins))
 }
 
 test "just the codes that could hide or disguise a line are escaped, wherever they are" {

@@ -6,18 +6,7 @@ import ./formula
 import ./heading { Heading, Step }
 import ./json { Value }
 import ./sheet { Sheet }
-import ./standard
-
-pub type NotGrants = no_list | not_an_object(position: Int)
-
-NotGrants is Shown {
-  fn text(self) -> Text {
-    match self {
-      :no_list => "expected an object with a list of grants, as in \{\"grants\": []}"
-      :not_an_object(position) => "grant {position} isn't an object"
-    }
-  }
-}
+import ./standard { Package }
 
 type Fields = Map<Text, Value>
 
@@ -40,25 +29,12 @@ spec fn is_safe_under(headings: [Heading], row: [(Int, Text)]) -> Bool {
 // Each list's table, by the path from a grant to the list's items.
 type Tables = Map<List<Step>, Table>
 
-// Returns a package's fields, and fails unless they have a list of grants.
-pub fn package_fields(package: Value) -> read Map<Text, Value> {
-  :object(fields) = package else fail NotGrants.no_list
-  some(:list(grants)) = fields.get(standard.grants) else fail NotGrants.no_list
-  if grants.find_where(grant => grant is not :object(_)) is some(index) {
-    fail NotGrants.not_an_object(index + 1)
-  }
-
-  fields
-}
-
 pub fn to_sheets(package: Value) -> List<Sheet> {
   claim if succeeds {
     every each in result { has_no_formula(each.contents) }
   }
 
-  fields = package_fields(package)
-  :list(grants) = fields[standard.grants] else panic("a package has a list of grants")
-
+  Package { fields, grants } = standard.as_package(package)
   var tables = Tables()
   tables[[]] = empty_main_table()
   add_rows(edit tables, [], grants, parent_links: [])

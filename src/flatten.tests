@@ -1,3 +1,5 @@
+import ./standard { NotGrants }
+
 // Returns each sheet's name, followed by its lines.
 fn lines_for(package: Str) -> List<List<Text>> {
   to_sheets(json.parse(package)).map(each => {

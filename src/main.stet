@@ -10,6 +10,7 @@ import ./json { Value }
 import ./problem { Problem }
 import ./rebuild
 import ./sheet { Sheet }
+import ./standard { NotGrants }
 import ./wording { Style }
 
 part links
@@ -205,20 +206,18 @@ fn compare(old_name: cli.File, new_name: cli.File) -> u8 {
 }
 
 fn read_side(name: cli.File) -> Side {
-  side_at(name.path()) catch Failure.bad_data(message) {
-    fail Failure.bad_data("{name.text()}: {message}")
+  side_at(name.path()) catch e {
+    fail match e {
+      Failure.bad_data(message) => Failure.bad_data("{name.text()}: {message}")
+      NotGrants(reason) => Failure.bad_data("{name.text()}: {reason}")
+      Failure(other) => other
+    }
   }
 }
 
 fn side_at(path: Path) -> Side {
   found = io.stat(path) catch e { fail Failure.read_failed("{e}") }
-  if found?.kind is some(:folder) { folder_side(path) } else { json_side(path) }
-}
-
-fn json_side(file: Path) -> Side {
-  package = read_json(file)
-  _ = flatten.package_fields(package) catch e { fail Failure.bad_data("{e}") }
-  Side { package }
+  if found?.kind is some(:folder) { folder_side(path) } else { Side(read_json(path)) }
 }
 
 fn folder_side(folder: Path) -> Side {
@@ -244,7 +243,7 @@ fn folder_side(folder: Path) -> Side {
     )
   }
 
-  Side { package, origins }
+  Side(package, origins)
 }
 
 fn print_comparison(text: Str) {
