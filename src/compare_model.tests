@@ -3,9 +3,8 @@
 import random { Rng }
 import ./comparison { Side }
 import ./difference { Difference }
-import ./helpers { any_fields, any_package, any_value, grants_in, shuffled_sheets }
+import ./helpers { any_fields, any_package, any_value, grants_in, shuffled_sheets, side_from }
 import ./json { Hop, Value }
-import ./rebuild
 
 // ## The model
 
@@ -217,6 +216,6 @@ test "compare matches the model on many pairs, which have every kind of outcome"
 test "JSON never differs from its own sheets, however they're sorted" (seed: u64) {
   var rng = random.new(seed)
   file = Side(any_package(edit rng))
-  (package, origins) = rebuild.with_origins(shuffled_sheets(edit rng, file.package))
-  expect comparison.of(file, Side(package, origins)).text == "no differences\n"
+  folder = side_from(shuffled_sheets(edit rng, file.package))
+  expect comparison.of(file, folder).text == "no differences\n"
 }

@@ -1,5 +1,4 @@
-import ./helpers { sheet_of }
-import ./rebuild
+import ./helpers { sheet_of, side_from }
 
 fn file(text: Str) -> Side { Side(json.parse(text)) }
 
@@ -35,12 +34,12 @@ test "counts are plain numbers, and each copy of an item has a line" {
 // Returns the lines for a folder that has this text in a sheet's name, an id, names and values.
 fn lines_with(text: Str) -> List<Text> {
   quoted = json.quote(text)
-  (package, origins) = rebuild.with_origins([
+  folder = side_from([
     sheet_of("grants.csv", [["id"], [text]]),
     sheet_of("{text}.csv", [["id", "{quoted}:json"], [text, "[\{{quoted}:{quoted}}]"]]),
   ])
 
-  lines(file("\{\"grants\":[\{\"id\":{quoted}}]}"), Side(package, origins))
+  lines(file("\{\"grants\":[\{\"id\":{quoted}}]}"), folder)
 }
 
 test "just the codes that could hide or disguise a line are escaped, wherever they are" {

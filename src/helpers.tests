@@ -1,8 +1,11 @@
 // What the tests share: ways to write sheets, and to draw packages.
 import random { Rng }
+import ./comparison { Side }
 import ./csv { Row }
 import ./flatten
 import ./json { Value }
+import ./origins { Origins }
+import ./rebuild
 import ./sheet { Sheet }
 
 pub fn pick(edit rng: Rng, among: [Text]) -> Text { among[rng.below(among.size)] }
@@ -17,6 +20,13 @@ pub fn sheet_of(name: Str, rows: [Row]) -> Sheet {
 pub fn sheet_from(text: Text) -> Sheet {
   (name, rows) = text.cut('|')
   Sheet { name, contents: (rows else "").replace("|", "\n").into_bytes() }
+}
+
+pub fn package_from(sheets: [Sheet]) -> Value { rebuild.from_sheets(sheets).package }
+
+pub fn side_from(sheets: [Sheet]) -> Side {
+  rebuilt = rebuild.from_sheets(sheets)
+  Side(take rebuilt.package, Origins(take rebuilt.reader))
 }
 
 pub fn grants_in(package: Value) -> List<Value> {

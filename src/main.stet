@@ -7,8 +7,9 @@ import system
 import ./comparison { Side }
 import ./flatten
 import ./json { Value }
+import ./origins { Origins }
 import ./problem { Problem }
-import ./rebuild
+import ./rebuild { Rebuilt }
 import ./sheet { Sheet }
 import ./standard { NotGrants }
 import ./wording { Style }
@@ -43,6 +44,9 @@ claim never uses io.save_new except [write_json]
 claim never uses Stdout except [write_json, print_comparison, cli.read, cli.report]
 claim never uses write_json except [to_json]
 claim never uses print_comparison except [compare]
+
+// Both commands that read sheets get the claims of `join_sheets`.
+claim never uses rebuild.from_sheets except [join_sheets]
 
 const program = "grantsheets"
 const sides_differ: u8 = 4  // an exit code
@@ -97,10 +101,23 @@ fn save_sheets(folder: Path, sheets: [Sheet]) {
 fn to_json(folder: Path, file: Path?) {
   // No JSON is saved or printed unless the sheets had nothing to report, and then all of it is.
   claim before write_json(_, text) {
-    last rebuild.from_sheets returned rebuilt and text == rebuilt.indented()
+    last join_sheets(from) returned rebuilt
+      and from == folder
+      and text == rebuilt.package.indented()
   }
 
   claim if succeeds { write_json returned _ }
+
+  package = join_sheets(folder, consequence: "no JSON was written").package
+  write_json(file, package.indented()) catch e { fail Failure.write_failed("{e}") }
+}
+
+// Reads a folder's sheets and joins them. If they have problems, it prints the report, and fails
+// with their count and its `consequence`.
+fn join_sheets(folder: Path, consequence: Str) -> Rebuilt {
+  claim if succeeds {
+    last rebuild.from_sheets returned rebuilt and identical(result.package, rebuilt.package)
+  }
 
   // It's made from all the sheets that were read.
   claim before rebuild.from_sheets(given) {
@@ -113,14 +130,10 @@ fn to_json(folder: Path, file: Path?) {
   }
 
   sheets = read_sheets(folder) catch e { fail Failure.read_failed("{e}") }
-  package = rebuild.from_sheets(sheets) catch e {
+  rebuild.from_sheets(sheets) catch e {
     print_report(e.problems)
-    fail Failure.bad_data(
-      "{e.problems.size.with_noun("problem", "problems")}, so no JSON was written"
-    )
+    fail Failure.bad_data("{e.problems.size.with_noun("problem", "problems")}, so {consequence}")
   }
-
-  write_json(file, package.indented()) catch e { fail Failure.write_failed("{e}") }
 }
 
 fn print_report(problems: [Problem]) {
@@ -221,29 +234,14 @@ fn side_at(path: Path) -> Side {
 }
 
 fn folder_side(folder: Path) -> Side {
-  // It's made from all the sheets that were read.
-  claim before rebuild.with_origins(given) {
-    last read_sheets(from) returned found and from == folder and given == found
-  }
-
   claim if succeeds {
-    last rebuild.with_origins returned rebuilt and identical(result.package, rebuilt.0)
+    last join_sheets(from) returned rebuilt
+      and from == folder
+      and identical(result.package, rebuilt.package)
   }
 
-  // Every problem that was found is printed.
-  claim after rebuild.with_origins failed refused {
-    every each in refused.problems { io.print_error(each.text()) called }
-  }
-
-  sheets = read_sheets(folder) catch e { fail Failure.read_failed("{e}") }
-  (package, origins) = rebuild.with_origins(sheets) catch e {
-    print_report(e.problems)
-    fail Failure.bad_data(
-      "{e.problems.size.with_noun("problem", "problems")}, so nothing was compared"
-    )
-  }
-
-  Side(package, origins)
+  rebuilt = join_sheets(folder, consequence: "nothing was compared")
+  Side(take rebuilt.package, Origins(take rebuilt.reader))
 }
 
 fn print_comparison(text: Str) {

@@ -4,6 +4,7 @@ import random { Rng }
 import ./csv { Row }
 import ./helpers { grants_in, pick, sheet_of }
 import ./json { Hop, Value }
+import ./origins { Origins }
 import ./problem { CellName, Problem }
 import ./rebuild
 
@@ -518,7 +519,7 @@ fn check_against_model(folder: [Drawn]) -> List<Text> {
 
   findings = model.findings()
   sheets = folder.map(each => sheet_of(each.name, each.rows))
-  package = rebuild.from_sheets(sheets) catch e {
+  rebuilt = rebuild.from_sheets(sheets) catch e {
     reported = e.problems.flat_map(lines_of)
     expect not findings.is_empty()
     expect findings.filter(ways => reported.count(line => ways.has(line)) != 1) == []
@@ -528,15 +529,15 @@ fn check_against_model(folder: [Drawn]) -> List<Text> {
 
   // Whatever the model says, only a `#` may keep rows with the same identifier apart.
   has_key = folder.any(sheet => sheet.rows[0].any(heading => heading.ends_with("#")))
-  expect has_key or not has_twins(package)
+  expect has_key or not has_twins(rebuilt.package)
 
   // Nor may there be a grant that nothing identifies.
-  expect has_key or grants_in(package).all(grant => id_of(grant) is not none)
+  expect has_key or grants_in(rebuilt.package).all(grant => id_of(grant) is not none)
 
   expect findings == []
-  expect package == model.package()
+  expect rebuilt.package == model.package()
 
-  (_, origins) = rebuild.with_origins(sheets)
+  origins = Origins(take rebuilt.reader)
   for (path, cell) in model.cells_in([], []) { expect origins.first_cell(path) == cell }
 
   if folder.count(sheet => sheet.rows.size > 1) > 1 { ["joined"] } else { [] }

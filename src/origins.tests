@@ -5,7 +5,7 @@ import ./rebuild
 // Returns the cell for a path such as grants/0/id, as in "grants.csv A2".
 fn cell_for(path: Text, sheets: [Text]) -> Text {
   hops = path.split('/').map(hop => hop.to_int().map(at => Hop.item(at)) else Hop.field(hop))
-  (_, found) = rebuild.with_origins(sheets.map(text => sheet_from(text)))
+  found = Origins(rebuild.from_sheets(sheets.map(text => sheet_from(text))).reader)
   cell = found.first_cell(hops)
   "{cell.sheet} {csv.column_letters(cell.column)}{cell.row + 1}"
 }

@@ -3,14 +3,16 @@
 import ./csv
 import ./json { Value }
 import ./ledger
-import ./origins { Origins }
 import ./problem { Refused }
 import ./reader { Reader, overruns, read_all }
 import ./report
 import ./sheet { Sheet }
 import ./standard
 
-pub fn from_sheets(sheets: [Sheet]) -> Value {
+// `reader` knows which cells each value came from.
+pub data Rebuilt { package: Value, reader: Reader }
+
+pub fn from_sheets(sheets: [Sheet]) -> Rebuilt {
   // Success means that no cell or row was refused, no cells disagree, and no parent or `#` is
   // missing.
   claim if succeeds { read_all(sheets) returns found and found.is_sound() }
@@ -24,7 +26,9 @@ pub fn from_sheets(sheets: [Sheet]) -> Value {
 
   // The JSON then has every value that was read.
   claim if succeeds {
-    read_all(sheets) returns found and result is :object(top) and found.ledger.is_all_in(top)
+    read_all(sheets) returns found
+      and result.package is :object(top)
+      and found.ledger.is_all_in(top)
   }
 
   // Its lists are in the order of their rows.
@@ -41,23 +45,7 @@ pub fn from_sheets(sheets: [Sheet]) -> Value {
     }
   }
 
-  package_in(read_all(sheets))
-}
-
-// Does what `from_sheets` does, and keeps track of where each value came from.
-pub fn with_origins(sheets: [Sheet]) -> (Value, Origins) {
-  claim if succeeds {
-    from_sheets(sheets) returns rebuilt and identical(result.0, rebuilt)
-  }
-
-  claim if from_sheets(sheets) returns _ { succeeds }
-
   reader = read_all(sheets)
-  package = package_in(reader)
-  (package, Origins(reader))
-}
-
-fn package_in(reader: Reader) -> Value {
   problems = report.of(reader)
   if not problems.is_empty() { fail Refused { problems } }
 
@@ -66,5 +54,5 @@ fn package_in(reader: Reader) -> Value {
   if not package.has(standard.grants) { package[standard.grants] = :list([]) }
   proof ledger.stays_in(reader.ledger, assembled, package)
 
-  :object(package)
+  Rebuilt { package: :object(package), reader }
 }

@@ -4,7 +4,9 @@ import ./helpers { sheet_from, sheet_of }
 // Returns the JSON or the report.
 fn outcome(sheets: [Text]) -> Text {
   files = sheets.map(text => sheet_from(text))
-  from_sheets(files).compact() catch e { e.problems.map(problem => problem.text()).join("\n") }
+  from_sheets(files).package.compact() catch e {
+    e.problems.map(problem => problem.text()).join("\n")
+  }
 }
 
 test "rows join their parents by identifier, and lists keep the order of their own rows" {

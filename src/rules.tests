@@ -3,19 +3,18 @@ import random { Rng }
 import ./csv { Row }
 import ./flatten
 import ./helpers {
-  any_fields, any_objects, any_package, any_value, pick, sheet_from, sheet_of, shuffled_sheets,
-  without_order,
+  any_fields, any_objects, any_package, any_value, package_from, pick, sheet_from, sheet_of,
+  shuffled_sheets, without_order,
 }
 import ./json { Value }
 import ./problem { Refused }
-import ./rebuild
 import ./sheet { Sheet }
 
 // ## The round trip
 
 fn round_trip(package: Value) -> Value {
   sheets = flatten.to_sheets(package).sorted_by(each => each.name[..])
-  json.parse(rebuild.from_sheets(sheets).indented())
+  json.parse(package_from(sheets).indented())
 }
 
 test "a round trip keeps every value, and the order of every list" (seed: u64) {
@@ -105,7 +104,7 @@ test "every row keeps its parent when rows, columns and sheets are shuffled" (se
   var rng = random.new(seed)
   package = any_package(edit rng)
   sheets = shuffled_sheets(edit rng, package)
-  expect without_order(rebuild.from_sheets(sheets)) == without_order(package)
+  expect without_order(package_from(sheets)) == without_order(package)
 }
 
 test "a twin's row that's copied without its # is refused, in any sheet" (seed: u64) {
@@ -126,7 +125,7 @@ test "a twin's row that's copied without its # is refused, in any sheet" (seed: 
     edited_rows.push(rows[1 + rng.below(rows.size - 1)])
     edited_rows[rows.size][column] = ""
     edited[at] = sheet_of(file.name, edited_rows)
-    expect rebuild.from_sheets(edited) fails Refused { .. }
+    expect package_from(edited) fails Refused { .. }
   }
 }
 
@@ -151,7 +150,7 @@ test "a list has its homes' rows in order, from the outermost home" (seed: u64) 
 
   rng.shuffle(edit sheets)
   items = ids.map(id => "\{\"id\":\"{id}\"}").join(",")
-  expect rebuild.from_sheets(sheets).compact()
+  expect package_from(sheets).compact()
     == `{"grants":[{"id":"G","r":[{"id":"R","l":[` + items + "]}]}]}"
 }
 
@@ -173,7 +172,7 @@ const homes: List<List<Text>> = [
 test "another sheet's row never adds an item to a list that has a home" (seed: u64) {
   var rng = random.new(seed)
   var sheets = homes[each(0..homes.size)].map(text => sheet_from(text))
-  items_at_home = count_items(rebuild.from_sheets(sheets))
+  items_at_home = count_items(package_from(sheets))
 
   columns: Row = [
     "r/0", "r/0/#", "r/0/x", "r/1/id", "r/0/l/0/id", "r/0/l/0/x", "r/0/t/1", "r/0/t:json",
@@ -183,7 +182,7 @@ test "another sheet's row never adds an item to a list that has a home" (seed: u
   sheets.push(sheet_of(pick(edit rng, ["changes.csv", "l.csv", "r-2.csv"]), [titles, row]))
   rng.shuffle(edit sheets)
 
-  package = rebuild.from_sheets(sheets) catch _ { return }
+  package = package_from(sheets) catch _ { return }
   expect count_items(package) == items_at_home
 }
 
@@ -225,7 +224,7 @@ test "two :json cells agree just when all but the order of their fields is the s
   are_same = with_sorted_fields(first).compact() == with_sorted_fields(second).compact()
 
   sheet = sheet_of("grants.csv", [["#", "x:json"], ["1", cells[0]], ["1", cells[1]]])
-  package = rebuild.from_sheets([sheet]) catch e {
+  package = package_from([sheet]) catch e {
     expect not are_same
     expect e.problems is [:conflict(_, versions)] and versions.map(version => version.says) == cells
     return
@@ -273,7 +272,7 @@ test "the report is what a plain model says it should be" (entries: List<Entry>)
   }
 
   var reported = List<Text>()
-  _ = rebuild.from_sheets(sheets) catch e {
+  _ = package_from(sheets) catch e {
     reported = e.problems.flat_map(problem => match problem {
       :no_parent(cell, _) => ["orphan {cell.sheet} {cell.row}"]
       :conflict(_, versions) => versions.map(
@@ -315,7 +314,7 @@ test "a cell that's filled in is in the JSON, unless the sheets are refused" (se
     sheets.push(sheet_of(name, rows))
   }
 
-  text = rebuild.from_sheets(sheets).compact() catch e {
+  text = package_from(sheets).compact() catch e {
     expect not e.problems.is_empty()
     return
   }
@@ -328,7 +327,7 @@ test "a cell that's filled in is in the JSON, unless the sheets are refused" (se
 test "the deepest JSON that's allowed makes the round trip" {
   (open, close, levels) = each((`{"a":`, "}", 197), (`{"a":[`, "]}", 98))
   package = json.parse("\{\"grants\":[{open.repeat(levels)}1{close.repeat(levels)}]}")
-  expect rebuild.from_sheets(flatten.to_sheets(package)) == package
+  expect package_from(flatten.to_sheets(package)) == package
 }
 
 // Returns the JSON of a value that's `levels` deep, and the end of its heading.
@@ -369,7 +368,7 @@ fn draw_deep_cell(edit rng: Rng, parts: Int, levels: Int) -> (Text, Text, Text) 
 // Expects one problem, in the first sheet's cell B2.
 fn expect_too_deep(sheets: [Sheet]) {
   line = "{sheets[0].name}, row 2, column B: this cell would nest the JSON more than 200 deep"
-  expect rebuild.from_sheets(sheets) fails Refused { problems }
+  expect package_from(sheets) fails Refused { problems }
     and problems.map(problem => problem.text()) == [line]
 }
 
@@ -395,7 +394,7 @@ test "a cell is refused just when to-csv would refuse the JSON that it gives" (s
     return
   }
 
-  expect rebuild.from_sheets(sheets) == package
+  expect package_from(sheets) == package
   expect round_trip(package) == package
 }
 
@@ -407,7 +406,7 @@ test "a # is refused just when its item would be too deep, even with nothing els
   if name == "grants.csv" and parts > 197 {
     expect_too_deep(sheets)
   } else {
-    package = rebuild.from_sheets(sheets)
+    package = package_from(sheets)
     expect round_trip(package) == package
   }
 }
