@@ -46,16 +46,46 @@ fn names_in(path: Str) -> List<Text> {
   path.split('/').filter(name => name is not "" | ".").map(name => "{name}")
 }
 
-// Returns the rest of an absolute path, if it starts with the folder's, as resolved or as typed.
-fn names_below(folder: Path, path: [Text]) -> List<Text>? {
-  (real, typed) = (names_in(io.real_path(folder)), names_in(folder.display()))
-  if path.strip_prefix(real) is some(rest) { return copy rest }
-  if folder.display().starts_with("/") { return copy try path.strip_prefix(typed) }
-  if real.ends_with(typed) and io.stat_no_follow(folder)?.kind is some(:folder) { return none }
+// ## Absolute links
+// The examples are for a run in /work, where `s` is a folder and `alias` is a link to it.
 
-  // It was named by way of a link, from a working folder that the limits don't let us look up.
-  for start in 0..path.size {
-    if path[start..].strip_prefix(typed) is some(rest) { return copy rest }
+// Returns the rest of an absolute link's target, or none if it doesn't go through the folder.
+fn names_below(folder: Path, target: [Text]) -> List<Text>? {
+  (real, typed) = (names_in(io.real_path(folder)), names_in(folder.display()))
+
+  // /work/s/x.csv is inside the folder, however that was typed.
+  rest = target.strip_prefix(real) else match spelling_of(folder, real, typed) {
+    :absolute => target.strip_prefix(typed)
+    :relative => none
+    :relative_by_link => guess_rest(target, typed)
+  }
+
+  copy try rest
+}
+
+// How the folder was typed, which decides whether a link can reach it by a second path.
+type Spelling =
+  | absolute          // /work/alias, so /work/alias/x.csv is inside too
+  | relative          // s, which has no second path, so /other/s/x.csv is outside
+  | relative_by_link  // alias, so /work/alias/x.csv is inside too
+
+// `shared/sheets` is taken for `relative` even if `shared` links to /other/shared, since the real
+// path ends in the same names. So /work/shared/sheets/x.csv is wrongly said to lead out.
+fn spelling_of(folder: Path, real: [Text], typed: [Text]) -> Spelling {
+  if folder.display().starts_with("/") { return :absolute }
+
+  is_direct = real.ends_with(typed) and io.stat_no_follow(folder)?.kind is some(:folder)
+  if is_direct { :relative } else { :relative_by_link }
+}
+
+// The limits don't let us look up the working folder, so this takes it to be whatever comes before
+// the first `typed` in the target. That's right for /work/alias/x.csv. It's wrong for
+// /other/alias/x.csv, which the runtime then refuses to read, with its advice.
+fn guess_rest(target: [Text], typed: [Text]) -> [Text]? {
+  from target
+
+  for start in 0..target.size {
+    if target[start..].strip_prefix(typed) is some(rest) { return rest }
   }
 
   none

@@ -89,3 +89,29 @@ for number in range(1_000):
         assert (done.returncode, done.stdout) == (2, ""), story
 
 assert min(outcomes[kind] for kind in ["out", "read", "broken"]) >= 50, outcomes
+
+# The examples in src/links.stet, with the rare links that README.md says are misjudged.
+top = f"{start}/examples"
+for folder in ["work/s", "other/s", "other/alias", "other/shared/sheets"]:
+    os.makedirs(f"{top}/{folder}")
+    pathlib.Path(f"{top}/{folder}/grants.csv").write_text("id\nG1\n")
+    pathlib.Path(f"{top}/{folder}/x.csv").write_text("id\nG1\n")
+os.chdir(f"{top}/work")
+os.symlink("s", "alias")
+os.symlink("../other/shared", "shared")
+
+read, out, denied = "", " is a link that leads out of the folder", ": access is denied"
+for folder, target, outcome in [
+    ("alias", "work/s", read),
+    (f"{top}/work/alias", "work/alias", read),
+    ("s", "other/s", out),
+    ("alias", "work/alias", read),
+    ("alias", "other/alias", denied),
+    ("shared/sheets", "work/shared/sheets", out),
+    (f"{top}/work/shared/sheets", "work/shared/sheets", read),
+]:
+    os.symlink(f"{top}/{target}/x.csv", f"{folder}/more.csv")
+    done = subprocess.run([os.environ["PROGRAM"], "to-json", folder], capture_output=True, text=True)
+    last_line = [f'grantsheets: "{folder}/more.csv"{outcome}'] if outcome else []
+    assert (done.returncode, done.stderr.splitlines()[-1:]) == (2 if outcome else 0, last_line), done
+    os.remove(f"{folder}/more.csv")
