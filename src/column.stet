@@ -28,11 +28,6 @@ pub fn Column.value_of(self, text: Str) -> Value {
     cell.decode(@kind, text) returns value and identical(result, value)
   }
 
-  // The ledger keeps it as text, which loses nothing, so different values never seem to agree.
-  claim if succeeds {
-    if json.parse(result.compact()) returns parsed { identical(result, parsed) }
-  }
-
   value = cell.decode(@kind, text)
   @check_depth(value)
   value
@@ -43,4 +38,11 @@ pub fn Column.check_key(self) { @check_depth(:object(Map())) }
 
 fn Column.check_depth(self, value: Value) {
   if not value.fits_in(@levels) { fail Refusal.too_deep }
+}
+
+// The ledger keeps a value as text. That loses nothing, so different values never seem to agree.
+pub proof fn survives_as_text(column: Column, text: Str) {
+  claim if column.value_of(text) returns value and json.parse(value.compact()) returns parsed {
+    identical(value, parsed)
+  }
 }

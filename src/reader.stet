@@ -178,6 +178,7 @@ fn Reader.read_table(edit self, index: Int, table: Table) {
 
   is_main = sheet.is_main_name(table.name)
   for row in 1..table.rows.size {
+    invariant @has_read_rows(index, table.name, table.rows, row)
     invariant if (old @ledger).is_read_up_to((index, 0)) { @ledger.is_read_up_to((index, row - 1)) }
 
     line = Line { sheet: index, row, cells: table.rows[row] }
