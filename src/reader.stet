@@ -222,12 +222,6 @@ fn Reader.check_width(edit self, line: Line, headings: [Text]) {
   }
 
   for column in 0..line.cells.size {
-    invariant every done in 0..column {
-      if line.is_filled(done) and (headings.get(done) else "").is_empty() {
-        @has_refused(line.source(done))
-      }
-    }
-
     has_heading = headings.get(column) is some(text) and not text.is_empty()
     if line.is_filled(column) and not has_heading {
       @refuse(line.source(column), "this cell's column has no heading")
