@@ -33,8 +33,10 @@ pub fn Column.value_of(self, text: Str) -> Value {
   value
 }
 
+const empty_item: Value = :object(Map())
+
 // Fails if a filled cell of a `#` column is refused. It makes its item, if only as an empty object.
-pub fn Column.check_key(self) { @check_depth(:object(Map())) }
+pub fn Column.check_key(self) { @check_depth(empty_item) }
 
 fn Column.check_depth(self, value: Value) {
   if not value.fits_in(@levels) { fail Refusal.too_deep }

@@ -48,17 +48,18 @@ pub fn SheetItems.new(sheet_name: Str, paths: [[Step]]) -> SheetItems {
 // Returns each item on these paths, after those around it, and whether any has a list inside it.
 fn items_on(paths: [[Step]]) -> Map<List<Step>, Bool> {
   var found = Map<List<Step>, Bool>()
-  for path in paths {
-    innermost = innermost_item(path) else continue
-    for at, step in innermost {
-      if step is not :index(_) { continue }
+  for path in paths { add_items_on(edit found, path, has_inner_list: false) }
+  found
+}
 
-      edit has_inner_list = found.get_or_insert(path[..=at], false)
-      if at < innermost.size - 1 { has_inner_list = true }
-    }
+fn add_items_on(edit found: Map<List<Step>, Bool>, path: [Step], has_inner_list: Bool) {
+  item = innermost_item(path) else return
+  if not found.has(item) {
+    add_items_on(edit found, item[..item.size - 1], has_inner_list: true)
+    found[item] = false
   }
 
-  found
+  if has_inner_list { found[item] = true }
 }
 
 // A sheet is a home of the list that it's named after, and of every list inside that one. For
