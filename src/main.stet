@@ -108,7 +108,7 @@ fn to_json(folder: Path, file: Path?) {
 
   claim if succeeds { write_json returned _ }
 
-  package = join_sheets(folder, consequence: "no JSON was written").package
+  package = join_sheets(folder, consequence: "no JSON was written").into_package()
   write_json(file, package.indented()) catch e { fail Failure.write_failed("{e}") }
 }
 

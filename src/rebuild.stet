@@ -12,6 +12,9 @@ import ./standard
 // `reader` knows which cells each value came from.
 pub data Rebuilt { package: Value, reader: Reader }
 
+// Drops the reader at once. Keeping it while the JSON is written makes to-json slower.
+pub fn Rebuilt.into_package(take self) -> Value { take @package }
+
 pub fn from_sheets(sheets: [Sheet]) -> Rebuilt {
   // Success means that no cell or row was refused, no cells disagree, and no parent or `#` is
   // missing.
