@@ -1,45 +1,59 @@
 # grantsheets
 
-Converts 360Giving grant data between JSON and a folder of CSV sheets, without changing a value.
-Build it with `stet release -o out/grantsheets`.
+grantsheets is for grants officers who publish in the 360Giving Data Standard, but would rather work
+in a spreadsheet. It turns your JSON into a folder of CSV sheets, shows you what your edits have
+changed, and turns the sheets back into JSON. No value is changed on the way, and anything in the
+sheets that doesn't fit together is reported with its cell.
 
-    out/grantsheets to-csv sample/grants.json sheets
-    out/grantsheets to-json sheets back.json    # leave out back.json to print it
-    out/grantsheets compare sample/grants.json sheets
+## From JSON to sheets and back
+
+Build the program with `stet release -o out/grantsheets`. Then run this page's examples in order,
+from the project's folder. First make sheets from the two grants in the sample:
+
+    $ out/grantsheets to-csv sample/grants.json sheets
+
+The new folder has grants.csv, and further sheets for the funders, the recipients and their
+locations. Now raise the youth choir's award from 3000 to 3500. You'd usually do that in a
+spreadsheet, but this command makes the same edit:
+
+    $ sed -i.bak 's/,3000,/,3500,/' sheets/grants.csv
+
+Compare the sheets with the JSON, to check that nothing else has changed:
+
+    $ out/grantsheets compare sample/grants.json sheets
+    grants[id "360G-EX-002"]/amountAwarded: changed 3000 to 3500 (grants.csv, row 3, column D)
+    1 difference; grants: 0 added, 0 removed, 1 changed, 1 unchanged
+
+Then convert them back, to get the file to publish. If you leave out its name, the JSON is printed.
+
+    $ out/grantsheets to-json sheets new.json
 
 The output has to be a new file or a new folder. A folder that exists is refused, even an empty one,
-so to share the sheets, name a new folder inside the shared one, such as `shared/2027`. If the
-sheets have problems, they're listed on standard error, and no JSON is written:
+so to share the sheets, name a new folder inside the shared one, such as `shared/2027`.
 
-    $ printf 'id,amountAwarded\n360G-EX-002,3500\n360G-EX-009,10\n' > sheets/changes.csv
-    $ out/grantsheets to-json sheets
-    changes.csv, row 3, column A: this row has no parent: there is no grants[id "360G-EX-009"]
-    cells disagree about grants[id "360G-EX-002"]/amountAwarded:
-      grants.csv, row 3, column D: 3000
-      changes.csv, row 2, column B: 3500
-    grantsheets: 2 problems, so no JSON was written
+The program exits with 0 if all is well, 1 for a problem in the data, 2 for a wrong command or input
+that can't be read, 3 if the output can't be written, and 4 if `compare` finds differences.
 
-It exits with 1 for a problem in the data, 2 for a wrong command or input that can't be read, 3 if
-the output can't be written, and 4 if `compare` finds differences.
+## Editing in a spreadsheet
+
+**Import the sheets as UTF-8, with commas as the only separator and every column as text.** If you
+just open one, the spreadsheet may drop leading zeros and rewrite dates. So that it won't take your
+text for a formula, to-csv writes `=1+1` as `'=1+1`. You may see that apostrophe in the cell. Leave
+it there, since it comes off when the sheets are read. Sheets from an older version don't have it,
+and a spreadsheet may drop it when it saves, so convert those to JSON and back before you open them.
 
 Save your edits as CSV. For a spreadsheet's own file in the folder, to-json prints a line such as
 `grants.xlsx was not read: only .csv files are sheets` on standard error, and carries on. A sheet
 may be a link to a file within the folder, but one that leads out of it stops the run.
 
-**In a spreadsheet, import the sheets as UTF-8, with commas as the only separator and every column
-as text.** If you just open one, the spreadsheet may drop leading zeros and rewrite dates. So that
-it won't take your text for a formula, to-csv writes `=1+1` as `'=1+1`. You may see that apostrophe
-in the cell. Leave it there, since it comes off when the sheets are read. Sheets from an older
-version don't have it, and a spreadsheet may drop it when it saves, so convert those to JSON and
-back before you open them.
-
 ## Check before you publish
 
 `compare OLD NEW` lists what has changed since you last published. Each side is a JSON file or a
-folder of sheets, and neither is touched. Say that a spreadsheet dropped a number's zeros in the
-sample's sheets, and a recipient's row was deleted:
+folder of sheets, and neither is touched. Say that a spreadsheet drops a company number's zeros, and
+a recipient's row is deleted:
 
-    $ out/grantsheets compare sample/grants.json sheets
+    $ sed -i.bak 's/,00123456/,123456/; /Sing North/d' sheets/recipientOrganization.csv
+    $ out/grantsheets compare new.json sheets
     grants[id "360G-EX-001"]/recipientOrganization[id "GB-COH-00123456"]/companyNumber: changed "00123456" to "123456" (recipientOrganization.csv, row 2, column D) [zeros lost]
     grants[id "360G-EX-002"]/recipientOrganization: removed [{"id":"GB-CHC-000777","name":"Sing North"}]
     2 differences; grants: 0 added, 0 removed, 2 changed, 0 unchanged
@@ -59,6 +73,19 @@ reported as they are in a conversion, and nothing is compared.
   if each is the only one left in its list with that `id`, or with none. The rest are listed whole,
   as removed and added, with no mark. That's what you'll see if an `id` itself changes, or if two
   items change that share an `id` or have none. A `#` plays no part.
+
+## When the sheets have problems
+
+If cells disagree, or a row has no parent, the problems are listed on standard error and no JSON is
+written. This added sheet gives the choir a second amount, and names a grant that doesn't exist:
+
+    $ printf 'id,amountAwarded\n360G-EX-002,4000\n360G-EX-009,10\n' > sheets/changes.csv
+    $ out/grantsheets to-json sheets
+    changes.csv, row 3, column A: this row has no parent: there is no grants[id "360G-EX-009"]
+    cells disagree about grants[id "360G-EX-002"]/amountAwarded:
+      grants.csv, row 3, column D: 3500
+      changes.csv, row 2, column B: 4000
+    grantsheets: 2 problems, so no JSON was written
 
 ## The sheets
 
@@ -116,114 +143,62 @@ Every other list of objects gets a sheet in the same way, whether or not it's in
 - Sorting a sheet of plain values, such as one with `id,themes/0`, does show as a difference.
 - Import with commas as the only separator. Text after a semicolon isn't guarded against formulas.
 - The JSON can be nested at most 200 deep, and a cell that would take it deeper is reported.
-- The program reads only the paths that you give it, so it misjudges a few rare links. In `to-json
-  shared/sheets`, where `shared` links to another folder of that name, a sheet that's an absolute
-  link through `shared` is wrongly said to lead out, unless you give the folder's absolute path. Two
-  links that do lead out are refused with advice about package.stet that you can ignore: OLD itself,
-  if it's inside NEW, as in `compare s/last.json s`, and an absolute link into a namesake of a
-  folder that you gave by way of a link.
+- The program reads only the paths that you give it, so a rare link is wrongly said to lead out: in
+  `to-json shared/sheets`, a sheet that's an absolute link through `shared`, if that links to
+  another folder of the same name (give the folder's absolute path instead). Two rare links that do
+  lead out are refused with advice about package.stet, which you can ignore: OLD itself if it's
+  inside NEW, as in `compare s/last.json s`, and an absolute link into a namesake of a folder that
+  you gave by a relative path that's a link too.
 - There's no schema validation, and the standard's column titles and code lists aren't known.
 
 ## What's proved and what's tested
 
-The proofs are about runs that finish. They say nothing of one that panics or runs out of memory.
-They cover the steps below one at a time. In all three commands, these are only tested:
+The compiler proves some rules for every input, in any run that finishes without a crash. The rest
+are only tested, on examples, on generated data and against plain models of the rules. The proofs
+start once the input has been understood. Reading JSON, CSV and headings that this program didn't
+write is only tested, and so are its arguments, its exit code and moving bytes to and from files.
 
-- reading JSON, CSV and headings that this program didn't write, and which spellings are numbers;
-- whether two values count as equal, in `:json` cells and in `compare`;
-- passing the command's arguments in and its exit code out, and bytes from and to each file.
+- **A round trip keeps every value.** It's proved that each value, heading and sheet reads back as
+  it was written, with its type and all its digits, and that every sheet gets a file. That no two
+  values go in one cell is checked on every run. Dividing the JSON into rows is only tested, so the
+  round trip as a whole is only tested.
+- **No text is written as a formula.** It's proved that no cell or heading starts with a risky
+  character, unless it's a number in a column of numbers. No real spreadsheet has been tried.
+- **No cell is left out.** It's proved that every sheet is read, and that each filled cell other
+  than a `#` either has its value in the rebuilt data or stops the conversion. So is that a row with
+  more cells than headings stops it. Writing that data out as JSON text is only tested, as is that
+  nothing extra is added and no good cell is refused.
+- **Rows join the right parent.** It's proved that cells about the same place meet there in any
+  order, and that a list follows the order of its rows. Working out which place a cell is about,
+  from its row's identifiers, and which sheets are a list's homes, is only tested.
+- **Nothing is silently overwritten.** It's proved that no JSON is written if cells disagree, if a
+  row lacks its `#`, or if it names a parent that no row creates. The report is proved to have each
+  such row, and each version with its cell. Its wording and how it prints a cell's position are only
+  tested, as are finding grants with no id, and whether two `:json` values count as equal.
+- **to-csv accepts what to-json writes.** This is only tested, though it's proved that a cell's
+  value is refused if it would nest the JSON more than 200 deep.
+- **A comparison misses nothing.** It's proved that the sides are equal apart from the differences
+  that are found and the order that doesn't count, that each gets a line, and that no changed value
+  or added or removed field is made up. Handing over each side whole, and what counts as equal, are
+  only tested, so `no differences` rests on tests as well as proofs. That sorting never shows as a
+  difference, which items are alike, and all that a line says are only tested too.
+- **Your files are safe.** It's proved that `compare` only reads files, and that the conversions
+  only write by library calls that are told to replace nothing. That they never leave half of their
+  output is only tested, with simulated kills, power cuts and disk failures. So is which links lead
+  out of the folder.
 
-**To sheets.** It's proved that:
+To check it all, run `stet prove --thorough`, and then `stet test --thorough --scripts`.
 
-- A value's cell is never blank, and reads back as the same value, with its type and all its digits.
-  That includes the JSON in a `:json` cell, nested up to 200 deep.
-- A heading reads back as the same path and type, whatever its fields are called. With no suffix,
-  the three amounts are numbers and all else is text.
-- A sheet's CSV reads back as its headings and rows, with each filled cell under its own heading.
-  That no two values go in one cell is checked on every run.
-- Every sheet that's made gets a file.
-- **No cell or heading starts with a risky character,** unless it's a number in a column of numbers.
-  Text that starts with one gets an apostrophe, and a number stays as it is. That's for cells as
-  they're split at commas, and not at semicolons. No real spreadsheet has been tried.
+## Time and memory
 
-Dividing the JSON into sheets and rows, with their identifiers and `#`, is only tested, so **the
-round trip as a whole is only tested**.
+Everything is held in memory, and even a blank cell takes over 30 bytes as it's read. These figures
+are from several runs on a machine with four cores, for the package that `test/large.py 100000`
+makes. It's 73 MB of JSON, with 100,000 grants that each have a funder and one or two recipients
+with a location. A package with more cells or lists in each grant takes longer.
 
-**To JSON.** Each cell gives a value to a place in the JSON, such as one grant's title. It's proved
-that every file that ends in .csv, in any case, is a sheet, unless it starts with `.` or `~$`. If
-there's a grants.csv, and every sheet's CSV and headings are accepted, it's also proved that:
-
-- No sheet, row or filled cell is passed over. A cell with no heading is refused. Any other, apart
-  from a `#`, gives its value, or is refused if it isn't of its heading's type or would nest the
-  JSON more than 200 deep.
-- A row with more cells than headings is refused, unless it's wholly blank, so it never reaches the
-  JSON.
-- A text cell's value is just what it holds, less an apostrophe at its start if a risky character is
-  next.
-- Cells about the same field or item of the same parent reach the same place, in whatever order they
-  come, and none overwrites another.
-- The JSON is made exactly when no cell is refused, no cells disagree, each parent that's named is
-  also created, no `id` lacks its `#`, and no row of grants.csv was found to have neither. Otherwise
-  none is saved or printed.
-- That JSON has each cell's value at its place. Writing it out as text is only tested.
-- Each list takes the order of its rows. An item goes by its first row in the outermost home that
-  has it, or with no home, in the sheets that create it. A row that only names it doesn't move it.
-- If there's no JSON, the report has each refused cell, a line for each row that lacks a parent or a
-  `#` or was found to have no id, and each cell in a conflict, with its own value, sheet, row and
-  column. All of it is sent to standard error, however long it is.
-
-**Which place a cell is about is only tested:** finding a row's identifiers, with or without their
-apostrophes, which sheets are a list's homes and which is the outermost, and so whether a sheet
-creates an item or names it. So are:
-
-- which sets of headings are accepted, and that a good cell is never refused;
-- **that to-csv accepts any JSON that to-json writes,** and that a `#` can't nest it too deeply;
-- the order of items within one row, and which of two sheets that have the same say comes first;
-- finding the rows of grants.csv that have no id, and which of a row's slips is the one reported;
-- that the JSON and the report have nothing extra;
-- the report's wording, and how it prints sheets' names, row numbers and column letters;
-- which links lead out of the folder;
-- the lines about a sheet that can't be read, and about spreadsheets that weren't read.
-
-**Comparing.** Once both sides have been read, it's proved that:
-
-- Nothing is missed. Apart from the differences that are found, and the order of fields and of lists
-  of objects, the sides' values are equal.
-- A value that's found to be changed isn't equal to the one it was compared with, and a field that's
-  added or removed is on just one side.
-- A line is printed for each difference, and `no differences` just if there are none.
-- The step that pairs items puts none in two pairs. Items that were found to be alike pair off, and
-  two others pair just if each is the only one left with that id.
-
-It's also proved that a folder is read as to-json reads it. Handing over each side whole is only
-tested, as is equality, such as that `1000` isn't `1000.00`. So **that you're never wrongly told `no
-differences` rests on tests as well as proofs.** These are only tested too:
-
-- **that sorting a list of objects never shows as a difference,** and that no item is needlessly
-  added and removed;
-- which items are alike, which ids match, and which of two copies pairs first;
-- that a change is narrowed down to the field that changed;
-- all that a line says, including its place, values, cell, mark and escapes, and the lines' order
-  and counts.
-
-**Files.** It's proved that `compare` only reads files, and that the conversions only write by the
-two library calls that make a new file or folder, with the replacing of files and folders turned
-off, even of empty ones. That those never leave half of the output is only tested, by simulated
-kills, power cuts and disk failures, and by two runs at once.
-
-**The tests** take generated packages, every pair of some small items, and a very wide package
-through the round trip, and shuffle the sheets. A plain model of the rules above gives the JSON or
-the report for 15,000 drawn folders, with `#`, blank identifiers, lists in the main sheet, added
-sheets, odd names, typed columns, apostrophes, stray commas and bad cells. Other drawn cells take
-the JSON to about 200 deep. A script takes 20,000 grants through the built program, checks them and
-their sheets with Python's readers, and then checks a report of 60,000 problems. Another tries 1,000
-tangles of links.
-
-The same model gives each value's cell in those folders. Another gives what `compare` prints for
-2,000 drawn pairs of packages, where the changes that it finds are also made to OLD, to get NEW. A
-script compares 100,000 grants that have no ids, have one id between them, or have all changed.
-
-Everything is held in memory. 100,000 grants (70 MB of JSON) took 1 s and 0.6 GB to convert to
-sheets, and 2 s and 1.3 GB to convert back. Even a blank cell takes over 30 bytes as it's read.
-Comparing that JSON with its sheets took 3 to 5 s and 1.8 GB. With 1.2 million differences it took
-7 to 9 s, or 10 to 14 s and 3.4 GB between two folders.
+| Job | Time | Memory |
+|-|-|-|
+| Converting it to sheets | 1 to 3 s | 0.7 GB |
+| Converting the sheets back | 3 to 5 s | 1.5 GB |
+| Comparing it with its sheets | 3 to 5 s | 2.1 GB |
+| Comparing them with 600,000 values changed | 7 to 10 s | 2.4 GB |
